@@ -1,0 +1,32 @@
+const grid = Grid { rows: 2, columns: 3 }
+
+fn cell(page: Positive, row: Positive, column: Positive) -> Cell { Cell { page, row, column } }
+
+fn panel(page: Positive, rows: (Positive, Positive), columns: (Positive, Positive)) -> Panel {
+  Panel {
+    page,
+    rows: Span { first: rows.0, last: rows.1 },
+    columns: Span { first: columns.0, last: columns.1 },
+    label: "",
+    line: 1,
+  }
+}
+
+test "a panel covers its rectangle, edges included, on its own page alone" {
+  teacher = panel(2, (2, 3), (2, 3))
+  at = cell(each(1, 2, 3), each(1, 2, 3, 4), each(1, 2, 3, 4))
+  expect teacher.covers(at) == [cell(2, 2, 2), cell(2, 2, 3), cell(2, 3, 2), cell(2, 3, 3)].has(at)
+}
+
+test "cells run along a row, down the page and on to the next" {
+  expect grid.next_free([], cell(1, 1, 1)) == cell(1, 1, 2)
+  expect grid.next_free([], cell(1, 1, 3)) == cell(1, 2, 1)
+  expect grid.next_free([], cell(1, 2, 3)) == cell(2, 1, 1)
+}
+
+test "reserved cells, rows and pages are skipped" {
+  expect grid.next_free([panel(1, (1, 2), (2, 2))], cell(1, 1, 1)) == cell(1, 1, 3)
+  expect grid.first_free([panel(1, (1, 1), (1, 3))], cell(1, 1, 1)) == cell(1, 2, 1)
+  expect grid.first_free([panel(2, (1, 1), (1, 1)), panel(1, (1, 2), (1, 3))], cell(1, 1, 1))
+    == cell(2, 1, 2)
+}
