@@ -1,0 +1,146 @@
+// Chooses the cells for one class's portraits.
+import ./grid { Cell, Grid, Panel, Positive, comes_before, is_free }
+
+// Why a class has to end with a lone portrait.
+pub type LoneReason = only_student | no_room_for_two
+
+pub data Flow { cells: List<Cell>, lone: LoneReason? }
+
+// Every cell is free, and they're in reading order, so none is used twice.
+pub spec fn is_usable(grid: Grid, panels: [Panel], first_page: Int, cells: [Cell]) -> Bool {
+  (every cell in cells { is_free(grid, panels, cell) and cell.page >= first_page })
+    and every i in 0..cells.size {
+      every j in i + 1..cells.size { comes_before(cells[i], cells[j]) }
+    }
+}
+
+pub spec fn ends_alone(cells: [Cell]) -> Bool {
+  cells.size == 1
+    or (cells.size > 1 and not cells[cells.size - 2].shares_row(cells[cells.size - 1]))
+}
+
+// No free cell was passed over, so the class couldn't have ended any sooner.
+pub spec fn is_packed(grid: Grid, panels: [Panel], first_page: Int, cells: [Cell]) -> Bool {
+  cells.size == 0 or every cell: Cell {
+    if is_free(grid, panels, cell)
+        and cell.page >= first_page
+        and comes_before(cell, cells[cells.size - 1]) {
+      cells.has(cell)
+    }
+  }
+}
+
+// No row has two free cells, from `start` to the end of its page.
+pub spec fn has_no_pair(grid: Grid, panels: [Panel], start: Cell) -> Bool {
+  every left: Cell, right: Cell {
+    if left.page == start.page and not comes_before(left, start) and comes_before(left, right) {
+      not (left.shares_row(right) and is_free(grid, panels, left) and is_free(grid, panels, right))
+    }
+  }
+}
+
+// The last row has company, or else `lone` gives a true reason why it can't.
+pub spec fn ends_well(
+  grid: Grid,
+  panels: [Panel],
+  first_page: Int,
+  cells: [Cell],
+  lone: LoneReason?,
+) -> Bool {
+  match lone {
+    none => not ends_alone(cells)
+    some(:only_student) => cells.size == 1
+    some(:no_room_for_two) => ends_alone(cells)
+      and is_packed(grid, panels, first_page, cells)
+      and has_no_pair(grid, panels, cells[cells.size - 1])
+  }
+}
+
+// Returns a cell for each of `count` portraits. They fill the free cells from the top of
+// `first_page`, except that an earlier row gives one up if the last would be alone.
+pub fn flow(grid: Grid, panels: [Panel], first_page: Positive, count: Size) -> Flow {
+  claim result.cells.size == count
+  claim is_usable(grid, panels, first_page, result.cells)
+  claim ends_well(grid, panels, first_page, result.cells, result.lone)
+
+  var cells = fill(grid, panels, first_page, count)
+  if count == 1 { return Flow { cells, lone: :only_student } }
+  if count == 0 or cells[count - 2].shares_row(cells[count - 1]) {
+    return Flow { cells, lone: none }
+  }
+
+  (left, right) = find_pair(grid, panels, cells[count - 1])
+    else return Flow { cells, lone: :no_room_for_two }
+
+  // Students are matched to cells afterward, so everyone after the gap moves along by one.
+  cells.truncate(count - 1)
+  _ = cells.remove(cell_to_give_up(cells))
+  cells.push(left)
+  cells.push(right)
+  Flow { cells, lone: none }
+}
+
+fn fill(grid: Grid, panels: [Panel], first_page: Positive, count: Size) -> List<Cell> {
+  claim result.size == count
+  claim is_usable(grid, panels, first_page, result)
+  claim is_packed(grid, panels, first_page, result)
+
+  var cells = List<Cell>()
+  while cells.size < count {
+    invariant cells.size <= count
+    invariant is_usable(grid, panels, first_page, cells)
+    invariant is_packed(grid, panels, first_page, cells)
+
+    cells.push(match cells.last() {
+      some(previous) => grid.next_free(panels, previous)
+      none => grid.first_free(panels, Cell { page: first_page, row: 1, column: 1 })
+    })
+  }
+
+  cells
+}
+
+// Returns the first two free cells that share a row, from `start` to the end of its page. They're
+// in `start`'s own row, unless panels leave that only one cell.
+fn find_pair(grid: Grid, panels: [Panel], start: Cell) -> (Cell, Cell)? {
+  claim match result {
+    some((left, right)) => is_free(grid, panels, left)
+      and is_free(grid, panels, right)
+      and left.page == start.page
+      and left.shares_row(right)
+      and not comes_before(left, start)
+      and comes_before(left, right)
+    none => has_no_pair(grid, panels, start)
+  }
+
+  var left = grid.first_free(panels, start)
+  while left.page == start.page {
+    invariant is_free(grid, panels, left) and not comes_before(left, start)
+    invariant every a: Cell, b: Cell {
+      if not comes_before(a, start) and comes_before(a, left) and comes_before(a, b) {
+        not (a.shares_row(b) and is_free(grid, panels, a) and is_free(grid, panels, b))
+      }
+    }
+
+    right = grid.next_free(panels, left)
+    if left.shares_row(right) { return (left, right) }
+    left = right
+  }
+
+  none
+}
+
+// Returns the position of the last cell in the nearest row that can spare a portrait. That's one
+// that would still have two, if there is one, or else one that wouldn't be left empty.
+fn cell_to_give_up(cells: [Cell]) -> Size {
+  require not cells.is_empty()
+  claim result < cells.size
+
+  for remaining in [2, 1] {
+    for at in reverse remaining..cells.size {
+      if cells[at].shares_row(cells[at - remaining]) { return at }
+    }
+  }
+
+  cells.size - 1
+}
