@@ -1,0 +1,154 @@
+// Reads the page plan. README.md describes its format.
+import unicode
+import ./grid { Grid, Panel, Positive, Span }
+import ./mistake { Mistake }
+
+// Each class starts on a new page, or on the left page of a new spread.
+pub type ClassStart = page | spread
+
+// A class's panels count their pages from its first page, so they move along with it.
+pub data ClassPlan { name: Text, line: Int, panels: List<Panel> = [] }
+
+pub data Plan {
+  grid: Grid,
+  start: ClassStart = :page,
+  book_panels: List<Panel> = [],
+  every_class_panels: List<Panel> = [],
+  classes: Map<Text, ClassPlan> = Map(),  // By the `unicode.name_key` of their names.
+}
+
+// The latest heading, which says whose the next panel is.
+type Owner = book | every_class | class(key: Text)
+
+// What the lines so far have said.
+type Draft {
+  rows: Positive? = none,
+  columns: Positive? = none,
+  start: ClassStart? = none,
+  owner: Owner? = none,
+  book_panels: List<Panel> = [],
+  every_class_panels: List<Panel> = [],
+  classes: Map<Text, ClassPlan> = Map(),
+}
+
+type BadLine { message: Text }
+
+pub fn parse(text: Str) -> Plan {
+  var draft = Draft {}
+  for index, line in text.trim_prefix("\u{feff}").lines() {
+    draft.add_line(unicode.words(line).join(" "), index + 1) catch e {
+      fail Mistake { line: index + 1, message: e.message }
+    }
+  }
+
+  Plan {
+    grid: draft.grid() catch e { fail Mistake { line: none, message: e.message } },
+    start: draft.start else :page,
+    book_panels: draft.book_panels,
+    every_class_panels: draft.every_class_panels,
+    classes: draft.classes,
+  }
+}
+
+fn Draft.grid(self) -> Grid {
+  (some(rows), some(columns)) = (@rows, @columns) else fail BadLine {
+    message: "the plan has to begin with its grid, as in \"rows 5\" and \"columns 4\"",
+  }
+
+  Grid { rows, columns }
+}
+
+fn Draft.add_line(edit self, line: Str, line_number: Int) {
+  if line.is_empty() or line.starts_with("#") { return }
+
+  (keyword, rest) = line.cut(' ')
+  match (keyword, rest) {
+    ("rows", some(count)) => set_once(edit @rows, parse_number(count), keyword)
+    ("columns", some(count)) => set_once(edit @columns, parse_number(count), keyword)
+    ("start", some(word)) => {
+      start = ClassStart.from_name(word)
+        else fail BadLine { message: "expected \"start page\" or \"start spread\"" }
+      set_once(edit @start, start, keyword)
+    }
+    ("book", none) => @owner = :book
+    ("every", some("class")) => @owner = :every_class
+    ("class", some(name)) => {
+      key = unicode.name_key(name)
+      if not @classes.has(key) { @classes[key] = ClassPlan { name, line: line_number } }
+      @owner = :class(key)
+    }
+    ("panel" | "panel:", _) => @add_panel(line.trim_prefix("panel"), line_number)
+    else => fail BadLine {
+      message: "expected rows N, columns N, start, book, every class, class NAME or panel",
+    }
+  }
+}
+
+// Reads what follows the word "panel", such as " page 2 rows 1-2 column 3: Ms Okafor".
+fn Draft.add_panel(edit self, text: Str, line: Int) {
+  grid = @grid()
+  owner = @owner else fail BadLine {
+    message: "a panel has to be below \"book\", \"every class\" or \"class NAME\"",
+  }
+
+  (place, label) = text.cut(':')
+  var page: Positive? = none, rows: Span? = none, columns: Span? = none
+  for pair in place.words().list().chunks(2) {
+    match pair {
+      ["page", number] => set_once(edit page, parse_number(number), "page")
+      ["row" | "rows", span] => set_once(edit rows, parse_span(span, grid.rows, "row"), "rows")
+      ["column" | "columns", span] =>
+        set_once(edit columns, parse_span(span, grid.columns, "column"), "columns")
+      else => fail BadLine {
+        message: "expected a panel such as \"panel page 1 rows 1-2 column 3: Label\"",
+      }
+    }
+  }
+
+  if owner is :book and page is none {
+    fail BadLine { message: "a panel of the book needs a page, as in \"panel page 1\"" }
+  }
+
+  panel = Panel {
+    page: page else 1,
+    rows: rows else Span { first: 1, last: grid.rows },
+    columns: columns else Span { first: 1, last: grid.columns },
+    label: (label else "").trim(),
+    line,
+  }
+
+  match owner {
+    :book => @book_panels.push(panel)
+    :every_class => @every_class_panels.push(panel)
+    :class(key) => {
+      edit class = @classes.get(key) else panic("its heading added the class")
+      class.panels.push(panel)
+    }
+  }
+}
+
+fn set_once<T: Copy>(edit setting: T?, take value: T, name: Str) {
+  if setting is not none { fail BadLine { message: "\"{name}\" is given twice" } }
+  setting = value
+}
+
+// Reads "2" or "2-4".
+fn parse_span(text: Str, size: Positive, noun: Str) -> Span {
+  (from, to) = text.cut('-')
+  first = parse_number(from)
+  last = parse_number(to else from)
+  if first > last { fail BadLine { message: "the range {text} runs backward" } }
+  if last > size {
+    fail BadLine { message: "the grid has no {noun} {last}, as its last is {size}" }
+  }
+
+  Span { first, last }
+}
+
+// A number has to fit in 32 bits, so that adding up pages can't overflow.
+fn parse_number(text: Str) -> Positive {
+  if text.to_int() is some(number) and 1 <= number <= u32.max_value() { return number }
+  fail BadLine {
+    message: "expected a whole number from 1 to {u32.max_value()}, but found \"{text}\"",
+  }
+}

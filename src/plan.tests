@@ -1,0 +1,82 @@
+fn span(first: Positive, last: Positive) -> Span { Span { first, last } }
+
+// Returns the message for a mistake that's on the last of these lines.
+fn mistake_in(lines: Str) -> Text {
+  text = "rows 5\ncolumns 4\n{lines}"
+  _ = parse(text) catch e {
+    expect e.line == text.lines().size
+    return e.message
+  }
+
+  panic("the plan was accepted")
+}
+
+test "a grid is enough" {
+  expect parse(each("rows 5\ncolumns 4", "\u{feff}columns\t4\r\n\r\n # Note\r\nrows 5 \r\n"))
+    == Plan { grid: Grid { rows: 5, columns: 4 }, start: :page }
+}
+
+test "each panel belongs to the heading above it, and covers all that it doesn't narrow" {
+  plan = parse("""
+    rows 5
+    columns 4
+    start spread
+    book
+      panel page 9
+    every class
+      panel row 1: Welcome
+    class Room #2
+    class 3A
+      panel columns 1-2 page 2 rows 2-3: Teacher: Ms Okafor
+    """)
+
+  expect plan.start == :spread
+  expect plan.book_panels
+    == [Panel { page: 9, rows: span(1, 5), columns: span(1, 4), label: "", line: 5 }]
+  expect plan.every_class_panels
+    == [Panel { page: 1, rows: span(1, 1), columns: span(1, 4), label: "Welcome", line: 7 }]
+  teacher = Panel {
+    page: 2,
+    rows: span(2, 3),
+    columns: span(1, 2),
+    label: "Teacher: Ms Okafor",
+    line: 10,
+  }
+
+  expect plan.classes.values() == [
+    ClassPlan { name: "Room #2", line: 8 },
+    ClassPlan { name: "3A", line: 9, panels: [teacher] },
+  ]
+}
+
+test "a class that's named again keeps its place and its panels" {
+  plan = parse("rows 2\ncolumns 2\nclass A\npanel row 1\nclass B\nclass a\npanel row 2")
+  expect plan.classes.values().map(class => (class.line, class.panels.size)) == [(3, 2), (5, 0)]
+}
+
+test "the grid comes first" {
+  expect parse(each("", "rows 5")) fails Mistake { line: none, .. }
+  expect parse("rows 5\nbook\npanel page 1\ncolumns 4") fails Mistake { line: some(3), .. }
+}
+
+test "a panel has to be on the grid" {
+  expect mistake_in("class A\npanel rows 5-6") == "the grid has no row 6, as its last is 5"
+  expect mistake_in("class A\npanel column 5") == "the grid has no column 5, as its last is 4"
+  expect mistake_in("class A\npanel rows 3-2") == "the range 3-2 runs backward"
+}
+
+test "a number has to be in range" {
+  number = each("0", "-1", "1.5", "x", "4294967296", "99999999999999999999")
+  expect mistake_in("book\npanel page {number}")
+    == "expected a whole number from 1 to 4294967295, but found \"{number}\""
+}
+
+test "a line that's unclear is refused, and not guessed at" {
+  expect mistake_in("rows 6") == "\"rows\" is given twice"
+  expect mistake_in("class A\npanel row 1 row 2") == "\"rows\" is given twice"
+  expect mistake_in("start row").starts_with("expected \"start page\"")
+  expect mistake_in(each("clas A", "class", "book 1")).starts_with("expected rows N")
+  expect mistake_in("panel page 1").starts_with("a panel has to be below")
+  expect mistake_in("book\npanel row 1").starts_with("a panel of the book needs a page")
+  expect mistake_in("class A\npanel row 1 Title").starts_with("expected a panel such as")
+}
