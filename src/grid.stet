@@ -16,6 +16,12 @@ pub data Panel { page: Positive, rows: Span, columns: Span, label: Text, line: I
 
 pub fn Span.has(self, n: Int) -> Bool { @first <= n <= @last }
 
+fn Span.overlaps(self, other: Span) -> Bool { @first <= other.last and other.first <= @last }
+
+pub fn Panel.overlaps(self, other: Panel) -> Bool {
+  @page == other.page and @rows.overlaps(other.rows) and @columns.overlaps(other.columns)
+}
+
 pub fn Panel.covers(self, cell: Cell) -> Bool {
   @page == cell.page and @rows.has(cell.row) and @columns.has(cell.column)
 }

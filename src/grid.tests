@@ -30,3 +30,17 @@ test "reserved cells, rows and pages are skipped" {
   expect grid.first_free([panel(2, (1, 1), (1, 1)), panel(1, (1, 2), (1, 3))], cell(1, 1, 1))
     == cell(2, 1, 2)
 }
+
+test "two panels overlap exactly when some cell is under both" {
+  spans = [(1, 1), (1, 3), (2, 2), (2, 3)]
+  a = panel(1, each(spans), each(spans))
+  b = panel(each(1, 2), each(spans), each(spans))
+  var shares_cell = false
+  for row in 1..=3 {
+    for column in 1..=3 {
+      if a.covers(cell(1, row, column)) and b.covers(cell(1, row, column)) { shares_cell = true }
+    }
+  }
+
+  expect a.overlaps(b) == shares_cell
+}

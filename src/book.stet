@@ -1,0 +1,125 @@
+// Puts the classes one after another in a book.
+import unicode
+import ./grid { Cell, Grid, Panel, Positive }
+import ./mistake { Mistake }
+import ./plan { Plan }
+import ./roster { Class }
+import ./section { Section, lay_out_class, moved_to }
+
+// `panels` are the book's own, and each section has its class's.
+pub data Book { grid: Grid, panels: List<Panel>, sections: List<Section> }
+
+// Fails if the plan doesn't fit the roster, or if two of its panels land on the same cell.
+pub fn lay_out(plan: Plan, classes: [Class]) -> Book {
+  claim if succeeds {
+    result.grid == plan.grid and result.panels == plan.book_panels
+  }
+
+  claim if succeeds {
+    follows_plan(plan, in_book_order(plan, classes), result.sections)
+  }
+
+  claim if succeeds { are_apart(result.sections) }
+
+  // Nobody is under any panel in the book, whoever's it is.
+  claim if succeeds {
+    every section in result.sections {
+      every portrait in section.portraits {
+        (every panel in result.panels { not panel.covers(portrait.cell) })
+          and every other in result.sections {
+            every panel in other.panels { not panel.covers(portrait.cell) }
+          }
+      }
+    }
+  }
+
+  check_classes_exist(plan, classes)
+  check_no_overlap(plan.book_panels, [])
+
+  ordered = in_book_order(plan, classes)
+  var sections = List<Section>()
+  for at, class in ordered {
+    invariant follows_plan(plan, ordered[..at], sections) and are_apart(sections)
+
+    first_page = starting_page(plan, sections.last()?.last_page else 0)
+    panels = panels_for(plan, class)
+    section = lay_out_class(class, first_page, plan.grid, plan.book_panels, panels)
+    check_no_overlap(section.panels, plan.book_panels)
+    sections.push(section)
+  }
+
+  Book { grid: plan.grid, panels: plan.book_panels, sections }
+}
+
+// There's one section for each class, which keeps every rule about a class.
+pub spec fn follows_plan(plan: Plan, classes: [Class], sections: [Section]) -> Bool {
+  sections.size == classes.size and every i in 0..sections.size {
+    sections[i].shows(classes[i])
+      and sections[i].flows_well(plan.grid, plan.book_panels)
+      and sections[i].keeps_to_its_pages()
+      and sections[i].uses_its_last_page()
+      and sections[i].panels == moved_to(sections[i].first_page, panels_for(plan, classes[i]))
+  }
+}
+
+// No two classes share a page.
+pub spec fn are_apart(sections: [Section]) -> Bool {
+  every i in 0..sections.size {
+    every j in i + 1..sections.size { sections[i].last_page < sections[j].first_page }
+  }
+}
+
+// The classes that the plan names come first, in its order, and the rest keep the roster's.
+pub fn in_book_order(plan: Plan, classes: [Class]) -> List<Class> {
+  claim is_permutation(result, classes)
+
+  classes.sorted_by(class => {
+    plan.classes.get(unicode.name_key(class.name))?.line else Int.max_value()
+  })
+}
+
+pub fn panels_for(plan: Plan, class: Class) -> List<Panel> {
+  own = plan.classes.get(unicode.name_key(class.name)) else return plan.every_class_panels
+  plan.every_class_panels + own.panels
+}
+
+// Returns the first page after `last_used` that a class may start on. It passes over a page that
+// the book's panels cover completely, such as a title page.
+fn starting_page(plan: Plan, last_used: Int) -> Positive {
+  require last_used >= 0
+  claim result > last_used
+
+  var page = last_used + 1
+  loop {
+    invariant page > last_used
+
+    page = plan.grid.first_free(plan.book_panels, Cell { page, row: 1, column: 1 }).page
+    if plan.start is :page or is_left_page(page) { return page }
+    page += 1
+  }
+}
+
+// Page 1 is on the right, facing the cover.
+pub fn is_left_page(page: Positive) -> Bool { page % 2 == 0 }
+
+// A misspelled class would otherwise lose its panels without a word.
+fn check_classes_exist(plan: Plan, classes: [Class]) {
+  keys = Set.of(classes.map(class => unicode.name_key(class.name)))
+  for key, class in plan.classes {
+    if not keys.has(key) {
+      fail Mistake { line: class.line, message: "the roster has nobody in class {class.name}" }
+    }
+  }
+}
+
+// Checks `panels` against each other, and against those that were `checked` before.
+fn check_no_overlap(panels: [Panel], checked: [Panel]) {
+  for at, panel in panels {
+    clash = checked.first_where(other => other.overlaps(panel))
+      else panels[..at].first_where(other => other.overlaps(panel))
+    if clash is some(other) {
+      message = "on page {panel.page}, this panel overlaps the one from line {other.line}"
+      fail Mistake { line: panel.line, message }
+    }
+  }
+}

@@ -1,0 +1,60 @@
+import ./roster { Student }
+
+// Lays out classes of these sizes on pages of six cells.
+fn book_of(plan_lines: Str, sizes: [(Str, Size)]) -> Book {
+  classes = sizes.map(((name, size)) => Class { name, students: List.filled(size, Student("Wu")) })
+  lay_out(plan.parse("rows 2\ncolumns 3\n{plan_lines}"), classes)
+}
+
+fn Book.summary(self) -> Text {
+  @sections.map(s => "{s.class_name} {s.first_page}-{s.last_page}").join(", ")
+}
+
+test "each class starts on a new page" {
+  expect book_of("", [("A", 6), ("B", 8), ("C", 2)]).summary() == "A 1-1, B 2-3, C 4-4"
+}
+
+test "or on the left page of a new spread" {
+  expect book_of("start spread", [("A", 6), ("B", 8), ("C", 2)]).summary() == "A 2-2, B 4-5, C 6-6"
+}
+
+test "the plan's classes come first, and the rest in the roster's order" {
+  book = book_of("class c\nclass A", [("Z", 2), ("A", 2), ("B", 2), ("C", 2)])
+  expect book.summary() == "C 1-1, A 2-2, Z 3-3, B 4-4"
+}
+
+test "a class's panels follow it, and the book's stay where they are" {
+  lines =
+    "book\npanel page 3 row 2\nevery class\npanel row 1\nclass A\nclass B\npanel page 2 column 1"
+  book = book_of(lines, [("A", 5), ("B", 2)])
+  expect book.summary() == "A 1-2, B 3-4"
+  expect book.sections.map(s => s.panels.map(panel => (panel.line, panel.page)))
+    == [[(6, 1)], [(6, 3), (9, 4)]]
+  expect book.sections[1].portraits.map(portrait => portrait.cell)
+    == [Cell { page: 4, row: 1, column: 2 }, Cell { page: 4, row: 1, column: 3 }]
+}
+
+test "a class doesn't start on a page that the book fills, but may run past one" {
+  lines = "book\npanel page 1\npanel page 2\npanel page 4\nevery class\npanel row 1\n"
+  expect book_of(lines, [("A", 5)]).summary() == "A 3-5"
+  expect book_of("start spread\n{lines}", [("A", 5)]).summary() == "A 6-7"
+}
+
+test "a class that the roster lacks is refused" {
+  expect book_of("class 3B", [("3A", 2)]) fails Mistake {
+    line: some(3),
+    message: "the roster has nobody in class 3B",
+  }
+}
+
+test "panels that land on the same cell are refused" {
+  lines = each(
+    "book\npanel page 2 row 1\nbook\npanel page 2 column 3",
+    "book\npanel page 2 row 1\nevery class\npanel column 3",
+    "every class\npanel row 1\nclass B\npanel column 3",
+  )
+  expect book_of("start spread\n{lines}", [("B", 2)]) fails Mistake {
+    line: some(7),
+    message: "on page 2, this panel overlaps the one from line 5",
+  }
+}
