@@ -1,4 +1,4 @@
-// Puts the classes one after another in a book.
+// Puts the classes one after another in a book, and pads it for the printer.
 import unicode
 import ./grid { Cell, Grid, Panel, Positive }
 import ./mistake { Mistake }
@@ -7,10 +7,16 @@ import ./roster { Class }
 import ./section { Section, lay_out_class, moved_to }
 
 // `panels` are the book's own, and each section has its class's.
-pub data Book { grid: Grid, panels: List<Panel>, sections: List<Section> }
+pub data Book {
+  grid: Grid,
+  panels: List<Panel>,
+  sections: List<Section>,
+  last_used_page: Int,
+  page_count: Int,  // This includes the padding.
+}
 
 // Fails if the plan doesn't fit the roster, or if two of its panels land on the same cell.
-pub fn lay_out(plan: Plan, classes: [Class]) -> Book {
+pub fn lay_out(plan: Plan, classes: [Class], signature: Positive) -> Book {
   claim if succeeds {
     result.grid == plan.grid and result.panels == plan.book_panels
   }
@@ -20,6 +26,13 @@ pub fn lay_out(plan: Plan, classes: [Class]) -> Book {
   }
 
   claim if succeeds { are_apart(result.sections) }
+  claim if succeeds {
+    ends_on(result.last_used_page, result.panels, result.sections)
+  }
+
+  claim if succeeds {
+    is_least_padded(result.page_count, result.last_used_page, signature)
+  }
 
   // Nobody is under any panel in the book, whoever's it is.
   claim if succeeds {
@@ -48,7 +61,10 @@ pub fn lay_out(plan: Plan, classes: [Class]) -> Book {
     sections.push(section)
   }
 
-  Book { grid: plan.grid, panels: plan.book_panels, sections }
+  last_used_page =
+    max(plan.book_panels.map(panel => panel.page).max() else 0, sections.last()?.last_page else 0)
+  page_count = last_used_page.round_up(signature)
+  Book { grid: plan.grid, panels: plan.book_panels, sections, last_used_page, page_count }
 }
 
 // There's one section for each class, which keeps every rule about a class.
@@ -67,6 +83,20 @@ pub spec fn are_apart(sections: [Section]) -> Bool {
   every i in 0..sections.size {
     every j in i + 1..sections.size { sections[i].last_page < sections[j].first_page }
   }
+}
+
+// Nothing is after this page, and something is on it, unless the book is empty.
+pub spec fn ends_on(page: Int, panels: [Panel], sections: [Section]) -> Bool {
+  (every panel in panels { panel.page <= page })
+    and (every section in sections { section.last_page <= page })
+    and (page == 0
+      or (any panel in panels { panel.page == page })
+      or any section in sections { section.last_page == page })
+}
+
+// The book is whole signatures, and one fewer wouldn't hold its pages.
+pub spec fn is_least_padded(page_count: Int, used: Int, signature: Positive) -> Bool {
+  page_count % signature == 0 and page_count - signature < used <= page_count
 }
 
 // The classes that the plan names come first, in its order, and the rest keep the roster's.

@@ -1,9 +1,9 @@
 import ./roster { Student }
 
 // Lays out classes of these sizes on pages of six cells.
-fn book_of(plan_lines: Str, sizes: [(Str, Size)]) -> Book {
+fn book_of(plan_lines: Str, sizes: [(Str, Size)], signature: Positive = 4) -> Book {
   classes = sizes.map(((name, size)) => Class { name, students: List.filled(size, Student("Wu")) })
-  lay_out(plan.parse("rows 2\ncolumns 3\n{plan_lines}"), classes)
+  lay_out(plan.parse("rows 2\ncolumns 3\n{plan_lines}"), classes, signature)
 }
 
 fn Book.summary(self) -> Text {
@@ -57,4 +57,17 @@ test "panels that land on the same cell are refused" {
     line: some(7),
     message: "on page 2, this panel overlaps the one from line 5",
   }
+}
+
+test "the fewest pages that complete a signature are added" {
+  expect book_of("", [("A", 6)]).page_count == 4
+  expect book_of("", [("A", 24)]).page_count == 4
+  expect book_of("", [("A", 25)]).page_count == 8
+  expect book_of("", [("A", 25)], signature: 16).page_count == 16
+  expect book_of("", [("A", 25)], signature: 1).page_count == 5
+}
+
+test "a panel beyond the last class is still in the book" {
+  book = book_of("book\npanel page 9\npanel page 1", [("A", 2)])
+  expect (book.last_used_page, book.page_count) == (9, 12)
 }
