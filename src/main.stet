@@ -1,4 +1,4 @@
-// portrait-flow ROSTER PLAN --signature PAGES
+// portrait-flow ROSTER PLAN --signature PAGES [--preview]
 //
 // The layout goes to standard output, and everything else to standard error.
 import cli
@@ -9,6 +9,7 @@ import ./flow { LoneReason }
 import ./listing
 import ./mistake { Mistake }
 import ./plan
+import ./preview
 import ./roster
 
 const has_lone_portrait: u8 = 1
@@ -22,6 +23,7 @@ data Options {
   roster: cli.File,  // a CSV file with the columns class, surname, and optionally given name and id
   plan: cli.File,  // the grid and the reserved panels
   signature: Signature,  // how many pages one folded sheet holds
+  preview: Bool,  // draw the spreads, in place of the CSV list
 }
 
 Options is cli.Cli {
@@ -37,7 +39,13 @@ fn main() -> u8 {
     return bad_input
   }
 
-  io.with_stdout(add => listing.write_listing(yearbook, text => add(text))) catch e {
+  io.with_stdout(add => {
+    if options.preview {
+      preview.write_preview(yearbook, text => add(text))
+    } else {
+      listing.write_listing(yearbook, text => add(text))
+    }
+  }) catch e {
     tell("the output is incomplete: {e}")
     return lost_output
   }

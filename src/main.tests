@@ -39,6 +39,14 @@ test "prints the layout and a summary" with scenarios {
   })
 }
 
+test "--preview draws the same layout" with scenarios {
+  with_files(() => {
+    drawn = run_command("{command} --preview")
+    expect drawn.exit_code == 0 and drawn.stderr == run_command(command).stderr
+    expect drawn.stdout.contains("│ Ávila        Bo           ·            │")
+  })
+}
+
 test "names each class whose lone portrait can't be helped, and still lays it out" with scenarios {
   rows = """
     1,right,portrait,1,1,A,Wu,,,,,

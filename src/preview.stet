@@ -1,0 +1,82 @@
+// Draws the book as text, a spread at a time.
+import printf
+import unicode
+import ./book { Book }
+import ./grid { Cell, Grid, Panel, Positive }
+import ./page { Page, page_of }
+
+const cell_width = 12
+const lines_per_row = 3  // The surname, the given name and a gap.
+
+// Passes the text to `add` a spread at a time.
+pub fn write_preview<E>(book: Book, add: fn(Str) fails E) {
+  // The first spread has no left page, and the last may have no right one.
+  for left in 0..=book.page_count by 2 {
+    var pages = List<List<Text>>()
+    for number in left..=min(left + 1, book.page_count) {
+      if number > 0 { pages.push(draw_page(book.grid, page_of(book, number))) }
+    }
+
+    indent = if left == 0 { " ".repeat(width_of(book.grid.columns) + 4) } else { "" }
+    var spread = ""
+    for at in 0..pages[0].size {
+      spread.add("{indent}{pages.map(lines => lines[at]).join("")}\n")
+    }
+
+    add("{spread}\n")
+  }
+}
+
+fn width_of(columns: Int) -> Int { columns * (cell_width + 1) - 1 }
+
+// Returns lines that are all equally wide.
+fn draw_page(grid: Grid, page: Page) -> List<Text> {
+  width = width_of(grid.columns)
+  names = Map.of(
+    page.portraits,
+    portrait => (portrait.cell, [portrait.student.surname, portrait.student.given_name, ""]),
+  )
+
+  var lines: List<Text> = ["┌{unicode.pad_end(" {shorten(title(page), width)} ", width + 2, '─')}┐"]
+  for line in 0..grid.rows * lines_per_row - 1 {
+    var pieces = List<Text>(), column = 1
+    while column <= grid.columns {
+      cell = Cell { page: page.number, row: line / lines_per_row + 1, column }
+      if page.panels.first_where(placed => placed.panel.covers(cell)) is some(placed) {
+        pieces.push(draw_panel(placed.panel, line))
+        column = placed.panel.columns.last + 1
+      } else {
+        mark = if line % lines_per_row == 0 and not page.is_blank() { "·" } else { "" }
+        text = if names.get(cell) is some(name) { name[line % lines_per_row] } else { mark }
+        pieces.push(unicode.pad_end(shorten(text, cell_width), cell_width))
+        column += 1
+      }
+    }
+
+    lines.push("│ {pieces.join(" ")} │")
+  }
+
+  lines.push("└{"─".repeat(width + 2)}┘")
+  lines
+}
+
+fn title(page: Page) -> Text {
+  if page.is_padding { return "{page.number} (padding)" }
+  if page.is_blank() { return "{page.number} (blank)" }
+  if page.class_name is some(name) { "{page.number}: {name}" } else { "{page.number}" }
+}
+
+// Returns the panel's part of one line of its page, counting lines from 0.
+fn draw_panel(panel: Panel, line: Int) -> Text {
+  width = width_of(panel.columns.last - panel.columns.first + 1)
+  top = (panel.rows.first - 1) * lines_per_row
+  gap_below = panel.rows.last * lines_per_row - 1
+  if line == gap_below { return " ".repeat(width) }
+  if line != (top + gap_below - 1) / 2 or panel.label.is_empty() { return "░".repeat(width) }
+  unicode.center(" {shorten(panel.label, width - 2)} ", width, '░')
+}
+
+// A name comes from a file, so it mustn't be able to send commands to the terminal.
+fn shorten(text: Str, width: Int) -> Text {
+  unicode.truncate(printf.replace_control_chars(text), width)
+}
