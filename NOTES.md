@@ -13,3 +13,18 @@
 3. Nobody is under a panel, or off the page.
 4. No class ends with one portrait alone in its last row, unless that can't be helped, and then the tool says so.
 5. The book is a whole number of signatures, with the fewest blank pages added.
+
+## Other rules
+- The row that gives up a portrait is the nearest that would still have two, else the nearest that would still have one, else the nearest. Short rows stay at the left.
+- Two portraits on either side of a panel are in the same row, so neither is alone.
+- A class doesn't start on a page that the book's panels cover completely, but may run past one.
+- A panel is never dropped. A class keeps its pages up to its last panel, and so does the book, even if the pages between are blank.
+- Panels that overlap or leave the grid are refused, and so is a plan that names a class with no students.
+- Class names match whatever their case, and are shown as the roster first spells them.
+- A roster is refused if it has no students, repeats an id, or has a row with no class, no surname or the wrong number of cells. Wholly empty rows are skipped.
+- Two students of a class with the same name both get a cell. There's a warning, with exit code 0, unless both have ids.
+- A roster's cells may be separated by commas, semicolons, tabs or bars.
+- A surname sorts as it's written, so de la Cruz goes under D, and Mc isn't Mac. Other scripts come after Latin, in Unicode's order.
+- In the CSV, a cell that a spreadsheet would run as a formula begins with an apostrophe.
+- The preview shortens a name to 12 columns, and the CSV never does.
+- A number in the plan, or a signature, has to fit in 32 bits.
