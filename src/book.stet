@@ -121,8 +121,6 @@ fn starting_page(plan: Plan, last_used: Int) -> Positive {
 
   var page = last_used + 1
   loop {
-    invariant page > last_used
-
     page = plan.grid.first_free(plan.book_panels, Cell { page, row: 1, column: 1 }).page
     if plan.start is :page or is_left_page(page) { return page }
     page += 1

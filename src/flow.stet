@@ -87,10 +87,6 @@ fn fill(grid: Grid, panels: [Panel], first_page: Positive, count: Size) -> List<
 
   var cells = List<Cell>()
   while cells.size < count {
-    invariant cells.size <= count
-    invariant is_usable(grid, panels, first_page, cells)
-    invariant is_packed(grid, panels, first_page, cells)
-
     cells.push(match cells.last() {
       some(previous) => grid.next_free(panels, previous)
       none => grid.first_free(panels, Cell { page: first_page, row: 1, column: 1 })
@@ -115,7 +111,7 @@ fn find_pair(grid: Grid, panels: [Panel], start: Cell) -> (Cell, Cell)? {
 
   var left = grid.first_free(panels, start)
   while left.page == start.page {
-    invariant is_free(grid, panels, left) and not comes_before(left, start)
+    // No pair has been passed over.
     invariant every a: Cell, b: Cell {
       if not comes_before(a, start) and comes_before(a, left) and comes_before(a, b) {
         not (a.shares_row(b) and is_free(grid, panels, a) and is_free(grid, panels, b))

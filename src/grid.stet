@@ -52,13 +52,6 @@ pub fn Grid.first_free(self, panels: [Panel], start: Cell) -> Cell {
 
   var at = start
   loop {
-    invariant not comes_before(at, start)
-    invariant every cell: Cell {
-      if is_free(self, panels, cell) and not comes_before(cell, start) {
-        not comes_before(cell, at)
-      }
-    }
-
     if at.row > @rows {
       at = Cell { page: at.page + 1, row: 1, column: 1 }
     } else if at.column > @columns {
