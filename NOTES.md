@@ -26,5 +26,5 @@
 - A roster's cells may be separated by commas, semicolons, tabs or bars.
 - A surname sorts as it's written, so de la Cruz goes under D, and Mc isn't Mac. Other scripts come after Latin, in Unicode's order.
 - In the CSV, a cell that a spreadsheet would run as a formula begins with an apostrophe.
-- The preview shortens a name to 12 columns, and the CSV never does.
+- The preview shortens a name to 12 columns, and a label or a page's title to fit. The CSV never does.
 - A number in the plan, or a signature, has to fit in 32 bits.

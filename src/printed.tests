@@ -1,7 +1,7 @@
 // Compares all that the command prints with the plain model's layout, for generated files.
 import server/scenarios { CommandResult, run_command, write_file }
 import ./main
-import ./model { Layout, accepted_part, layout_of }
+import ./model { Block, Layout, accepted_part, layout_of }
 import ./samples { Sample }
 
 fn run_on(sample: Sample, options: Str = "") -> CommandResult {
@@ -55,16 +55,86 @@ fn messages_of(layout: Layout, sample: Sample) -> Text {
   text
 }
 
-test "the CSV, the messages and the exit code are the model's" (generated: Sample) with scenarios {
+// The inside of a page, as a list of characters for each line. A cell is 12 wide and 2 high, and
+// there's a gap of 1 between cells.
+type Canvas { lines: List<List<Char>> }
+
+fn Canvas.write(edit self, line: Int, from: Int, text: Str) {
+  for at, c in text.char_list() { @lines[line][from + at] = c }
+}
+
+fn Canvas.write_cell(edit self, row: Int, column: Int, upper: Str, lower: Str) {
+  @write(3 * (row - 1), 13 * (column - 1), upper)
+  @write(3 * (row - 1) + 1, 13 * (column - 1), lower)
+}
+
+fn Canvas.paint(edit self, block: Block) {
+  (top, bottom) = (3 * (block.rows.0 - 1), 3 * block.rows.1 - 2)
+  (left, width) = (13 * (block.columns.0 - 1), 13 * (block.columns.1 - block.columns.0) + 12)
+  for line in top..=bottom { @write(line, left, "░".repeat(width)) }
+  label = " {block.label} "
+  @write((top + bottom) / 2, left + (width - label.size) / 2, label)
+}
+
+fn Canvas.framed(self, title: Str) -> List<Text> {
+  width = @lines[0].size
+  shown = if title.size <= width { "{title}" } else { "{title[..width - 1]}…" }
+  var framed: List<Text> = ["┌ {shown} {"─".repeat(width - shown.char_count())}┐"]
+  for line in @lines { framed.push("│ {line.map(c => "{c}").join("")} │") }
+  framed + ["└{"─".repeat(width + 2)}┘"]
+}
+
+fn picture_of(layout: Layout, sample: Sample, page: Int) -> List<Text> {
+  var canvas = Canvas {
+    lines: List.filled(3 * sample.rows - 1, List.filled(13 * sample.columns - 1, Char(' '))),
+  }
+
+  blocks = layout.blocks.filter(block => block.page == page)
+  seats = layout.seats.filter(seat => seat.page == page)
+  if page > layout.last_used_page() { return canvas.framed("{page} (padding)") }
+  if blocks.is_empty() and seats.is_empty() { return canvas.framed("{page} (blank)") }
+
+  for row in 1..=sample.rows {
+    for column in 1..=sample.columns { canvas.write_cell(row, column, "·", "") }
+  }
+
+  for block in blocks { canvas.paint(block) }
+  for seat in seats {
+    canvas.write_cell(seat.row, seat.column, seat.pupil.surname.text, seat.pupil.given_name.text)
+  }
+
+  class = layout.class_pages.get(page) else return canvas.framed("{page}")
+  canvas.framed("{page}: {class.name}")
+}
+
+fn preview_of(layout: Layout, sample: Sample) -> Text {
+  var text = "", spread = List.filled(3 * sample.rows + 1, " ".repeat(13 * sample.columns + 3))
+  page_count = layout.page_count(sample.signature)
+  for page in 1..=page_count {
+    for at, line in picture_of(layout, sample, page) { spread[at].add(line) }
+    if page % 2 == 1 or page == page_count {
+      text.add("{spread.join("\n")}\n\n")
+      for edit line in spread { line.clear() }
+    }
+  }
+
+  text
+}
+
+test "the CSV, the preview and the messages are the model's" (generated: Sample) with scenarios {
   if generated.pupils.is_empty() { return }
   sample = accepted_part(generated)
   layout = layout_of(sample) else panic("only accepted panels were kept")
+  listed = CommandResult {
+    exit_code: if layout.lone.is_empty() { 0 } else { 1 },
+    stdout: listing_of(layout, sample),
+    stderr: messages_of(layout, sample),
+  }
+
   scenarios.run(main.main, autostart: false, () => {
-    expect run_on(sample) == CommandResult {
-      exit_code: if layout.lone.is_empty() { 0 } else { 1 },
-      stdout: listing_of(layout, sample),
-      stderr: messages_of(layout, sample),
-    }
+    expect run_on(sample) == listed
+    expect run_on(sample, "--preview")
+      == CommandResult { ..listed, stdout: preview_of(layout, sample) }
   })
 }
 

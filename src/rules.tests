@@ -1,26 +1,10 @@
-// Checks the spec's rules on what the command prints, for generated rosters and plans. The proofs
-// stop at the book in memory, so this is what covers the readers and the listing too.
+// Checks the spec's rules on what the command prints, for generated rosters and plans. The model
+// only helps to pick a plan that's accepted, so a mistake that it shares would still show here.
 import csv
 import server/scenarios { run_command, write_file }
 import ./main
-
-// These are in surname order.
-table Surname | text: Str {
-  avila       | "Ávila"
-  avis        | "avis"
-  oakes       | "Oakes"
-  obrien      | "O'Brien"
-  smith       | "Smith"
-  smith_jones | "Smith-Jones"
-  smithers    | "Smithers"
-}
-
-type ClassName = a | b | c
-type Small = Int where 1 <= it <= 4
-data Pupil { class: ClassName, surname: Surname }
-
-// A column of cells, from `row` to the foot of the page. It's the book's if it has no class.
-data Strip { class: ClassName?, page: Small, row: Small, column: Small }
+import ./model { accepted_part }
+import ./samples { ClassName, GivenName, Pupil, Sample, Surname }
 
 data Listed {
   page: Int,
@@ -29,36 +13,23 @@ data Listed {
   column: Int?,
   class: Text?,
   surname: Text?,
+  given_name: Text?,
   id: Int?,
   last_row: Int?,
+  last_column: Int?,
 }
 
 Listed is csv.Csv
 
 fn is_under(panel: Listed, page: Int, row: Int, column: Int) -> Bool {
   (some(top), some(bottom)) = (panel.row, panel.last_row) else panic("a panel has rows")
-  panel.page == page and top <= row <= bottom and panel.column == column
+  (some(left), some(right)) = (panel.column, panel.last_column) else panic("a panel has columns")
+  panel.page == page and top <= row <= bottom and left <= column <= right
 }
 
 fn Listed.place(self) -> (Int, Int, Int) {
   (some(row), some(column)) = (@row, @column) else panic("a portrait has a cell")
   (@page, row, column)
-}
-
-// Leaves out the strips that the tool would refuse. The book's keep to the first column, and each
-// of a class's has another to itself.
-fn usable(strips: [Strip], pupils: [Pupil], rows: Int, columns: Int) -> List<Strip> {
-  var kept = List<Strip>(), taken = Set<(ClassName?, Int, Int)>()
-  for strip in strips {
-    fits =
-      strip.row <= rows and strip.column <= columns and (strip.class is none) == (strip.column == 1)
-    has_class = strip.class is none or pupils.any(pupil => pupil.class == strip.class)
-    if fits and has_class and taken.add((strip.class, strip.page, strip.column)) {
-      kept.push(strip)
-    }
-  }
-
-  kept
 }
 
 fn check_class(
@@ -70,14 +41,19 @@ fn check_class(
 ) {
   portraits = listed.filter(entry => entry.kind == "portrait" and entry.class == class.name)
   panels = listed.filter(entry => entry.kind == "panel")
-  var expected = List<(Int?, Text?)>()
+  var expected = List<(Int?, Text?, Str)>()
   for surname in Surname.all {
-    for id, pupil in pupils {
-      if pupil == Pupil { class, surname } { expected.push((id, surname.text)) }
+    for given_name in GivenName.all {
+      for id, pupil in pupils {
+        if pupil == Pupil { class, surname, given_name } {
+          expected.push((id, surname.text, given_name.text))
+        }
+      }
     }
   }
 
-  expect portraits.sorted_by(entry => entry.place()).map(entry => (entry.id, entry.surname))
+  in_reading_order = portraits.sorted_by(entry => entry.place())
+  expect in_reading_order.map(entry => (entry.id, entry.surname, entry.given_name else ""))
     == expected
 
   (page, last_row, _) = portraits.map(entry => entry.place()).max() else return
@@ -94,37 +70,21 @@ fn check_class(
   }
 }
 
-test "the printed layout keeps every rule" (
-  pupils: List<Pupil>,
-  all_strips: List<Strip>,
-  rows: Small,
-  columns: Small,
-  sheets: Small,
-  starts_on_spread: Bool,
-) with scenarios {
-  if pupils.is_empty() { return }
-  var roster = "class,surname,id\n"
-  for id, pupil in pupils { roster.add("{pupil.class.name},{pupil.surname.text},{id}\n") }
-
-  var plan = "rows {rows}\ncolumns {columns}\n"
-  if starts_on_spread { plan.add("start spread\n") }
-  strips = usable(all_strips, pupils, rows, columns)
-  for strip in strips {
-    plan.add(if strip.class is some(class) { "class {class.name}\n" } else { "book\n" })
-    plan.add("panel page {strip.page} rows {strip.row}-{rows} column {strip.column}\n")
-  }
-
-  signature = 4 * sheets
+test "the printed layout keeps every rule" (generated: Sample) with scenarios {
+  if generated.pupils.is_empty() { return }
+  sample = accepted_part(generated)
+  Sample { pupils, rectangles, rows, columns, signature, .. } = sample
+  class_count = Set.of(pupils.map(pupil => pupil.class)).size
   scenarios.run(main.main, autostart: false, () => {
-    write_file("roster", roster)
-    write_file("plan", plan)
+    write_file("roster", sample.roster())
+    write_file("plan", sample.plan())
     ran = run_command("roster plan --signature {signature}")
     expect ran.exit_code == if ran.stderr.contains("lone portrait") { 1 } else { 0 }
 
     listed = csv.decode<Listed>(ran.stdout, ',')
     panels = listed.filter(entry => entry.kind == "panel")
     places = listed.filter(entry => entry.kind == "portrait").map(entry => entry.place())
-    expect panels.size == strips.size
+    expect panels.size == rectangles.sum(r => if r.owner is :every_class { class_count } else { 1 })
     expect places.size == pupils.size and Set.of(places).size == pupils.size
     for (page, row, column) in places {
       expect 1 <= row <= rows and 1 <= column <= columns
