@@ -56,14 +56,93 @@ pub spec fn ends_well(
   }
 }
 
+// `left` and `right` are the first two free cells that share a row, from `start` on, and they're on
+// its page.
+pub spec fn is_first_pair(
+  grid: Grid,
+  panels: [Panel],
+  start: Cell,
+  left: Cell,
+  right: Cell,
+) -> Bool {
+  is_free(grid, panels, left)
+    and is_free(grid, panels, right)
+    and left.page == start.page
+    and left.shares_row(right)
+    and not comes_before(left, start)
+    and comes_before(left, right)
+    and every a: Cell, b: Cell {
+      if is_free(grid, panels, a)
+          and is_free(grid, panels, b)
+          and a.shares_row(b)
+          and not comes_before(a, start)
+          and comes_before(a, b) {
+        not comes_before(a, left) and not comes_before(b, right)
+      }
+    }
+}
+
+// How many portraits come before this one in its row, counting no further than two.
+pub spec fn company_before(cells: [Cell], at: Int) -> Int {
+  if 2 <= at < cells.size and cells[at].shares_row(cells[at - 2]) { return 2 }
+  if 1 <= at < cells.size and cells[at].shares_row(cells[at - 1]) { 1 } else { 0 }
+}
+
+// Giving up this cell leaves its row the most company, and no nearer one leaves as much.
+pub spec fn is_best_to_give_up(cells: [Cell], at: Int) -> Bool {
+  every other in 0..cells.size {
+    company_before(cells, other) <= company_before(cells, at)
+      and (other <= at or company_before(cells, other) < company_before(cells, at))
+  }
+}
+
+// `packed` ends with a lone portrait, and `cells` is the same but for what mends that. One earlier
+// cell is given up, and its portrait and the lone one take the first pair of cells that they can.
+pub spec fn is_mended(grid: Grid, panels: [Panel], packed: [Cell], cells: [Cell]) -> Bool {
+  last = packed.size - 1
+  last >= 1
+    and ends_alone(packed)
+    and cells.size == packed.size
+    and is_first_pair(grid, panels, packed[last], cells[last - 1], cells[last])
+    and any at in 0..last {
+      is_best_to_give_up(packed[..last], at) and cells[..last - 1] == packed[..last].without(at)
+    }
+}
+
+// No free cell is skipped, except to mend a lone last portrait.
+pub spec fn wastes_no_room(grid: Grid, panels: [Panel], first_page: Int, cells: [Cell]) -> Bool {
+  is_packed(grid, panels, first_page, cells) or any packed: List<Cell> {
+    is_usable(grid, panels, first_page, packed)
+      and is_packed(grid, panels, first_page, packed)
+      and is_mended(grid, panels, packed, cells)
+  }
+}
+
+// There's no way to place as many portraits that ends on an earlier page.
+pub spec fn takes_fewest_pages(
+  grid: Grid,
+  panels: [Panel],
+  first_page: Int,
+  cells: [Cell],
+) -> Bool {
+  cells.size == 0 or every other: List<Cell> {
+    if other.size == cells.size and is_usable(grid, panels, first_page, other) {
+      cells[cells.size - 1].page <= other[other.size - 1].page
+    }
+  }
+}
+
 // Returns a cell for each of `count` portraits. They fill the free cells from the top of
 // `first_page`, except that an earlier row gives one up if the last would be alone.
 pub fn flow(grid: Grid, panels: [Panel], first_page: Positive, count: Size) -> Flow {
   claim result.cells.size == count
   claim is_usable(grid, panels, first_page, result.cells)
   claim ends_well(grid, panels, first_page, result.cells, result.lone)
+  claim wastes_no_room(grid, panels, first_page, result.cells)
+  claim takes_fewest_pages(grid, panels, first_page, result.cells)
 
   var cells = fill(grid, panels, first_page, count)
+  proof packed_takes_fewest_pages(grid, panels, first_page, cells)
   if count == 1 { return Flow { cells, lone: :only_student } }
   if count == 0 or cells[count - 2].shares_row(cells[count - 1]) {
     return Flow { cells, lone: none }
@@ -73,10 +152,12 @@ pub fn flow(grid: Grid, panels: [Panel], first_page: Positive, count: Size) -> F
     else return Flow { cells, lone: :no_room_for_two }
 
   // Students are matched to cells afterward, so everyone after the gap moves along by one.
+  spec packed = cells
   cells.truncate(count - 1)
   _ = cells.remove(cell_to_give_up(cells))
   cells.push(left)
   cells.push(right)
+  prove is_mended(grid, panels, packed, cells)
   Flow { cells, lone: none }
 }
 
@@ -100,12 +181,7 @@ fn fill(grid: Grid, panels: [Panel], first_page: Positive, count: Size) -> List<
 // in `start`'s own row, unless panels leave that only one cell.
 fn find_pair(grid: Grid, panels: [Panel], start: Cell) -> (Cell, Cell)? {
   claim match result {
-    some((left, right)) => is_free(grid, panels, left)
-      and is_free(grid, panels, right)
-      and left.page == start.page
-      and left.shares_row(right)
-      and not comes_before(left, start)
-      and comes_before(left, right)
+    some((left, right)) => is_first_pair(grid, panels, start, left, right)
     none => has_no_pair(grid, panels, start)
   }
 
@@ -130,7 +206,7 @@ fn find_pair(grid: Grid, panels: [Panel], start: Cell) -> (Cell, Cell)? {
 // that would still have two, if there is one, or else one that wouldn't be left empty.
 fn cell_to_give_up(cells: [Cell]) -> Size {
   require not cells.is_empty()
-  claim result < cells.size
+  claim result < cells.size and is_best_to_give_up(cells, result)
 
   for remaining in [2, 1] {
     for at in reverse remaining..cells.size {
@@ -139,4 +215,37 @@ fn cell_to_give_up(cells: [Cell]) -> Size {
   }
 
   cells.size - 1
+}
+
+proof fn packed_takes_fewest_pages(grid: Grid, panels: [Panel], first_page: Int, cells: [Cell]) {
+  require is_usable(grid, panels, first_page, cells), is_packed(grid, panels, first_page, cells)
+  claim takes_fewest_pages(grid, panels, first_page, cells)
+
+  if cells.size == 0 { return }
+  prove every other: List<Cell> {
+    if other.size == cells.size and is_usable(grid, panels, first_page, other) {
+      not comes_before(other[other.size - 1], cells[cells.size - 1])
+    }
+  } by {
+    packed_is_never_behind(grid, panels, first_page, cells, other, cells.size - 1)
+  }
+}
+
+// However else the portraits are placed, none of them gets an earlier cell.
+proof fn packed_is_never_behind(
+  grid: Grid,
+  panels: [Panel],
+  first_page: Int,
+  cells: [Cell],
+  other: [Cell],
+  at: Int,
+) {
+  require is_usable(grid, panels, first_page, cells), is_packed(grid, panels, first_page, cells)
+  require is_usable(grid, panels, first_page, other), 0 <= at < cells.size == other.size
+  claim not comes_before(other[at], cells[at])
+  decreases at
+
+  if at > 0 {
+    packed_is_never_behind(grid, panels, first_page, cells, other, at - 1)
+  }
 }

@@ -1,5 +1,5 @@
 // The pages of one class: who is in which cell, and where its panels are.
-import ./flow { LoneReason, ends_well, flow, is_usable }
+import ./flow { LoneReason, ends_well, flow, is_usable, takes_fewest_pages, wastes_no_room }
 import ./grid { Cell, Grid, Panel, Positive }
 import ./roster { Class, Student }
 
@@ -27,10 +27,13 @@ pub spec fn Section.shows(self, class: Class) -> Bool {
     }
 }
 
-// Each portrait has a free cell of its own, and the last isn't alone without a true reason.
+// Each portrait has a free cell of its own, the last isn't alone without a true reason, and no cell
+// or page is wasted.
 pub spec fn Section.flows_well(self, grid: Grid, book_panels: [Panel]) -> Bool {
   is_usable(grid, book_panels + @panels, @first_page, @cells())
     and ends_well(grid, book_panels + @panels, @first_page, @cells(), @lone)
+    and wastes_no_room(grid, book_panels + @panels, @first_page, @cells())
+    and takes_fewest_pages(grid, book_panels + @panels, @first_page, @cells())
 }
 
 pub spec fn Section.keeps_to_its_pages(self) -> Bool {
