@@ -1,6 +1,6 @@
 // Puts the classes one after another in a book, and pads it for the printer.
 import unicode
-import ./grid { Cell, Grid, Panel, Positive }
+import ./grid { Cell, Grid, Panel, Positive, is_free }
 import ./mistake { Mistake }
 import ./plan { Plan }
 import ./roster { Class }
@@ -25,7 +25,10 @@ pub fn lay_out(plan: Plan, classes: [Class], signature: Positive) -> Book {
     follows_plan(plan, in_book_order(plan, classes), result.sections)
   }
 
-  claim if succeeds { are_apart(result.sections) }
+  claim if succeeds {
+    are_apart(result.sections) and start_promptly(plan, result.sections)
+  }
+
   claim if succeeds {
     ends_on(result.last_used_page, result.panels, result.sections)
   }
@@ -53,6 +56,7 @@ pub fn lay_out(plan: Plan, classes: [Class], signature: Positive) -> Book {
   var sections = List<Section>()
   for at, class in ordered {
     invariant follows_plan(plan, ordered[..at], sections) and are_apart(sections)
+    invariant start_promptly(plan, sections)
 
     first_page = starting_page(plan, sections.last()?.last_page else 0)
     panels = panels_for(plan, class)
@@ -83,6 +87,27 @@ pub spec fn are_apart(sections: [Section]) -> Bool {
   every i in 0..sections.size {
     every j in i + 1..sections.size { sections[i].last_page < sections[j].first_page }
   }
+}
+
+// Each class starts on the first page that it may, after the class before it.
+pub spec fn start_promptly(plan: Plan, sections: [Section]) -> Bool {
+  every i in 0..sections.size {
+    is_first_start(plan, if i == 0 { 0 } else { sections[i - 1].last_page }, sections[i].first_page)
+  }
+}
+
+pub spec fn is_first_start(plan: Plan, last_used: Int, page: Int) -> Bool {
+  page > last_used
+    and (any cell: Cell { cell.page == page and may_start_at(plan, cell) })
+    and every cell: Cell {
+      not (last_used < cell.page < page and may_start_at(plan, cell))
+    }
+}
+
+// A class may start on a page where the book's panels leave it a cell. A spread's first page is
+// even.
+pub spec fn may_start_at(plan: Plan, cell: Cell) -> Bool {
+  is_free(plan.grid, plan.book_panels, cell) and (plan.start is :page or cell.page % 2 == 0)
 }
 
 // Nothing is after this page, and something is on it, unless the book is empty.
@@ -117,10 +142,14 @@ pub fn panels_for(plan: Plan, class: Class) -> List<Panel> {
 // the book's panels cover completely, such as a title page.
 fn starting_page(plan: Plan, last_used: Int) -> Positive {
   require last_used >= 0
-  claim result > last_used
+  claim is_first_start(plan, last_used, result)
 
   var page = last_used + 1
   loop {
+    invariant every cell: Cell {
+      not (last_used < cell.page < page and may_start_at(plan, cell))
+    }
+
     page = plan.grid.first_free(plan.book_panels, Cell { page, row: 1, column: 1 }).page
     if plan.start is :page or is_left_page(page) { return page }
     page += 1
