@@ -4,7 +4,7 @@ import ./grid { Cell, Grid, Panel, Positive, is_free }
 import ./mistake { Mistake }
 import ./plan { Plan }
 import ./roster { Class }
-import ./section { Section, lay_out_class, moved_to }
+import ./section { Section, are_moved, lay_out_class }
 
 // `panels` are the book's own, and each section has its class's.
 pub data Book {
@@ -37,6 +37,12 @@ pub fn lay_out(plan: Plan, classes: [Class], signature: Positive) -> Book {
     is_least_padded(result.page_count, result.last_used_page, signature)
   }
 
+  // No cell is under two panels. Those of different classes are on different pages.
+  claim if succeeds {
+    are_clear(result.panels, [])
+      and every section in result.sections { are_clear(section.panels, result.panels) }
+  }
+
   // Nobody is under any panel in the book, whoever's it is.
   claim if succeeds {
     every section in result.sections {
@@ -57,6 +63,7 @@ pub fn lay_out(plan: Plan, classes: [Class], signature: Positive) -> Book {
   for at, class in ordered {
     invariant follows_plan(plan, ordered[..at], sections) and are_apart(sections)
     invariant start_promptly(plan, sections)
+    invariant every section in sections { are_clear(section.panels, plan.book_panels) }
 
     first_page = starting_page(plan, sections.last()?.last_page else 0)
     panels = panels_for(plan, class)
@@ -78,7 +85,7 @@ pub spec fn follows_plan(plan: Plan, classes: [Class], sections: [Section]) -> B
       and sections[i].flows_well(plan.grid, plan.book_panels)
       and sections[i].keeps_to_its_pages()
       and sections[i].uses_its_last_page()
-      and sections[i].panels == moved_to(sections[i].first_page, panels_for(plan, classes[i]))
+      and are_moved(panels_for(plan, classes[i]), sections[i].first_page, sections[i].panels)
   }
 }
 
@@ -110,6 +117,14 @@ pub spec fn may_start_at(plan: Plan, cell: Cell) -> Bool {
   is_free(plan.grid, plan.book_panels, cell) and (plan.start is :page or cell.page % 2 == 0)
 }
 
+// None of `panels` overlaps another of them, or any of `others`.
+pub spec fn are_clear(panels: [Panel], others: [Panel]) -> Bool {
+  every i in 0..panels.size {
+    (every j in 0..i { not panels[j].overlaps(panels[i]) })
+      and every other in others { not other.overlaps(panels[i]) }
+  }
+}
+
 // Nothing is after this page, and something is on it, unless the book is empty.
 pub spec fn ends_on(page: Int, panels: [Panel], sections: [Section]) -> Bool {
   (every panel in panels { panel.page <= page })
@@ -134,6 +149,11 @@ pub fn in_book_order(plan: Plan, classes: [Class]) -> List<Class> {
 }
 
 pub fn panels_for(plan: Plan, class: Class) -> List<Panel> {
+  claim match plan.classes.get(unicode.name_key(class.name)) {
+    some(own) => result == plan.every_class_panels + own.panels
+    none => result == plan.every_class_panels
+  }
+
   own = plan.classes.get(unicode.name_key(class.name)) else return plan.every_class_panels
   plan.every_class_panels + own.panels
 }
@@ -171,6 +191,8 @@ fn check_classes_exist(plan: Plan, classes: [Class]) {
 
 // Checks `panels` against each other, and against those that were `checked` before.
 fn check_no_overlap(panels: [Panel], checked: [Panel]) {
+  claim succeeds == are_clear(panels, checked)
+
   for at, panel in panels {
     clash = checked.first_where(other => other.overlaps(panel))
       else panels[..at].first_where(other => other.overlaps(panel))

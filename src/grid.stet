@@ -19,14 +19,36 @@ pub fn Span.has(self, n: Int) -> Bool { @first <= n <= @last }
 fn Span.overlaps(self, other: Span) -> Bool { @first <= other.last and other.first <= @last }
 
 pub fn Panel.overlaps(self, other: Panel) -> Bool {
+  claim result == any cell: Cell { @covers(cell) and other.covers(cell) }
+
+  spec corner = Cell {
+    page: @page,
+    row: max(@rows.first, other.rows.first),
+    column: max(@columns.first, other.columns.first),
+  }
+
+  prove if @page == other.page and @rows.overlaps(other.rows) and @columns.overlaps(other.columns) {
+    @covers(corner) and other.covers(corner)
+  }
+
   @page == other.page and @rows.overlaps(other.rows) and @columns.overlaps(other.columns)
 }
 
+// The code and the other claims all rely on this one and the next, so each has a claim of its own.
 pub fn Panel.covers(self, cell: Cell) -> Bool {
+  claim result
+    == (cell.page == @page
+      and @rows.first <= cell.row <= @rows.last
+      and @columns.first <= cell.column <= @columns.last)
+
   @page == cell.page and @rows.has(cell.row) and @columns.has(cell.column)
 }
 
-pub fn Cell.shares_row(self, other: Cell) -> Bool { @page == other.page and @row == other.row }
+pub fn Cell.shares_row(self, other: Cell) -> Bool {
+  claim result == (other == Cell { ..self, column: other.column })
+
+  @page == other.page and @row == other.row
+}
 
 // Reading order: left to right, then top to bottom, then page by page.
 pub spec fn comes_before(a: Cell, b: Cell) -> Bool {

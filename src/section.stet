@@ -48,6 +48,14 @@ pub spec fn Section.uses_its_last_page(self) -> Bool {
     or any panel in @panels { panel.page == @last_page }
 }
 
+// `placed` is `planned`, with the page that those call 1 at `first_page` of the book.
+pub spec fn are_moved(planned: [Panel], first_page: Int, placed: [Panel]) -> Bool {
+  placed.size == planned.size and every i in 0..placed.size {
+    placed[i].page - first_page == planned[i].page - 1
+      and Panel { ..placed[i], page: planned[i].page } == planned[i]
+  }
+}
+
 // The pages of `class_panels` count from the class's first page, as they do in the plan.
 pub fn lay_out_class(
   class: Class,
@@ -56,7 +64,7 @@ pub fn lay_out_class(
   book_panels: [Panel],
   class_panels: [Panel],
 ) -> Section {
-  claim result.first_page == first_page and result.panels == moved_to(first_page, class_panels)
+  claim result.first_page == first_page and are_moved(class_panels, first_page, result.panels)
   claim result.shows(class)
   claim result.flows_well(grid, book_panels)
   claim result.keeps_to_its_pages() and result.uses_its_last_page()
@@ -72,6 +80,6 @@ pub fn lay_out_class(
   Section { class_name: class.name, first_page, last_page, panels, portraits, lone: flowed.lone }
 }
 
-pub fn moved_to(first_page: Positive, panels: [Panel]) -> List<Panel> {
+fn moved_to(first_page: Positive, panels: [Panel]) -> List<Panel> {
   panels.map(panel => Panel { ..panel, page: first_page - 1 + panel.page })
 }
