@@ -7,13 +7,17 @@ import ./roster { Class }
 import ./section { Section, are_moved, lay_out_class }
 
 // `panels` are the book's own, and each section has its class's.
-pub data Book {
-  grid: Grid,
-  panels: List<Panel>,
-  sections: List<Section>,
-  last_used_page: Int,
-  page_count: Int,  // This includes the padding.
+pub type Book {
+  pub readonly grid: Grid,
+  pub readonly panels: List<Panel>,
+  pub readonly sections: List<Section>,
+  pub readonly last_used_page: Int,
+  pub readonly page_count: Int,  // This includes the padding.
 }
+  // Everything is on one of its pages, and in order, so that a page's part can be looked up.
+  claim are_apart(@sections)
+  claim every section in @sections { section.keeps_to_its_pages() and section.is_in_page_order() }
+  claim ends_on(@last_used_page, @panels, @sections) and 0 <= @last_used_page <= @page_count
 
 // Fails if the plan doesn't fit the roster, or if two of its panels land on the same cell.
 pub fn lay_out(plan: Plan, classes: [Class], signature: Positive) -> Book {
@@ -25,13 +29,7 @@ pub fn lay_out(plan: Plan, classes: [Class], signature: Positive) -> Book {
     follows_plan(plan, in_book_order(plan, classes), result.sections)
   }
 
-  claim if succeeds {
-    are_apart(result.sections) and start_promptly(plan, result.sections)
-  }
-
-  claim if succeeds {
-    ends_on(result.last_used_page, result.panels, result.sections)
-  }
+  claim if succeeds { start_promptly(plan, result.sections) }
 
   claim if succeeds {
     is_least_padded(result.page_count, result.last_used_page, signature)
@@ -84,6 +82,7 @@ pub spec fn follows_plan(plan: Plan, classes: [Class], sections: [Section]) -> B
     sections[i].shows(classes[i])
       and sections[i].flows_well(plan.grid, plan.book_panels)
       and sections[i].keeps_to_its_pages()
+      and sections[i].is_in_page_order()
       and sections[i].uses_its_last_page()
       and are_moved(panels_for(plan, classes[i]), sections[i].first_page, sections[i].panels)
   }

@@ -50,7 +50,7 @@ fn entries(page: Page) -> List<Entry> {
     class: placed.class_name,
     last_row: placed.panel.rows.last,
     last_column: placed.panel.columns.last,
-    label: placed.panel.label,
+    label: placed.label(),
   })
 
   portraits = page.portraits.map(portrait => Entry {

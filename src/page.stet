@@ -1,10 +1,17 @@
 // One page of a finished book, as the outputs show it.
 import ./book { Book }
 import ./grid { Panel, Positive }
-import ./section { Portrait }
+import ./lemmas
+import ./section { Portrait, Section }
 
 // `class_name` is none for a panel of the book.
 pub data PagePanel { panel: Panel, class_name: Text? }
+
+// The label as it's printed.
+pub fn PagePanel.label(self) -> Text {
+  name = @class_name else return @panel.label
+  @panel.label.replace(`{class}`, name)
+}
 
 pub data Page {
   number: Positive,
@@ -16,28 +23,116 @@ pub data Page {
 
 pub fn Page.is_blank(self) -> Bool { @panels.is_empty() and @portraits.is_empty() }
 
+pub spec data PagePortrait { portrait: Portrait, class_name: Text? }
+
+pub spec fn section_portraits(section: Section) -> [PagePortrait] {
+  section.portraits.map(portrait => PagePortrait { portrait, class_name: section.class_name })
+}
+
+pub spec fn section_panels(section: Section) -> [PagePanel] {
+  section.panels.map(panel => PagePanel { panel, class_name: section.class_name })
+}
+
+pub spec fn book_panels(book: Book) -> [PagePanel] {
+  book.panels.map(panel => PagePanel { panel, class_name: none })
+}
+
+pub spec fn all_portraits(book: Book) -> [PagePortrait] {
+  book.sections.flat_map(section => section_portraits(section))
+}
+
+pub spec fn all_panels(book: Book) -> [PagePanel] {
+  book_panels(book) + book.sections.flat_map(section => section_panels(section))
+}
+
+pub spec fn portraits_on(book: Book, number: Int) -> [PagePortrait] {
+  all_portraits(book).filter(placed => placed.portrait.cell.page == number)
+}
+
+pub spec fn panels_on(book: Book, number: Int) -> [PagePanel] {
+  all_panels(book).filter(placed => placed.panel.page == number)
+}
+
+// It has all that the book puts on the page with its number, and nothing else.
+pub spec fn Page.is_from(self, book: Book) -> Bool {
+  @is_padding == (@number > book.last_used_page)
+    and @panels == panels_on(book, @number)
+    and @portraits.map(portrait => PagePortrait { portrait, class_name: @class_name })
+      == portraits_on(book, @number)
+}
+
 pub fn page_of(book: Book, number: Positive) -> Page {
+  claim result.number == number and result.is_from(book)
+
   var page = Page { number, is_padding: number > book.last_used_page }
-  for panel in book.panels {
-    if panel.page == number { page.panels.push(PagePanel { panel, class_name: none }) }
-  }
+  page.panels = panels_of(book.panels, none, number)
 
   at = book.sections.partition_point(section => section.last_page < number)
+  proof only_one_section_reaches(book, number, at)
   if book.sections.get(at) is some(section) and section.first_page <= number {
     page.class_name = section.class_name
-    for panel in section.panels {
-      if panel.page != number { continue }
-      label = panel.label.replace(`{class}`, section.class_name)
-      page.panels.push(PagePanel {
-        panel: Panel { ..panel, label },
-        class_name: section.class_name,
-      })
-    }
-
-    from = section.portraits.partition_point(portrait => portrait.cell.page < number)
-    to = section.portraits.partition_point(portrait => portrait.cell.page <= number)
-    page.portraits = copy section.portraits[from..to]
+    page.panels.append(panels_of(section.panels, section.class_name, number))
+    page.portraits = portraits_of(section, number)
   }
 
   page
+}
+
+fn panels_of(panels: [Panel], class_name: Text?, number: Int) -> List<PagePanel> {
+  claim result == panels
+    .map(panel => PagePanel { panel, class_name })
+    .filter(placed => placed.panel.page == number)
+
+  panels.filter(panel => panel.page == number).map(panel => PagePanel { panel, class_name })
+}
+
+fn portraits_of(section: Section, number: Int) -> List<Portrait> {
+  proved require section.is_in_page_order()
+  claim result.map(portrait => PagePortrait { portrait, class_name: section.class_name })
+    == section_portraits(section).filter(placed => placed.portrait.cell.page == number)
+
+  from = section.portraits.partition_point(portrait => portrait.cell.page < number)
+  to = section.portraits.partition_point(portrait => portrait.cell.page <= number)
+  proof lemmas.filter_is_slice(
+    section_portraits(section),
+    placed => placed.portrait.cell.page == number,
+    from,
+    to,
+  )
+  copy section.portraits[from..to]
+}
+
+// A page has nothing of any section but the first one that doesn't end before it.
+proof fn only_one_section_reaches(book: Book, number: Int, at: Int) {
+  require 0 <= at <= book.sections.size
+  require every i in 0..book.sections.size { (book.sections[i].last_page < number) == (i < at) }
+
+  spec own_panels = book_panels(book).filter(placed => placed.panel.page == number)
+  claim if book.sections.get(at) is some(section) and section.first_page <= number {
+    portraits_on(book, number)
+        == section_portraits(section).filter(placed => placed.portrait.cell.page == number)
+      and panels_on(book, number)
+        == own_panels + section_panels(section).filter(placed => placed.panel.page == number)
+  } else {
+    portraits_on(book, number).size == 0 and panels_on(book, number) == own_panels
+  }
+
+  owner = if book.sections.get(at) is some(section) and section.first_page <= number {
+    at
+  } else {
+    -1
+  }
+
+  lemmas.filter_one_piece(
+    book.sections,
+    section => section_portraits(section),
+    placed => placed.portrait.cell.page == number,
+    owner,
+  )
+  lemmas.filter_one_piece(
+    book.sections,
+    section => section_panels(section),
+    placed => placed.panel.page == number,
+    owner,
+  )
 }

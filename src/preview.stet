@@ -2,8 +2,8 @@
 import printf
 import unicode
 import ./book { Book }
-import ./grid { Cell, Grid, Panel, Positive }
-import ./page { Page, page_of }
+import ./grid { Cell, Grid, Positive }
+import ./page { Page, PagePanel, page_of }
 
 const cell_width = 12
 const lines_per_row = 3  // The surname, the given name and a gap.
@@ -43,7 +43,7 @@ fn draw_page(grid: Grid, page: Page) -> List<Text> {
     while column <= grid.columns {
       cell = Cell { page: page.number, row: line / lines_per_row + 1, column }
       if page.panels.first_where(placed => placed.panel.covers(cell)) is some(placed) {
-        pieces.push(draw_panel(placed.panel, line))
+        pieces.push(draw_panel(placed, line))
         column = placed.panel.columns.last + 1
       } else {
         mark = if line % lines_per_row == 0 and not page.is_blank() { "·" } else { "" }
@@ -67,13 +67,14 @@ fn title(page: Page) -> Text {
 }
 
 // Returns the panel's part of one line of its page, counting lines from 0.
-fn draw_panel(panel: Panel, line: Int) -> Text {
+fn draw_panel(placed: PagePanel, line: Int) -> Text {
+  panel = placed.panel
   width = width_of(panel.columns.last - panel.columns.first + 1)
   top = (panel.rows.first - 1) * lines_per_row
   gap_below = panel.rows.last * lines_per_row - 1
   if line == gap_below { return " ".repeat(width) }
   if line != (top + gap_below - 1) / 2 or panel.label.is_empty() { return "░".repeat(width) }
-  unicode.center(" {shorten(panel.label, width - 2)} ", width, '░')
+  unicode.center(" {shorten(placed.label(), width - 2)} ", width, '░')
 }
 
 // A name comes from a file, so it mustn't be able to send commands to the terminal.

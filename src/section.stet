@@ -42,6 +42,12 @@ pub spec fn Section.keeps_to_its_pages(self) -> Bool {
     and every panel in @panels { @first_page <= panel.page <= @last_page }
 }
 
+pub spec fn Section.is_in_page_order(self) -> Bool {
+  every i in 0..@portraits.size {
+    every j in i..@portraits.size { @portraits[i].cell.page <= @portraits[j].cell.page }
+  }
+}
+
 pub spec fn Section.uses_its_last_page(self) -> Bool {
   @portraits.size == 0
     or (any portrait in @portraits { portrait.cell.page == @last_page })
@@ -68,6 +74,7 @@ pub fn lay_out_class(
   claim result.shows(class)
   claim result.flows_well(grid, book_panels)
   claim result.keeps_to_its_pages() and result.uses_its_last_page()
+  claim result.is_in_page_order()
 
   panels = moved_to(first_page, class_panels)
   students = class.students.sorted_by(student => student.sort_key)
