@@ -61,6 +61,26 @@ pub spec fn Page.is_from(self, book: Book) -> Bool {
       == portraits_on(book, @number)
 }
 
+// Between them, the book's pages have each of its portraits and panels exactly once.
+pub proof fn pages_have_everything_once(book: Book) {
+  spec numbers = range_list(1, book.page_count + 1)
+  claim is_permutation(numbers.flat_map(number => portraits_on(book, number)), all_portraits(book))
+  claim is_permutation(numbers.flat_map(number => panels_on(book, number)), all_panels(book))
+
+  lemmas.groups_are_permutation(
+    all_portraits(book),
+    placed => placed.portrait.cell.page,
+    number => portraits_on(book, number),
+    book.page_count,
+  )
+  lemmas.groups_are_permutation(
+    all_panels(book),
+    placed => placed.panel.page,
+    number => panels_on(book, number),
+    book.page_count,
+  )
+}
+
 pub fn page_of(book: Book, number: Positive) -> Page {
   claim result.number == number and result.is_from(book)
 
