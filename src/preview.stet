@@ -10,10 +10,21 @@ const lines_per_row = 3  // The surname, the given name and a gap.
 
 // Passes the text to `add` a spread at a time.
 pub fn write_preview<E>(book: Book, add: fn(Str) fails E) {
+  // Each page is drawn once, and in order.
+  claim before draw_page(grid, page) {
+    grid == book.grid and page.number == draw_page.calls.size + 1 and page.is_from(book)
+  }
+
+  claim if succeeds { draw_page.calls.size == book.page_count }
+
   // The first spread has no left page, and the last may have no right one.
   for left in 0..=book.page_count by 2 {
+    invariant draw_page.calls.size == max(left - 1, 0)
+
     var pages = List<List<Text>>()
     for number in left..=min(left + 1, book.page_count) {
+      invariant draw_page.calls.size == max(number - 1, 0)
+
       if number > 0 { pages.push(draw_page(book.grid, page_of(book, number))) }
     }
 
