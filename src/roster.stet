@@ -33,6 +33,9 @@ pub data Class { name: Text, students: List<Student> }
 // The classes are in the order in which the file first names them.
 pub data Roster { classes: List<Class>, warnings: List<Mistake> }
 
+// What one row of the file says. `class_key` is the same for all spellings of a class's name.
+data Enrollment { class_name: Text, class_key: Text, student: Student }
+
 table Column | title: Str   | is_required: Bool {
   class      | "class"      | true
   surname    | "surname"    | true
@@ -41,19 +44,53 @@ table Column | title: Str   | is_required: Bool {
 }
 
 pub fn parse(text: Str) -> Roster {
-  read_rows(text) catch csv.ParseError(e) {
+  (enrollments, warnings) = read_rows(text) catch csv.ParseError(e) {
     fail Mistake { line: e.line, message: "{e.kind.message()}" }
   }
+
+  if enrollments.is_empty() {
+    fail Mistake { line: none, message: "there are no students" }
+  }
+
+  Roster { classes: gather(enrollments).values(), warnings }
 }
 
-fn read_rows(text: Str) -> Roster {
+// Each class has just the students who are enrolled in it, in order, and is named as the first
+// says.
+spec fn are_gathered(enrollments: [Enrollment], classes: Map<Text, Class>) -> Bool {
+  (every enrollment in enrollments { classes.has(enrollment.class_key) })
+    and every key, class in classes {
+      own = enrollments.filter(enrollment => enrollment.class_key == key)
+      own.size > 0
+        and class.name == own[0].class_name
+        and class.students == own.map(enrollment => enrollment.student)
+    }
+}
+
+fn gather(take enrollments: List<Enrollment>) -> Map<Text, Class> {
+  claim are_gathered(old enrollments, result)
+
+  var classes = Map<Text, Class>()
+  for done, enrollment in take enrollments {
+    invariant are_gathered((old enrollments)[..done], classes)
+
+    Enrollment { class_name, class_key, student } = take enrollment
+    edit class = classes.get_or_insert(class_key, Class { name: class_name, students: [] })
+    class.students.push(student)
+  }
+
+  classes
+}
+
+// Returns the warnings too.
+fn read_rows(text: Str) -> (List<Enrollment>, List<Mistake>) {
   separator = csv.guess_separator(text)
   leniency = csv.Leniency { trim_around_quotes: true, allow_lone_cr: true }
   repaired = csv.repair(text, separator, leniency)
   var reader = csv.reader(repaired, separator)
   headings = read_headings(edit reader)
 
-  var classes = Map<Text, Class>(), warnings = List<Mistake>()
+  var enrollments = List<Enrollment>(), warnings = List<Mistake>()
   var id_lines = Map<Text, Int>(), namesakes = Map<(Text, Text, Text), (Int, Text)>()
   while reader.next() {
     if reader.row.all(cell => unicode.trim(cell).is_empty()) { continue }
@@ -75,15 +112,10 @@ fn read_rows(text: Str) -> Roster {
     }
 
     namesakes[name] = (line, student.id)
-    edit class = classes.get_or_insert(class_key, Class { name: class_name, students: [] })
-    class.students.push(student)
+    enrollments.push(Enrollment { class_name, class_key, student })
   }
 
-  if classes.is_empty() {
-    fail Mistake { line: none, message: "there are no students" }
-  }
-
-  Roster { classes: classes.values(), warnings }
+  (enrollments, warnings)
 }
 
 // Returns what each column of the file holds, or none if it's of no use here.
