@@ -44,7 +44,23 @@ table Column | title: Str   | is_required: Bool {
 }
 
 pub fn parse(text: Str) -> Roster {
-  (enrollments, warnings) = read_rows(text) catch csv.ParseError(e) {
+  separator = csv.guess_separator(text)
+  leniency = csv.Leniency { trim_around_quotes: true, allow_lone_cr: true }
+  parse_strict(csv.repair(text, separator, leniency), separator)
+}
+
+fn parse_strict(text: Str, separator: csv.Separator) -> Roster {
+  // Each row that isn't blank becomes one student, of the class that it names.
+  claim if succeeds {
+    any sheet: Sheet, enrollments: List<Enrollment>, classes: Map<Text, Class> {
+      sheet.is_all_of(text, separator)
+        and sheet.is_read_as(enrollments)
+        and are_gathered(enrollments, classes)
+        and result.classes == classes.values()
+    }
+  }
+
+  (enrollments, warnings) = read_rows(text, separator) catch csv.ParseError(e) {
     fail Mistake { line: e.line, message: "{e.kind.message()}" }
   }
 
@@ -70,9 +86,13 @@ spec fn are_gathered(enrollments: [Enrollment], classes: Map<Text, Class>) -> Bo
 fn gather(take enrollments: List<Enrollment>) -> Map<Text, Class> {
   claim are_gathered(old enrollments, result)
 
+  // Nobody is lost.
+  claim result.values().sum(class => class.students.size) == (old enrollments).size
+
   var classes = Map<Text, Class>()
   for done, enrollment in take enrollments {
     invariant are_gathered((old enrollments)[..done], classes)
+    invariant classes.values().sum(class => class.students.size) == done
 
     Enrollment { class_name, class_key, student } = take enrollment
     edit class = classes.get_or_insert(class_key, Class { name: class_name, students: [] })
@@ -82,20 +102,80 @@ fn gather(take enrollments: List<Enrollment>) -> Map<Text, Class> {
   classes
 }
 
+// A file's rows, for the claims alone.
+data Row { cells: List<Text> }
+spec data Sheet { header: Row, rows: List<Row> }
+
+spec fn Sheet.cells(self) -> [List<Text>] { [@header.cells] + @rows.map(row => row.cells) }
+
+// It has all the rows that the text has, by the CSV library's definition of the format.
+spec fn Sheet.is_all_of(self, text: Str, separator: u8) -> Bool {
+  csv.has_same_cells(@cells(), csv.table_of(csv.without_bom(text, true), separator))
+}
+
+// There's one enrollment for each row that isn't blank, and it says the same.
+spec fn Sheet.is_read_as(self, enrollments: [Enrollment]) -> Bool {
+  filled = @rows.filter(row => not is_blank(row.cells))
+  enrollments.size == filled.size
+    and every i in 0..filled.size { enrollments[i].is_read_from(@header, filled[i]) }
+}
+
+spec fn Enrollment.is_read_from(self, header: Row, row: Row) -> Bool {
+  opaque
+  is_under(header, row, :class, @class_name)
+    and is_under(header, row, :surname, @student.surname)
+    and is_under(header, row, :given_name, @student.given_name)
+    and is_under(header, row, :id, @student.id)
+    and @class_key == unicode.name_key(@class_name)
+}
+
+// `value` is what the row has under that column's heading, or empty if there's no such heading.
+spec fn is_under(header: Row, row: Row, column: Column, value: Text) -> Bool {
+  if row.cells.size != header.cells.size { return false }
+  if every heading in header.cells { column_of(heading) != column } { return value == "" }
+  any at in 0..header.cells.size {
+    column_of(header.cells[at]) == column and value == tidy(row.cells[at])
+  }
+}
+
+spec fn are_headings(header: Row, headings: [Column?]) -> Bool {
+  headings.size == header.cells.size
+    and every at in 0..headings.size { headings[at] == column_of(header.cells[at]) }
+}
+
+fn is_blank(row: [Text]) -> Bool {
+  claim result == every cell in row { unicode.trim(cell) == "" }
+
+  row.all(cell => unicode.trim(cell).is_empty())
+}
+
 // Returns the warnings too.
-fn read_rows(text: Str) -> (List<Enrollment>, List<Mistake>) {
-  separator = csv.guess_separator(text)
-  leniency = csv.Leniency { trim_around_quotes: true, allow_lone_cr: true }
-  repaired = csv.repair(text, separator, leniency)
-  var reader = csv.reader(repaired, separator)
+fn read_rows(text: Str, separator: csv.Separator) -> (List<Enrollment>, List<Mistake>) {
+  claim if succeeds {
+    any sheet: Sheet {
+      sheet.is_all_of(text, separator) and sheet.is_read_as(result.0)
+    }
+  }
+
+  var reader = csv.reader(text, separator)
+  spec whole = csv.table_of(reader.remaining(), separator)
   headings = read_headings(edit reader)
+  spec var sheet = Sheet { header: Row { cells: reader.row }, rows: [] }
 
   var enrollments = List<Enrollment>(), warnings = List<Mistake>()
   var id_lines = Map<Text, Int>(), namesakes = Map<(Text, Text, Text), (Int, Text)>()
   while reader.next() {
-    if reader.row.all(cell => unicode.trim(cell).is_empty()) { continue }
+    invariant reader.separator_byte() == separator and not reader.is_exact()
+    invariant sheet.rows.size < whole.size
+      and csv.has_same_cells(sheet.cells(), whole[..sheet.rows.size + 1])
+    invariant whole[sheet.rows.size + 1..] == csv.table_of(reader.remaining(), separator)
+    invariant are_headings(sheet.header, headings) and sheet.is_read_as(enrollments)
+
+    spec sheet = Sheet { ..sheet, rows: sheet.rows + [Row { cells: reader.row }] }
+    if is_blank(reader.row) { continue }
     line = reader.line
-    (class_name, student) = read_student(headings, reader.row, line)
+    enrollment = read_enrollment(headings, reader.row, line)
+    student = enrollment.student
     if not student.id.is_empty() {
       if id_lines.get(student.id) is some(earlier) {
         fail Mistake { line, message: "the id {student.id} is also on line {earlier}" }
@@ -104,15 +184,18 @@ fn read_rows(text: Str) -> (List<Enrollment>, List<Mistake>) {
       id_lines[student.id] = line
     }
 
-    class_key = unicode.name_key(class_name)
-    name = (class_key, unicode.name_key(student.surname), unicode.name_key(student.given_name))
+    name = (
+      enrollment.class_key,
+      unicode.name_key(student.surname),
+      unicode.name_key(student.given_name),
+    )
     if namesakes.get(name) is some((earlier, id)) and (id.is_empty() or student.id.is_empty()) {
       message = "{student.full_name()} is also on line {earlier}, and both get a cell"
       warnings.push(Mistake { line, message })
     }
 
     namesakes[name] = (line, student.id)
-    enrollments.push(Enrollment { class_name, class_key, student })
+    enrollments.push(enrollment)
   }
 
   (enrollments, warnings)
@@ -122,7 +205,7 @@ fn read_rows(text: Str) -> (List<Enrollment>, List<Mistake>) {
 fn read_headings(edit reader: csv.Reader) -> List<Column?> {
   if not reader.next() { fail Mistake { line: none, message: "the file is empty" } }
   line = reader.line
-  headings = reader.row.map(heading => column_for(tidy(heading.replace("_", " ")).lower_ascii()))
+  headings = reader.row.map(heading => column_of(heading))
   for column in Column.all {
     count = headings.count(heading => heading == column)
     if count > 1 {
@@ -137,6 +220,8 @@ fn read_headings(edit reader: csv.Reader) -> List<Column?> {
   headings
 }
 
+fn column_of(heading: Str) -> Column? { column_for(tidy(heading.replace("_", " ")).lower_ascii()) }
+
 table column_for(heading: Str) -> Column? {
   "class"                                   => :class
   "surname" or "last name" or "family name" => :surname
@@ -145,8 +230,13 @@ table column_for(heading: Str) -> Column? {
   else                                      => none
 }
 
-// Returns the name of the student's class too.
-fn read_student(headings: [Column?], row: [Text], line: Int) -> (Text, Student) {
+fn read_enrollment(headings: [Column?], row: [Text], line: Int) -> Enrollment {
+  claim if succeeds {
+    every header: Row {
+      if are_headings(header, headings) { result.is_read_from(header, Row { cells: row }) }
+    }
+  }
+
   // A stray comma would otherwise shift a name into the wrong column.
   if row.size != headings.size {
     message = "expected {headings.size} cells, one for each heading, but found {row.size}"
@@ -164,7 +254,8 @@ fn read_student(headings: [Column?], row: [Text], line: Int) -> (Text, Student) 
     cell(headings, row, :given_name),
     cell(headings, row, :id),
   )
-  (cell(headings, row, :class), student)
+  class_name = cell(headings, row, :class)
+  Enrollment { class_name, class_key: unicode.name_key(class_name), student }
 }
 
 // It's empty if the file has no such column.
