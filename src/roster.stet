@@ -44,9 +44,24 @@ table Column | title: Str   | is_required: Bool {
 }
 
 pub fn parse(text: Str) -> Roster {
-  separator = csv.guess_separator(text)
-  leniency = csv.Leniency { trim_around_quotes: true, allow_lone_cr: true }
-  parse_strict(csv.repair(text, separator, leniency), separator)
+  // Commas in the names can mislead the guess, so the headings have the last word.
+  guess = csv.guess_separator(text)
+  for separator in [guess, ',', ';', '\t', '|'] {
+    strict = repair(text, separator)
+    if has_required_headings(strict, separator) { return parse_strict(strict, separator) }
+  }
+
+  parse_strict(repair(text, guess), guess)  // This says what's wrong with them.
+}
+
+fn repair(text: Str, separator: csv.Separator) -> Text {
+  csv.repair(text, separator, csv.Leniency { trim_around_quotes: true, allow_lone_cr: true })
+}
+
+fn has_required_headings(text: Str, separator: csv.Separator) -> Bool {
+  var reader = csv.reader(text, separator)
+  _ = read_headings(edit reader) catch _ { return false }
+  true
 }
 
 fn parse_strict(text: Str, separator: csv.Separator) -> Roster {

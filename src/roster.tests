@@ -1,3 +1,5 @@
+import random
+
 fn mistake_in(text: Str) -> (Int?, Text) {
   _ = parse(text) catch e { return (e.line, e.message) }
   panic("the roster was accepted")
@@ -20,6 +22,12 @@ test "a spreadsheet's export is read as it is" {
     "class, surname, first name\n3A, \"Lee, Jr.\", Bo Jo\n",
   )
   expect parse(text).classes == [Class { name: "3A", students: [Student("Lee, Jr.", "Bo Jo")] }]
+}
+
+test "commas in the names aren't taken for the separator" {
+  row = "Lee, Jr.\t\t3A\t\"Two\r\nlines\"\tLee, Jr."
+  expect parse("First name\tID\tClass\tNotes\tSurname\n{row}\n{row}").classes
+    == [Class { name: "3A", students: List.filled(2, Student("Lee, Jr.", "Lee, Jr.")) }]
 }
 
 test "namesakes in a class are both kept, with a warning unless ids tell them apart" {
@@ -46,4 +54,67 @@ test "the headings and at least one student are needed" {
   expect mistake_in("class,surname,last name\nA,Wu,Ng\n")
     == (some(1), "two columns give the surname")
   expect mistake_in("class,surname\n") == (none, "there are no students")
+}
+
+// Each spelling's first letter says which class it is.
+table ClassSpelling | text: Str {
+  ash               | "Ash 1"
+  ash_shouted       | "ASH  1"
+  elm               | "Elm"
+  elm_spaced        | " elm "
+}
+
+// Those with a separator, a quote or a line break have to be quoted.
+table Name   | typed: Str      | tidied: Str {
+  plain      | "Wu"            | "Wu"
+  spaced     | " de  la Cruz " | "de la Cruz"
+  comma      | "Lee, Jr."      | "Lee, Jr."
+  separators | "a;b|c\td"      | "a;b|c d"
+  quoted     | "\"Bo\" Ng"     | "\"Bo\" Ng"
+  broken     | "Ávila\r\nRuiz" | "Ávila Ruiz"
+}
+
+data Typed { class: ClassSpelling, surname: Name, given_name: Name?, note: Name, has_id: Bool }
+
+// A row that's none is blank.
+test "each row is one student, however a spreadsheet writes it" (rows: List<Typed?>, seed: u64) {
+  var rng = random.new(seed), order: List<Int> = [0, 1, 2, 3, 4]
+  rng.shuffle(edit order)
+  separator = [",", ";", "\t", "|"][rng.below(4)]
+  line_ending = ["\n", "\r\n", "\r"][rng.below(3)]
+
+  var sheet: List<List<Text>> = [["Class", "Surname", "First name", "Notes", "ID"]]
+  var expected = Map<u8, Class>()
+  for number, typed in rows {
+    some(row) = typed else {
+      sheet.push(["", " ", "", "", ""])
+      continue
+    }
+
+    id = if row.has_id { "{number}" } else { "" }
+    sheet.push([
+      row.class.text,
+      row.surname.typed,
+      row.given_name?.typed else "",
+      row.note.typed,
+      id,
+    ])
+    name = row.class.text.words().list().join(" ")
+    edit class = expected.get_or_insert(name[0].lower_ascii(), Class { name, students: [] })
+    class.students.push(Student(row.surname.tidied, row.given_name?.tidied else "", id))
+  }
+
+  lines = sheet.map(cells => order.map(at => quoted(cells[at], separator)).join(separator))
+  text = lines.join(line_ending)
+  if expected.is_empty() {
+    expect mistake_in(text) == (none, "there are no students")
+  } else {
+    expect parse(text).classes == expected.values()
+  }
+}
+
+// As a spreadsheet does, it only quotes a cell where it has to.
+fn quoted(cell: Str, separator: Str) -> Text {
+  if not [separator, "\"", "\n"].any(special => cell.contains(special)) { return cell }
+  "\"{cell.replace("\"", "\"\"")}\""
 }
