@@ -18,6 +18,19 @@ for classes in 4000 1; do
   test "$(cut -d, -f1,4,5 portraits | sort -u | wc -l)" -eq 100000
   test $(($(tail -n 1 layout.csv | cut -d, -f1) % 16)) -eq 0
 
+  # Each is in their own class, in surname order, and clear of the panels on its first page.
+  LC_ALL=C awk -F, -v classes="$classes" '
+    $3 == "panel" { panels++; first_page = $1 }
+    $3 == "portrait" {
+      if ($6 != "C" $9 % classes) wrong = "in the wrong class"
+      if ($6 == class && $7 < surname) wrong = "out of order"
+      if ($1 == first_page && ($4 == 1 || ($4 <= 3 && $5 <= 2))) wrong = "under a panel"
+      if (wrong) { print wrong ": " $0; exit }
+      class = $6; surname = $7
+    }
+    END { exit wrong || panels != 2 * classes }
+  ' layout.csv
+
   "$PROGRAM" roster.csv plan.txt --signature 16 --preview > preview.txt
   test "$(grep -o 'Núñez' preview.txt | wc -l)" -eq 100000
 done
