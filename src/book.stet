@@ -141,6 +141,15 @@ pub spec fn is_least_padded(page_count: Int, used: Int, signature: Positive) -> 
 // The classes that the plan names come first, in its order, and the rest keep the roster's.
 pub fn in_book_order(plan: Plan, classes: [Class]) -> List<Class> {
   claim is_permutation(result, classes)
+  claim every i in 0..result.size {
+    every j in i + 1..result.size {
+      if plan.classes.get(unicode.name_key(result[j].name)) is some(later)
+          and later.line < Int.max_value() {
+        plan.classes.get(unicode.name_key(result[i].name)) is some(earlier)
+          and earlier.line <= later.line
+      }
+    }
+  }
 
   classes.sorted_by(class => {
     plan.classes.get(unicode.name_key(class.name))?.line else Int.max_value()
