@@ -13,6 +13,7 @@
 3. Nobody is under a panel, or off the page.
 4. No class ends with one portrait alone in its last row, unless that can't be helped, and then the tool says so.
 5. The book is a whole number of signatures, with the fewest blank pages added.
+6. No room is wasted. A class starts on the first page that it may, and skips a free cell only to keep rule 4.
 
 ## Other rules
 - The row that gives up a portrait is the nearest that would still have two, else the nearest that would still have one, else the nearest. Short rows stay at the left.
@@ -25,6 +26,6 @@
 - Two students of a class with the same name both get a cell. There's a warning, with exit code 0, unless both have ids.
 - A roster's cells may be separated by commas, semicolons, tabs or bars. The one that makes sense of its headings is used.
 - A surname sorts as it's written, so de la Cruz goes under D, and Mc isn't Mac. Other scripts come after Latin, in Unicode's order.
-- In the CSV, a cell that a spreadsheet would run as a formula begins with an apostrophe.
+- In the CSV, a cell that a spreadsheet would run as a formula, or change as it would the id 007 or the class 3-4, begins with an apostrophe.
 - The preview shortens a name to 12 columns, and a label or a page's title to fit. The CSV never does.
 - A number in the plan, or a signature, has to fit in 32 bits.

@@ -54,3 +54,8 @@ test "a name can't break a row, or run as a formula in a spreadsheet" {
   expect csv.rows(listing, ',')[0]
     == ["1", "right", "portrait", "1", "1", "A", "Lee, Jr.", "'=1+1", "", "", "", ""]
 }
+
+test "a spreadsheet won't drop an id's zeros, or take a class for a date" {
+  listing = listing_of("class,surname,id\n3-4,Wu,007", "rows 1\ncolumns 1")
+  expect csv.rows(listing, ',')[0][5..9] == ["'3-4", "Wu", "", "'007"]
+}

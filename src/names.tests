@@ -7,6 +7,7 @@ test "case and accents don't count, however they were typed" {
 test "letters with strokes and joined letters are spelled plainly" {
   expect sort_key("Łukasz Søndergård Đặng") == "lukasz sondergard dang"
   expect sort_key("Ægir Weiß Þórðarson Lebœuf") == "aegir weiss thordarson leboeuf"
+  expect sort_key("Əliyev Ħili Ŋom Ŧuovi") == "eliyev hili nom tuovi"
 }
 
 test "a hyphen is a space" {
