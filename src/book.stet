@@ -60,8 +60,6 @@ pub fn lay_out(plan: Plan, classes: [Class], signature: Positive) -> Book {
   var sections = List<Section>()
   for at, class in ordered {
     invariant follows_plan(plan, ordered[..at], sections) and are_apart(sections)
-    invariant start_promptly(plan, sections)
-    invariant every section in sections { are_clear(section.panels, plan.book_panels) }
 
     first_page = starting_page(plan, sections.last()?.last_page else 0)
     panels = panels_for(plan, class)

@@ -1,18 +1,5 @@
 // Facts about lists, for the proofs in other modules.
 
-// If just the items from `from` up to `to` pass a filter, it gives that slice.
-pub proof fn filter_is_slice<T: Exact>(xs: [T], keep: fn(T) -> Bool, from: Int, to: Int) {
-  require 0 <= from <= to <= xs.size, every i in 0..xs.size { keep(xs[i]) == (from <= i < to) }
-  claim identical(xs.filter(keep), xs[from..to])
-
-  filter_none(xs[..from], keep)
-  filter_all(xs[from..to], keep)
-  filter_none(xs[to..], keep)
-  filter_join(xs[..from], xs[from..to], keep)
-  filter_join(xs[..from] + xs[from..to], xs[to..], keep)
-  prove identical(xs, xs[..from] + xs[from..to] + xs[to..])
-}
-
 // If only the piece at `at` has items that pass a filter, the others can be ignored. There may be
 // no such piece.
 pub proof fn filter_one_piece<T: Exact, U: Exact>(

@@ -113,12 +113,6 @@ fn portraits_of(section: Section, number: Int) -> List<Portrait> {
 
   from = section.portraits.partition_point(portrait => portrait.cell.page < number)
   to = section.portraits.partition_point(portrait => portrait.cell.page <= number)
-  proof lemmas.filter_is_slice(
-    section_portraits(section),
-    placed => placed.portrait.cell.page == number,
-    from,
-    to,
-  )
   copy section.portraits[from..to]
 }
 

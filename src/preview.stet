@@ -19,8 +19,6 @@ pub fn write_preview<E>(book: Book, add: fn(Str) fails E) {
 
   // The first spread has no left page, and the last may have no right one.
   for left in 0..=book.page_count by 2 {
-    invariant draw_page.calls.size == max(left - 1, 0)
-
     var pages = List<List<Text>>()
     for number in left..=min(left + 1, book.page_count) {
       invariant draw_page.calls.size == max(number - 1, 0)
