@@ -57,10 +57,23 @@ Surnames sort without regard to case or accents, so Ødegaard goes under O. Apos
 Only `rows` and `columns` are needed. Everything counts from 1, and page 1 is a right page. A panel that gives no rows or no columns covers them all, and a class's panel that gives no page is on its first. The classes that the plan names come first, in its order, and the rest follow in the roster's.
 
 ## What's proved and what's tested
-These are proved of the book that's laid out, for any classes that have students and any plan that it accepts:
+**From the roster's rows to classes.** It's proved that each row that isn't blank becomes exactly one student, with that row's names and id, in the class that the row names, and that every class has a student. The proof starts from strict CSV. Choosing the separator and repairing loose CSV are only tested, and so are which headings mean what, tidying the spaces in a cell, and which spellings name the same class.
+
+**From classes to the book.** These are proved for any classes that have students, and any plan that's accepted:
 - Each student appears exactly once, in a cell of their own on the grid, and never under a panel.
-- Each class reads in the order of its students' sort keys. Making a key from a name is only tested.
+- Each class reads in the order of its students' sort keys. Making a key from a name is only tested, and so is leaving ties in the roster's order.
 - A class ends with a lone portrait only if it's marked with a true reason: it has one student, or no free cell was skipped and no row from its last to the foot of that page has two free cells.
+- A class skips no free cell, except to give a lone last portrait company. Then it gives up one cell, in the row that NOTES.md says, and the last two portraits take the first pair of cells that they can. From the same first page, no other way to place it ends on an earlier page.
+- Each class starts on the first page that it may, and shares no page with another. The classes that the plan names come first, in its order. That the rest keep the roster's is only tested.
+- Each panel is on its page, counted from the first of its class or of the book, and no two overlap.
 - The book has the fewest whole signatures that hold its last portrait and its last panel.
 
-The rest is only tested: reading the two files, which cells a panel's rectangle covers, putting each of the plan's panels on the right page, refusing panels that overlap, the order and starting pages of the classes, which row gives up a portrait, and writing the CSV, the preview and the messages. One test checks all the rules above on the printed CSV, for generated rosters and plans, and another lays out 100,000 students.
+The proofs start from the plan in memory, so reading it is only tested. They also don't say that a good roster or plan is accepted, which is only tested.
+
+**From the book to the pages.** It's proved that the pages have each portrait and panel of the book exactly once between them, each on the right page, and that both outputs take every page once and in order. For the CSV, it's proved that the rows given to the CSV writer are just each page's panels and portraits, with the right cells, class, names and id, or one row for a blank page. Panels' labels, the CSV's text and all of the preview's drawing are only tested.
+
+**The command** is only tested: passing the files and the signature to these steps, the messages and the exit code.
+
+The proofs say nothing of a run that doesn't finish. Overflow and indexes are checked as it runs, where they aren't proved safe.
+
+For generated rosters and plans, the tests compare the whole CSV, preview, messages and exit code with a plain model (src/model.tests), check which plans are refused, and check the spec's rules on the CSV apart from the model. Those have up to three classes, on grids of up to four by four. Another test reads generated rosters in the ways that spreadsheets write them, and a script lays out 100,000 students.
