@@ -48,6 +48,14 @@ test "a row is never dropped for being incomplete" {
   expect mistake_in("class,surname\nA,\"Wu\nA,Ng\n").0 == 2
 }
 
+test "rows that a pair of quotes swallows aren't lost without a word" {
+  text = each(
+    "class,surname,notes\n3A,Wu,retake\n3A,Ng,\"\n3A,Abe,\"\n3A,Li,\n",
+    "class\tsurname\tgiven name\n3A\tLi\tJo\n3A\tWu\t\"Bo\n3A\tNg\tAl\n3A\tAbe\tJo\"\n",
+  )
+  expect parse(text).warnings.map(warning => warning.line) == [3]
+}
+
 test "the headings and at least one student are needed" {
   expect mistake_in("") == (none, "the file is empty")
   expect mistake_in("class,name\nA,Wu\n") == (some(1), "there's no \"surname\" heading")
