@@ -126,3 +126,36 @@ fn quoted(cell: Str, separator: Str) -> Text {
   if not [separator, "\"", "\n"].any(special => cell.contains(special)) { return cell }
   "\"{cell.replace("\"", "\"\"")}\""
 }
+
+// What someone may type in a cell by hand, with no thought for CSV's rules.
+table Jotting | text: Str {
+  word        | "Bo"
+  ditto       | "\""
+  opened      | "\"Bo"
+  closed      | "Bo\""
+  spaced      | " \" "
+}
+
+test "each typed line is a student, or else the user is told" (
+  rows: List<(Jotting?, Jotting?, Jotting?)>,
+  last_heading: Jotting?,
+) {
+  separator = each(",", ";", "\t", "|")
+  line_ending = each("\n", "\r\n", "\r")
+  var lines: List<Text> = [
+    ["first name", "class", "surname", last_heading?.text else ""].join(separator),
+  ]
+  for number, (given_name, class, note) in rows.first_items(4) {
+    cells: List<Text> = [
+      given_name?.text else "",
+      class?.text else "3A",
+      "Wu {number}",
+      note?.text else "",
+    ]
+    lines.push(cells.join(separator))
+  }
+
+  roster = parse(lines.join(line_ending)) catch _ { return }
+  is_complete = roster.classes.sum(class => class.students.size) == lines.size - 1
+  expect is_complete == roster.warnings.is_empty()
+}
