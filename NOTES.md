@@ -24,6 +24,7 @@
 - Class names match whatever their case, and are shown as the roster first spells them.
 - A roster is refused if it has no students, repeats an id, or has a row with no class, no surname or the wrong number of cells. Wholly empty rows are skipped.
 - Two students of a class with the same name both get a cell. There's a warning, with exit code 0, unless both have ids.
+- There's a warning, with exit code 0, where quotes join lines of the roster that could each be a student's row. Stray quotes do that, but so may a long note, so it isn't refused.
 - A roster's cells may be separated by commas, semicolons, tabs or bars. The one that makes sense of its headings is used.
 - A surname sorts as it's written, so de la Cruz goes under D, and Mc isn't Mac. Other scripts come after Latin, in Unicode's order.
 - In the CSV, a cell that a spreadsheet would run as a formula, or change as it would the id 007 or the class 3-4, begins with an apostrophe.

@@ -3,6 +3,7 @@ import csv
 import unicode
 import ./mistake { Mistake }
 import ./names
+import ./quotes
 
 // `given_name` and `id` may be empty.
 pub type Student {
@@ -75,7 +76,10 @@ fn parse_strict(text: Str, separator: csv.Separator) -> Roster {
     }
   }
 
-  (enrollments, warnings) = read_rows(text, separator) catch csv.ParseError(e) {
+  ((enrollments, namesakes), joined_rows) = (
+    read_rows(text, separator),
+    quotes.find_joined_rows(text, separator),
+  ) catch csv.ParseError(e) {
     fail Mistake { line: e.line, message: "{e.kind.message()}" }
   }
 
@@ -83,7 +87,7 @@ fn parse_strict(text: Str, separator: csv.Separator) -> Roster {
     fail Mistake { line: none, message: "there are no students" }
   }
 
-  Roster { classes: gather(enrollments).values(), warnings }
+  Roster { classes: gather(enrollments).values(), warnings: joined_rows + namesakes }
 }
 
 // Each class has just the students who are enrolled in it, in order, and is named as the first
@@ -164,7 +168,7 @@ fn is_blank(row: [Text]) -> Bool {
   row.all(cell => unicode.trim(cell).is_empty())
 }
 
-// Returns the warnings too.
+// Returns the warnings about namesakes too.
 fn read_rows(text: Str, separator: csv.Separator) -> (List<Enrollment>, List<Mistake>) {
   claim if succeeds {
     any sheet: Sheet {

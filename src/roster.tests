@@ -56,6 +56,22 @@ test "rows that a pair of quotes swallows aren't lost without a word" {
   expect parse(text).warnings.map(warning => warning.line) == [3]
 }
 
+test "nor are they when the quotes start in the headings, and widen every row" {
+  lines = [
+    `first name,class,surname, " `,
+    `,",Wu 0,`,
+    `"Bo, " ,Wu 1,"`,
+    `, " ,Wu 2,"`,
+    `","Bo,Wu 3,Bo"`,
+  ]
+  expect parse(lines.join("\n")).warnings.map(warning => warning.line) == [1, 3]
+}
+
+test "a note or a heading of several lines is no cause for a warning" {
+  text = "class,surname,\"photo\nnotes\"\n3A,Wu,\"Absent, so\nretake\"\n3A,Ng,\n"
+  expect parse(text).warnings == []
+}
+
 test "the headings and at least one student are needed" {
   expect mistake_in("") == (none, "the file is empty")
   expect mistake_in("class,name\nA,Wu\n") == (some(1), "there's no \"surname\" heading")
