@@ -14,6 +14,12 @@ test "students are gathered by class, however its name is typed" {
   expect roster.warnings == []
 }
 
+test "a character that can't be seen doesn't split a class" {
+  roster = parse("class,surname\n3A,Wu\n3A\u{200b},Abe\n\u{200e}3A,Ng\n")
+  expect roster.classes
+    == [Class { name: "3A", students: [Student("Wu"), Student("Abe"), Student("Ng")] }]
+}
+
 test "a spreadsheet's export is read as it is" {
   text = each(
     "\u{feff}Last Name,Notes,First_Name,CLASS,Notes\r\n\"Lee, Jr.\",,Bo  Jo,3A,x\r\n,,,,\r\n",
