@@ -1,4 +1,5 @@
 // These tests run the real main on a simulated machine.
+import csv
 import server/scenarios { CommandResult, run_command, start_command, write_file }
 
 const header = "page,side,kind,row,column,class,surname,given_name,id,last_row,last_column,label\n"
@@ -110,4 +111,32 @@ test "a reader that goes away ends the tool with 141" with scenarios {
     process.close_output()
     expect process.wait_for_exit(1m) == 141
   })
+}
+
+// A zero-width space, a soft hyphen, a direction mark, a word joiner and a byte-order mark.
+const invisible: List<Text> = ["\u{200b}", "\u{ad}", "\u{200e}", "\u{2060}", "\u{feff}"]
+
+// The exit code, the cells of the CSV as a person sees them, and the number of messages.
+fn outcome_of(roster: Str, plan: Str) -> (Int, List<List<Text>>, Int) {
+  write_file("roster.csv", roster)
+  write_file("plan.txt", plan)
+  ran = run_command(command)
+  var seen = copy ran.stdout
+  for mark in invisible { seen = seen.replace(mark, "") }
+  (ran.exit_code, csv.rows(seen, ','), ran.stderr.lines().size)
+}
+
+test "an invisible character changes nothing, in any cell or any part of the plan" with scenarios {
+  roster = "class,surname,first name,id\n3A,Wu,Li,1\n4B,Ng,Al,2\n3A,Wu,Al,\n"
+    + each("4B,Roy,,", "3A,Wu,Li,", "4B,Roy,,1", "4B,,Jo,", ",Roy,Jo,")
+  plan = "rows 3\ncolumns 2\nclass 4B\npanel row 1: Hi\nclass 3A\nclass 4B\npanel page 2"
+  with_files(() => {
+    expected = outcome_of(roster, plan)
+    for at in 0..=roster.size { expect outcome_of(with_mark(roster, at), plan) == expected }
+    for at in 0..=plan.size { expect outcome_of(roster, with_mark(plan, at)) == expected }
+  })
+}
+
+fn with_mark(text: Str, at: Size) -> Text {
+  text[..at] + invisible[at % invisible.size] + text[at..]
 }
