@@ -1,7 +1,7 @@
 // Puts the classes one after another in a book, and pads it for the printer.
-import unicode
 import ./grid { Cell, Grid, Panel, Positive, is_free }
 import ./mistake { Mistake }
+import ./names
 import ./plan { Plan }
 import ./roster { Class }
 import ./section { Section, are_moved, lay_out_class }
@@ -141,26 +141,26 @@ pub fn in_book_order(plan: Plan, classes: [Class]) -> List<Class> {
   claim is_permutation(result, classes)
   claim every i in 0..result.size {
     every j in i + 1..result.size {
-      if plan.classes.get(unicode.name_key(result[j].name)) is some(later)
+      if plan.classes.get(names.match_key(result[j].name)) is some(later)
           and later.line < Int.max_value() {
-        plan.classes.get(unicode.name_key(result[i].name)) is some(earlier)
+        plan.classes.get(names.match_key(result[i].name)) is some(earlier)
           and earlier.line <= later.line
       }
     }
   }
 
   classes.sorted_by(class => {
-    plan.classes.get(unicode.name_key(class.name))?.line else Int.max_value()
+    plan.classes.get(names.match_key(class.name))?.line else Int.max_value()
   })
 }
 
 pub fn panels_for(plan: Plan, class: Class) -> List<Panel> {
-  claim match plan.classes.get(unicode.name_key(class.name)) {
+  claim match plan.classes.get(names.match_key(class.name)) {
     some(own) => result == plan.every_class_panels + own.panels
     none => result == plan.every_class_panels
   }
 
-  own = plan.classes.get(unicode.name_key(class.name)) else return plan.every_class_panels
+  own = plan.classes.get(names.match_key(class.name)) else return plan.every_class_panels
   plan.every_class_panels + own.panels
 }
 
@@ -187,7 +187,7 @@ pub fn is_left_page(page: Positive) -> Bool { page % 2 == 0 }
 
 // A misspelled class would otherwise lose its panels without a word.
 fn check_classes_exist(plan: Plan, classes: [Class]) {
-  keys = Set.of(classes.map(class => unicode.name_key(class.name)))
+  keys = Set.of(classes.map(class => names.match_key(class.name)))
   for key, class in plan.classes {
     if not keys.has(key) {
       fail Mistake { line: class.line, message: "the roster has nobody in class {class.name}" }

@@ -1,5 +1,22 @@
-// How names are put in order.
+// How names are matched and put in order.
 import unicode
+
+// Puts the text on one line, without stray spaces.
+pub fn tidy(text: Str) -> Text {
+  var words = unicode.words(text)
+  words.retain(word => not word.chars.all(c => unicode.is_default_ignorable(c)))
+  words.join(" ")
+}
+
+// Tidies the text, and drops what can't be seen, such as the zero-width spaces that come with
+// pasted text. It's for comparing and not for printing, since some scripts need their joiners.
+pub fn visible(text: Str) -> Text {
+  if text.is_ascii() { return tidy(text) }
+  tidy(unicode.split_where(text, c => unicode.is_default_ignorable(c)).join(""))
+}
+
+// It's the same for all spellings of a name that differ only in case, or in what can't be seen.
+pub fn match_key(name: Str) -> Text { unicode.name_key(visible(name)) }
 
 // Returns the text that a name sorts by. It has no case, accents or punctuation, and one space
 // wherever the name has hyphens or spaces. A space sorts before any letter, so Smith-Jones comes
@@ -18,7 +35,7 @@ pub fn sort_key(name: Str) -> Text {
     }
   }
 
-  unicode.words(letters).join(" ")
+  tidy(letters)
 }
 
 // These Latin letters don't decompose into a plain letter and an accent.

@@ -1,7 +1,7 @@
 // Reads the page plan. README.md describes its format.
-import unicode
 import ./grid { Grid, Panel, Positive, Span }
 import ./mistake { Mistake }
+import ./names
 
 // Each class starts on a new page, or on the left page of a new spread.
 pub type ClassStart = page | spread
@@ -14,7 +14,7 @@ pub data Plan {
   start: ClassStart = :page,
   book_panels: List<Panel> = [],
   every_class_panels: List<Panel> = [],
-  classes: Map<Text, ClassPlan> = Map(),  // By the `unicode.name_key` of their names.
+  classes: Map<Text, ClassPlan> = Map(),  // By the `names.match_key` of their names.
 }
 
 // The latest heading, which says whose the next panel is.
@@ -35,10 +35,8 @@ type BadLine { message: Text }
 
 pub fn parse(text: Str) -> Plan {
   var draft = Draft {}
-  for index, line in text.trim_prefix("\u{feff}").lines() {
-    draft.add_line(unicode.words(line).join(" "), index + 1) catch e {
-      fail Mistake { line: index + 1, message: e.message }
-    }
+  for index, line in text.lines() {
+    draft.add_line(line, index + 1) catch e { fail Mistake { line: index + 1, message: e.message } }
   }
 
   Plan {
@@ -58,7 +56,8 @@ fn Draft.grid(self) -> Grid {
   Grid { rows, columns }
 }
 
-fn Draft.add_line(edit self, line: Str, line_number: Int) {
+fn Draft.add_line(edit self, typed: Str, line_number: Int) {
+  line = names.visible(typed)
   if line.is_empty() or line.starts_with("#") { return }
 
   (keyword, rest) = line.cut(' ')
@@ -73,27 +72,28 @@ fn Draft.add_line(edit self, line: Str, line_number: Int) {
     ("book", none) => @owner = :book
     ("every", some("class")) => @owner = :every_class
     ("class", some(name)) => {
-      key = unicode.name_key(name)
+      key = names.match_key(name)
       if not @classes.has(key) { @classes[key] = ClassPlan { name, line: line_number } }
       @owner = :class(key)
     }
-    ("panel" | "panel:", _) => @add_panel(line.trim_prefix("panel"), line_number)
+    ("panel" | "panel:", _) => @add_panel(typed, line_number)
     else => fail BadLine {
       message: "expected rows N, columns N, start, book, every class, class NAME or panel",
     }
   }
 }
 
-// Reads what follows the word "panel", such as " page 2 rows 1-2 column 3: Ms Okafor".
+// Reads a line such as "panel page 2 rows 1-2 column 3: Ms Okafor".
 fn Draft.add_panel(edit self, text: Str, line: Int) {
   grid = @grid()
   owner = @owner else fail BadLine {
     message: "a panel has to be below \"book\", \"every class\" or \"class NAME\"",
   }
 
-  (place, label) = text.cut(':')
+  (head, label) = text.cut(':')
+  place = names.visible(head)
   var page: Positive? = none, rows: Span? = none, columns: Span? = none
-  for pair in place.words().list().chunks(2) {
+  for pair in place.trim_prefix("panel").words().list().chunks(2) {
     match pair {
       ["page", number] => set_once(edit page, parse_number(number), "page")
       ["row" | "rows", span] => set_once(edit rows, parse_span(span, grid.rows, "row"), "rows")
@@ -113,7 +113,7 @@ fn Draft.add_panel(edit self, text: Str, line: Int) {
     page: page else 1,
     rows: rows else Span { first: 1, last: grid.rows },
     columns: columns else Span { first: 1, last: grid.columns },
-    label: (label else "").trim(),
+    label: names.tidy(label else ""),
     line,
   }
 

@@ -2,7 +2,7 @@
 import csv
 import unicode
 import ./mistake { Mistake }
-import ./names
+import ./names { tidy, visible }
 import ./quotes
 
 // `given_name` and `id` may be empty.
@@ -145,7 +145,7 @@ spec fn Enrollment.is_read_from(self, header: Row, row: Row) -> Bool {
     and is_under(header, row, :surname, @student.surname)
     and is_under(header, row, :given_name, @student.given_name)
     and is_under(header, row, :id, @student.id)
-    and @class_key == unicode.name_key(@class_name)
+    and @class_key == names.match_key(@class_name)
 }
 
 // `value` is what the row has under that column's heading, or empty if there's no such heading.
@@ -195,25 +195,23 @@ fn read_rows(text: Str, separator: csv.Separator) -> (List<Enrollment>, List<Mis
     line = reader.line
     enrollment = read_enrollment(headings, reader.row, line)
     student = enrollment.student
-    if not student.id.is_empty() {
-      if id_lines.get(student.id) is some(earlier) {
-        fail Mistake { line, message: "the id {student.id} is also on line {earlier}" }
+    id = visible(student.id)
+    if not id.is_empty() {
+      if id_lines.get(id) is some(earlier) {
+        fail Mistake { line, message: "the id {id} is also on line {earlier}" }
       }
 
-      id_lines[student.id] = line
+      id_lines[id] = line
     }
 
-    name = (
-      enrollment.class_key,
-      unicode.name_key(student.surname),
-      unicode.name_key(student.given_name),
-    )
-    if namesakes.get(name) is some((earlier, id)) and (id.is_empty() or student.id.is_empty()) {
+    name =
+      (enrollment.class_key, names.match_key(student.surname), names.match_key(student.given_name))
+    if namesakes.get(name) is some((earlier, other_id)) and (other_id.is_empty() or id.is_empty()) {
       message = "{student.full_name()} is also on line {earlier}, and both get a cell"
       warnings.push(Mistake { line, message })
     }
 
-    namesakes[name] = (line, student.id)
+    namesakes[name] = (line, id)
     enrollments.push(enrollment)
   }
 
@@ -239,7 +237,9 @@ fn read_headings(edit reader: csv.Reader) -> List<Column?> {
   headings
 }
 
-fn column_of(heading: Str) -> Column? { column_for(tidy(heading.replace("_", " ")).lower_ascii()) }
+fn column_of(heading: Str) -> Column? {
+  column_for(visible(heading.replace("_", " ")).lower_ascii())
+}
 
 table column_for(heading: Str) -> Column? {
   "class"                                   => :class
@@ -274,13 +274,10 @@ fn read_enrollment(headings: [Column?], row: [Text], line: Int) -> Enrollment {
     cell(headings, row, :id),
   )
   class_name = cell(headings, row, :class)
-  Enrollment { class_name, class_key: unicode.name_key(class_name), student }
+  Enrollment { class_name, class_key: names.match_key(class_name), student }
 }
 
 // It's empty if the file has no such column.
 fn cell(headings: [Column?], row: [Text], column: Column) -> Text {
   if headings.find(column) is some(at) { tidy(row[at]) } else { "" }
 }
-
-// Puts the text on one line, without stray spaces.
-fn tidy(text: Str) -> Text { unicode.words(text).join(" ") }
