@@ -78,6 +78,11 @@ test "a note or a heading of several lines is no cause for a warning" {
   expect parse(text).warnings == []
 }
 
+test "the headings of a second roster aren't taken for a student" {
+  joined = "class,surname,first name\n3A,Wu,Li\n\u{feff}class,first name,surname\n3A,Zoe,Abe\n"
+  expect parse(joined) fails Mistake { line: some(3), .. }
+}
+
 test "the headings and at least one student are needed" {
   expect mistake_in("") == (none, "the file is empty")
   expect mistake_in("class,name\nA,Wu\n") == (some(1), "there's no \"surname\" heading")
