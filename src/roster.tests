@@ -186,3 +186,23 @@ test "each typed line is a student, or else the user is told" (
   is_complete = roster.classes.sum(class => class.students.size) == lines.size - 1
   expect is_complete == roster.warnings.is_empty()
 }
+
+fn any_headings(edit rng: random.Rng) -> Text {
+  var headings: List<Text> = [
+    ["class", "Class", " CLASS "][rng.below(3)],
+    ["surname", "Last Name", "family_name"][rng.below(3)],
+    ["given name", "Student ID", "notes"][rng.below(3)],
+  ]
+  rng.shuffle(edit headings)
+  headings.join(",")
+}
+
+test "a line that would do as headings is never a student" (seed: u64) {
+  var rng = random.new(seed)
+  start = each("", "\u{feff}")
+  above = each(0..4)
+  first = "{any_headings(edit rng)}\n" + List.filled_by(above, n => "a{n},b{n},c{n}\n").join("")
+  second = "{start}{any_headings(edit rng)}\nx,y,z\n"
+  expect parse(second).classes.size == 1
+  expect mistake_in(first + second).0 == above + 2
+}
