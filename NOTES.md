@@ -23,7 +23,7 @@
 - Panels that overlap or leave the grid are refused, and so is a plan that names a class with no students.
 - Class names match whatever their case, and are shown as the roster first spells them.
 - Invisible characters, such as a zero-width space, don't count in comparing classes, names, ids, headings or the plan's words. Names and labels keep them.
-- A roster is refused if it has no students, repeats an id, or has a row with no class, no surname or the wrong number of cells. Wholly empty rows are skipped.
+- A roster is refused if it has no students, repeats an id or its headings, or has a row with no class, no surname or the wrong number of cells. Wholly empty rows below the headings are skipped.
 - Two students of a class with the same name both get a cell. There's a warning, with exit code 0, unless both have ids.
 - There's a warning, with exit code 0, where quotes join lines of the roster that could each be a student's row. Stray quotes do that, but so may a long note, so it isn't refused.
 - A roster's cells may be separated by commas, semicolons, tabs or bars. The one that makes sense of its headings is used.

@@ -256,6 +256,11 @@ fn read_enrollment(headings: [Column?], row: [Text], line: Int) -> Enrollment {
     }
   }
 
+  // A second roster's columns may be in another order, so skipping its headings isn't safe.
+  if has_heading(row, :class) and has_heading(row, :surname) {
+    fail Mistake { line, message: "these are headings, which belong only in the first row" }
+  }
+
   // A stray comma would otherwise shift a name into the wrong column.
   if row.size != headings.size {
     message = "expected {headings.size} cells, one for each heading, but found {row.size}"
@@ -276,6 +281,8 @@ fn read_enrollment(headings: [Column?], row: [Text], line: Int) -> Enrollment {
   class_name = cell(headings, row, :class)
   Enrollment { class_name, class_key: names.match_key(class_name), student }
 }
+
+fn has_heading(row: [Text], column: Column) -> Bool { row.any(text => column_of(text) == column) }
 
 // It's empty if the file has no such column.
 fn cell(headings: [Column?], row: [Text], column: Column) -> Text {

@@ -83,6 +83,10 @@ test "the headings of a second roster aren't taken for a student" {
   expect parse(joined) fails Mistake { line: some(3), .. }
 }
 
+test "but Class is a surname like any other" {
+  expect parse("class,surname\n3A,Class\n").classes[0].students == [Student("Class")]
+}
+
 test "the headings and at least one student are needed" {
   expect mistake_in("") == (none, "the file is empty")
   expect mistake_in("class,name\nA,Wu\n") == (some(1), "there's no \"surname\" heading")
