@@ -32,3 +32,8 @@ test "surnames come in the order of a class list" {
   ]
   expect surnames.reversed().sorted_by(surname => sort_key(surname)) == surnames
 }
+
+test "hooked and open letters sort with their plain ones, and not after Z" {
+  surnames: List<Text> = ["Ɓello", "Ɗanjuma", "Dean", "Mɛnsah", "Murphy", "Ɔpɔku", "Zhang"]
+  expect surnames.reversed().sorted_by(surname => sort_key(surname)) == surnames
+}
