@@ -37,3 +37,19 @@ test "hooked and open letters sort with their plain ones, and not after Z" {
   surnames: List<Text> = ["Ɓello", "Ɗanjuma", "Dean", "Mɛnsah", "Murphy", "Ɔpɔku", "Zhang"]
   expect surnames.reversed().sorted_by(surname => sort_key(surname)) == surnames
 }
+
+// These are Unicode's blocks for Latin alphabets, with the capitals of a few phonetic letters that
+// alphabets have taken up.
+test "every letter of a Latin alphabet sorts within A to Z" {
+  (first, last) =
+    each((0xc0, 0x24f), (0x1e00, 0x1eff), (0x2c60, 0x2c6f), (0xa78b, 0xa78c), (0xa7aa, 0xa7ae))
+  for code in first..=last {
+    letter = Char.of(u32(code)) else panic("the blocks have only characters")
+    if not unicode.is_letter(letter) { continue }
+    key = sort_key("{letter}")
+    expect key.bytes.all(byte => byte is 'a'..='z')
+
+    // Glottal stops, clicks and tones have no plain letter, and are skipped as an apostrophe is.
+    expect key.is_empty() == "ɁɂꞋꞌƾǀǁǂǃƧƨƼƽƄƅƻ".contains("{letter}")
+  }
+}
