@@ -27,7 +27,7 @@
 - Two students of a class with the same name both get a cell. There's a warning, with exit code 0, unless both have ids.
 - There's a warning, with exit code 0, where quotes join lines of the roster that could each be a student's row. Stray quotes do that, but so may a long note, so it isn't refused.
 - A roster's cells may be separated by commas, semicolons, tabs or bars. The one that makes sense of its headings is used.
-- A surname sorts as it's written, so de la Cruz goes under D, and Mc isn't Mac. Other scripts come after Latin, in Unicode's order.
+- A surname sorts as it's written, so de la Cruz goes under D, and Mc isn't Mac. A Latin letter such as Ɗ or Ɔ sorts as the nearest plain one, and a glottal stop or a click is skipped. Other scripts, and rare phonetic or medieval letters, come after Z in Unicode's order.
 - In the CSV, a cell that a spreadsheet would run as a formula, or change as it would the id 007 or the class 3-4, begins with an apostrophe.
 - The preview shortens a name to 12 columns, and a label or a page's title to fit. The CSV never does.
 - A number in the plan, or a signature, has to fit in 32 bits.

@@ -40,24 +40,52 @@ pub fn sort_key(name: Str) -> Text {
 
 // These Latin letters don't decompose into a plain letter and an accent.
 table plain_spelling(letter: Char) -> Str? {
-  'æ'        => "ae"
-  'đ' or 'ð' => "d"
-  'ə'        => "e"
-  'ħ'        => "h"
-  'ı'        => "i"
-  'ł'        => "l"
-  'ŋ'        => "n"
-  'ø'        => "o"
-  'œ'        => "oe"
-  'ŧ'        => "t"
-  'þ'        => "th"
-  else       => none
+  'ⱥ' or 'ɑ' or 'ɐ'                      => "a"
+  'æ'                                    => "ae"
+  'ƀ' or 'ɓ' or 'ƃ'                      => "b"
+  'ƈ' or 'ȼ'                             => "c"
+  'đ' or 'ð' or 'ɖ' or 'ɗ' or 'ƌ'        => "d"
+  'ȡ' or 'ƍ' or 'ẟ'                      => "d"
+  'ȸ'                                    => "db"
+  'ə' or 'ǝ' or 'ɛ' or 'ɜ' or 'ɇ'        => "e"
+  'ƒ'                                    => "f"
+  'ǥ' or 'ɠ' or 'ɡ' or 'ɣ' or 'ƣ'        => "g"
+  'ħ' or 'ɦ' or 'ⱨ'                      => "h"
+  'ƕ'                                    => "hv"
+  'ı' or 'ɨ' or 'ɩ' or 'ɪ'               => "i"
+  'ȷ' or 'ɉ'                             => "j"
+  'ƙ' or 'ⱪ'                             => "k"
+  'ł' or 'ƚ' or 'ɫ' or 'ɬ' or 'ⱡ'        => "l"
+  'ȴ' or 'ƛ'                             => "l"
+  'ỻ'                                    => "ll"
+  'ɯ' or 'ɱ'                             => "m"
+  'ŋ' or 'ɲ' or 'ƞ' or 'ȵ'               => "n"
+  'ø' or 'ɔ' or 'ɵ'                      => "o"
+  'œ'                                    => "oe"
+  'ȣ'                                    => "ou"
+  'ƥ' or 'ᵽ'                             => "p"
+  'ĸ' or 'ɋ'                             => "q"
+  'ȹ'                                    => "qp"
+  'ɍ' or 'ɽ' or 'ʀ'                      => "r"
+  'ʃ' or 'ȿ' or 'ƪ' or 'ẜ' or 'ẝ'        => "s"
+  'ŧ' or 'ƭ' or 'ʈ' or 'ƫ' or 'ⱦ' or 'ȶ' => "t"
+  'þ'                                    => "th"
+  'ʉ' or 'ʊ'                             => "u"
+  'ʋ' or 'ʌ' or 'ỽ'                      => "v"
+  'ƿ'                                    => "w"
+  'ƴ' or 'ɏ' or 'ȝ' or 'ỿ'               => "y"
+  'ƶ' or 'ȥ' or 'ⱬ' or 'ɀ'               => "z"
+  'ʒ' or 'ƹ' or 'ƺ'                      => "z"
+  else                                   => none
 }
 
 fn affects_order(c: Char) -> Bool {
   // The first range has letters that look like apostrophes, as in Kaʻai, and the second accents.
   // Other marks count, since they're the vowels of scripts such as Devanagari.
   if c is '\u{2b9}'..='\u{2ff}' | '\u{300}'..='\u{36f}' { return false }
+
+  // Glottal stops, clicks and tones have no plain letter, and people also type them as punctuation.
+  if c is 'ɂ' | 'ꞌ' | 'ƾ' | 'ǀ'..='ǃ' | 'ƨ' | 'ƽ' | 'ƅ' | 'ƻ' { return false }
   unicode.is_letter(c)
     or unicode.is_digit(c)
     or unicode.category(c) is :nonspacing_mark | :spacing_mark
