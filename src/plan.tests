@@ -54,6 +54,12 @@ test "a class that's named again keeps its place and its panels" {
   expect plan.classes.values().map(class => (class.line, class.panels.size)) == [(3, 2), (5, 0)]
 }
 
+test "a panel isn't lost after a line that ends in CR, or in a line separator" {
+  above = each("panel row 1: Title\r", "panel row 1\n# The teacher\u{2028}")
+  plan = parse("rows 3\ncolumns 2\nevery class\n{above}panel row 2: Ms Okafor")
+  expect plan.every_class_panels.size == 2
+}
+
 test "the grid comes first" {
   expect parse(each("", "rows 5")) fails Mistake { line: none, .. }
   expect parse("rows 5\nbook\npanel page 1\ncolumns 4") fails Mistake { line: some(3), .. }
