@@ -1,3 +1,6 @@
+import random
+import ./samples { Sample }
+
 fn span(first: Positive, last: Positive) -> Span { Span { first, last } }
 
 // Returns the message for a mistake that's on the last of these lines.
@@ -85,4 +88,23 @@ test "a line that's unclear is refused, and not guessed at" {
   expect mistake_in("panel page 1").starts_with("a panel has to be below")
   expect mistake_in("book\npanel row 1").starts_with("a panel of the book needs a page")
   expect mistake_in("class A\npanel row 1 Title").starts_with("expected a panel such as")
+}
+
+// Everything that Unicode says has to end a line.
+const line_breaks: List<Text> = [
+  "\n",
+  "\r\n",
+  "\r",
+  "\u{b}",
+  "\u{c}",
+  "\u{85}",
+  "\u{2028}",
+  "\u{2029}",
+]
+
+test "a plan means the same however each of its lines ends" (sample: Sample, seed: u64) {
+  var rng = random.new(seed), text = ""
+  plain = "# A comment\n{sample.plan()}"
+  for line in plain.lines() { text.add(line + line_breaks[rng.below(line_breaks.size)]) }
+  expect parse(text) == parse(plain)
 }
