@@ -1,4 +1,5 @@
 // Reads the page plan. README.md describes its format.
+import unicode
 import ./grid { Grid, Panel, Positive, Span }
 import ./mistake { Mistake }
 import ./names
@@ -35,7 +36,7 @@ type BadLine { message: Text }
 
 pub fn parse(text: Str) -> Plan {
   var draft = Draft {}
-  for index, line in text.lines() {
+  for index, line in unicode.split_where(text.replace("\r\n", "\n"), ends_line) {
     draft.add_line(line, index + 1) catch e { fail Mistake { line: index + 1, message: e.message } }
   }
 
@@ -47,6 +48,9 @@ pub fn parse(text: Str) -> Plan {
     classes: draft.classes,
   }
 }
+
+// If any of these were taken for a space, the next line would vanish into a label or a comment.
+fn ends_line(c: Char) -> Bool { c is '\n'..='\r' | '\u{85}' | '\u{2028}' | '\u{2029}' }
 
 fn Draft.grid(self) -> Grid {
   (some(rows), some(columns)) = (@rows, @columns) else fail BadLine {
