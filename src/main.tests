@@ -77,6 +77,22 @@ test "warns of a student who may be listed twice" with scenarios {
   })
 }
 
+test "ditto marks that would lose a student are refused" with scenarios {
+  roster = """
+    class,surname,given name,notes
+    3A,Abbott,Sam,retake
+    3A,Avery,Tom,"
+    3A,Baker,Jo,"
+    3A,Wu,Li,
+    """
+  problem = "quotes join this line to the next, so a student could be lost between them"
+  advice = "Remove any stray quote, such as a ditto mark, or put the cell's text on one line"
+  with_files(() => {
+    write_file("roster.csv", roster)
+    expect run_command(command) == refusal("roster.csv:3: {problem}. {advice}")
+  })
+}
+
 test "a mistake is reported with its file and line, and nothing is laid out" with scenarios {
   with_files(() => {
     write_file("plan.txt", "rows 3\ncolumns 3\nclass 3B")
