@@ -167,7 +167,7 @@ table Jotting | text: Str {
   spaced      | " \" "
 }
 
-test "each typed line is a student, or else the user is told" (
+test "each typed line is a student, or else the roster is refused" (
   rows: List<(Jotting?, Jotting?, Jotting?)>,
   last_heading: Jotting?,
 ) {
@@ -186,9 +186,45 @@ test "each typed line is a student, or else the user is told" (
     lines.push(cells.join(separator))
   }
 
+  text = lines.join(line_ending)
+  roster = parse(text) catch e {
+    if e.message.starts_with("quotes join") {
+      expect csv.rows(repair(text, separator[0]), separator[0]).size < lines.size
+    }
+
+    return
+  }
+
+  expect roster.classes.sum(class => class.students.size) == lines.size - 1
+  expect roster.warnings == []
+}
+
+// A line of the roster is a row that's right in itself, or else any number of jottings.
+type Line = well_formed(note: Name?) | jotted(List<Jotting?>)
+
+test "a student with a well-formed line is read once, whatever is on the other lines" (
+  typed: List<Line>,
+  last_heading: Jotting?,
+) {
+  separator = each(",", ";", "\t", "|")
+  line_ending = each("\n", "\r\n", "\r")
+  var lines: List<Text> = [["class", "surname", last_heading?.text else ""].join(separator)]
+  var surnames = List<Text>()
+  for number, line in typed.first_items(5) {
+    lines.push(match line {
+      :well_formed(note) => {
+        surnames.push("Wu {number}")
+        ["3A", "Wu {number}", quoted(note?.tidied else "", separator)].join(separator)
+      }
+      :jotted(cells) => cells.first_items(4).map(cell => cell?.text else "3A").join(separator)
+    })
+  }
+
   roster = parse(lines.join(line_ending)) catch _ { return }
-  is_complete = roster.classes.sum(class => class.students.size) == lines.size - 1
-  expect is_complete == roster.warnings.is_empty()
+  students = roster.classes.flat_map(class => class.students)
+  for surname in surnames {
+    expect students.count(student => student.surname == surname) == 1
+  }
 }
 
 fn any_headings(edit rng: random.Rng) -> Text {
