@@ -1,10 +1,10 @@
 # Notes
 
 ## Open questions
-None.
+- **Should every cell of several lines be refused?** Stray quotes on two lines in a row can still lose the second one's student, with no message, if either line is also short of cells. In a roster of four columns, `3A,Avery,Tom,"` followed by `3A,Baker,"` is read as Avery with a note of two lines, which is just what it looks like. We don't count such a line as well-formed. The alternative is to refuse every note of several lines.
 
 ## Rules that must always hold
-1. Every student appears exactly once, in a cell of their own.
+1. If a book is laid out, every student who has a well-formed line in the roster is in it exactly once, in a cell of their own.
 2. Each class reads in surname order.
 3. Nobody is under a panel, or off the page.
 4. A class ends with a lone portrait only if it has one student, or no row from its last to the end of the pages that it keeps has two free cells. The tool then says so.
@@ -27,7 +27,6 @@ None.
 - Invisible characters, such as a zero-width space, don't count in comparing classes, names, ids, headings or the plan's words. Names and labels keep them.
 - A roster is refused if it has no students, repeats an id or its headings, or has a row with no class, no surname or the wrong number of cells. Wholly empty rows below the headings are skipped.
 - Two students of a class with the same name both get a cell. There's a warning, with exit code 0, unless both have ids.
-- There's a warning, with exit code 0, where quotes join lines of the roster that could each be a student's row. Stray quotes do that, but so may a long note, so it isn't refused.
 - A roster's cells may be separated by commas, semicolons, tabs or bars. The one that makes sense of its headings is used.
 - A surname sorts as it's written, so de la Cruz goes under D, and Mc isn't Mac. A Latin letter such as Ɗ or Ɔ sorts as the nearest plain one, and a glottal stop or a click is skipped. Other scripts, and rare phonetic or medieval letters, come after Z in Unicode's order.
 - By default the CSV is for a spreadsheet, and begins with a UTF-8 byte-order mark. A cell that a spreadsheet would run as a formula, or change as it would the id 007 or the class 3-4, begins with an apostrophe. A code such as MAR12 doesn't, though a spreadsheet may take it for a date.

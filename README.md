@@ -24,13 +24,15 @@ Without it, you get CSV with a row for each `portrait`, `panel`, `blank` page in
 
 | Exit code | Meaning |
 |-|-|
-| 0 | The book is laid out. Read any warnings, since a student may be missing or listed twice. |
+| 0 | The book is laid out. Read any warnings, since a student may be listed twice. |
 | 1 | It's laid out, but a class has to end with a lone portrait. The message says which, and why. |
 | 2 | The command, the roster or the plan has a mistake, and nothing is laid out. |
 | 3 | The output couldn't be written. |
 
 ## The roster
 It's a CSV file in UTF-8, whose first row has the headings `class` and `surname`, and may have `given name` and `id`. `last name`, `family name`, `first name` and `student id` work too, and other columns are ignored. If you join several rosters into one, keep only the first row of headings.
+
+Two stray quotes, such as ditto marks, make one row of all the lines between them. So a row that runs over several lines is refused if its cells hold, between them, as many commas (or whatever separates the cells) as a row needs: three, in a roster of four columns. A roster is also refused if every row runs over several lines, the headings too. An honest note can meet this limit. If so, put it on one line, or remove the column of notes.
 
 Surnames sort without regard to case or accents, so Ødegaard goes under O. Apostrophes and periods are skipped. A hyphen counts as a space, which comes before any letter: Smith, Smith-Jones, Smithers. Given names settle a tie, and then the roster's order does.
 
@@ -57,7 +59,7 @@ Surnames sort without regard to case or accents, so Ødegaard goes under O. Apos
 Only `rows` and `columns` are needed. Everything counts from 1, and page 1 is a right page. A panel that gives no rows or no columns covers them all, and a class's panel that gives no page is on its first. The classes that the plan names come first, in its order, and the rest follow in the roster's.
 
 ## What's proved and what's tested
-**From the roster's rows to classes.** It's proved that each row that isn't blank becomes exactly one student, with that row's names and id, in the class that the row names, and that every class has a student. The proof starts from strict CSV, in which two stray quotes make one row of all the lines between them. The warning about that is only tested. Choosing the separator and repairing loose CSV are only tested, and so are which headings mean what, tidying the spaces in a cell, and which spellings name the same class.
+**From the roster's rows to classes.** It's proved that each row that isn't blank becomes exactly one student, with that row's names and id, in the class that the row names, and that every class has a student. The proof starts from strict CSV, in which two stray quotes make one row of all the lines between them. Refusing such a roster is only tested. Choosing the separator and repairing loose CSV are only tested, and so are which headings mean what, tidying the spaces in a cell, and which spellings name the same class.
 
 **From classes to the book.** These are proved for any classes that have students, and any plan that's accepted:
 - Each student appears exactly once, in a cell of their own on the grid, and never under a panel.

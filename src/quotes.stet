@@ -1,10 +1,10 @@
 // Looks for students who are lost between two stray quotes, such as ditto marks. CSV joins the
-// lines between them into one row. A long note may look the same, so it can't be refused.
+// lines between them into one row. A long note may look the same, and is refused too.
 import csv
 import ./mistake { Mistake }
 
-// Returns a warning for each row that may be several. `text` is strict CSV.
-pub fn find_joined_rows(text: Str, separator: csv.Separator) -> List<Mistake> {
+// Fails at the first row that may be several. `text` is strict CSV.
+pub fn check_no_joined_rows(text: Str, separator: csv.Separator) {
   var reader = csv.reader(text, separator)
   var joined = List<Int>()
   var suspect = List<Int>()
@@ -22,7 +22,8 @@ pub fn find_joined_rows(text: Str, separator: csv.Separator) -> List<Mistake> {
 
   // Rows can get wider only if they all do, the headings too.
   lines = if joined.size == row_count { joined } else { suspect }
-  message =
-    "quotes join this line to the next, so any student who's listed inside them gets no cell"
-  lines.map(line => Mistake { line, message })
+  line = lines.first() else return
+  problem = "quotes join this line to the next, so a student could be lost between them"
+  advice = "Remove any stray quote, such as a ditto mark, or put the cell's text on one line"
+  fail Mistake { line, message: "{problem}. {advice}" }
 }

@@ -76,18 +76,17 @@ fn parse_strict(text: Str, separator: csv.Separator) -> Roster {
     }
   }
 
-  ((enrollments, namesakes), joined_rows) = (
-    read_rows(text, separator),
-    quotes.find_joined_rows(text, separator),
-  ) catch csv.ParseError(e) {
+  {
+    (enrollments, warnings) = read_rows(text, separator)
+    quotes.check_no_joined_rows(text, separator)
+    if enrollments.is_empty() {
+      fail Mistake { line: none, message: "there are no students" }
+    }
+
+    Roster { classes: gather(enrollments).values(), warnings }
+  } catch csv.ParseError(e) {
     fail Mistake { line: e.line, message: "{e.kind.message()}" }
   }
-
-  if enrollments.is_empty() {
-    fail Mistake { line: none, message: "there are no students" }
-  }
-
-  Roster { classes: gather(enrollments).values(), warnings: joined_rows + namesakes }
 }
 
 // Each class has just the students who are enrolled in it, in order, and is named as the first

@@ -5,6 +5,12 @@ fn mistake_in(text: Str) -> (Int?, Text) {
   panic("the roster was accepted")
 }
 
+fn joined_line_in(text: Str) -> Int? {
+  (line, message) = mistake_in(text)
+  expect message.starts_with("quotes join this line to the next")
+  line
+}
+
 test "students are gathered by class, however its name is typed" {
   roster = parse("class,surname,given name,id\n4B,Wu,Li,7\n3A,Ng,Al,8\n 4b ,Abe,,\n")
   expect roster.classes == [
@@ -54,15 +60,15 @@ test "a row is never dropped for being incomplete" {
   expect mistake_in("class,surname\nA,\"Wu\nA,Ng\n").0 == 2
 }
 
-test "rows that a pair of quotes swallows aren't lost without a word" {
+test "rows that a pair of quotes swallows are refused" {
   text = each(
     "class,surname,notes\n3A,Wu,retake\n3A,Ng,\"\n3A,Abe,\"\n3A,Li,\n",
     "class\tsurname\tgiven name\n3A\tLi\tJo\n3A\tWu\t\"Bo\n3A\tNg\tAl\n3A\tAbe\tJo\"\n",
   )
-  expect parse(text).warnings.map(warning => warning.line) == [3]
+  expect joined_line_in(text) == 3
 }
 
-test "nor are they when the quotes start in the headings, and widen every row" {
+test "so are they when the quotes start in the headings, and widen every row" {
   lines = [
     `first name,class,surname, " `,
     `,",Wu 0,`,
@@ -70,12 +76,21 @@ test "nor are they when the quotes start in the headings, and widen every row" {
     `, " ,Wu 2,"`,
     `","Bo,Wu 3,Bo"`,
   ]
-  expect parse(lines.join("\n")).warnings.map(warning => warning.line) == [1, 3]
+  expect joined_line_in(lines.join("\n")) == 1
 }
 
-test "a note or a heading of several lines is no cause for a warning" {
+test "a note or a heading of several lines is read, with no warning" {
   text = "class,surname,\"photo\nnotes\"\n3A,Wu,\"Absent, so\nretake\"\n3A,Ng,\n"
-  expect parse(text).warnings == []
+  expect parse(text) == Roster {
+    classes: [Class { name: "3A", students: [Student("Wu"), Student("Ng")] }],
+    warnings: [],
+  }
+}
+
+test "but not a note of several lines that has as many commas as a row" {
+  text = "class,surname,notes\n3A,Ng,\n3A,Wu,\"Absent, ill, so\nretake\"\n"
+  expect joined_line_in(text) == 3
+  expect parse(text.replace("so\n", "so ")).classes[0].students.size == 2
 }
 
 test "the headings of a second roster aren't taken for a student" {
