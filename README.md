@@ -64,8 +64,8 @@ Only `rows` and `columns` are needed. Everything counts from 1, and page 1 is a 
 **From classes to the book.** These are proved for any classes that have students, and any plan that's accepted:
 - Each student appears exactly once, in a cell of their own on the grid, and never under a panel.
 - Each class reads in the order of its students' sort keys. Making a key from a name is only tested, and so is leaving ties in the roster's order.
-- A class ends with a lone portrait only if it's marked with a true reason: it has one student, or no free cell was skipped and no row from its last to the foot of that page has two free cells.
-- A class skips no free cell, except to give a lone last portrait company. Then it gives up one cell, in the row that NOTES.md says, and the last two portraits take the first pair of cells that they can. From the same first page, no other way to place it ends on an earlier page.
+- A class ends with a lone portrait only if it's marked with a true reason: it has one student, or no free cell was skipped and no row from its last to the end of the pages that it keeps has two free cells. A class keeps its pages up to its last portrait or its last panel.
+- A class skips no free cell, except to give a lone last portrait company. Then it gives up one cell, in the row that NOTES.md says, and the last two portraits take the first pair of cells that they can. From the same first page, no other way to place it would have it keep fewer pages.
 - Each class starts on the first page that it may, and shares no page with another. The classes that the plan names come first, in its order. That the rest keep the roster's is only tested.
 - Each panel is on its page, counted from the first of its class or of the book, and no two overlap.
 - The book has the fewest whole signatures that hold its last portrait and its last panel.

@@ -30,10 +30,13 @@ pub spec fn is_packed(grid: Grid, panels: [Panel], first_page: Int, cells: [Cell
   }
 }
 
-// No row has two free cells, from `start` to the end of its page.
-pub spec fn has_no_pair(grid: Grid, panels: [Panel], start: Cell) -> Bool {
+// No row has two free cells, from `start` to the end of its page, or of `kept_page` if that's
+// later.
+pub spec fn has_no_pair(grid: Grid, panels: [Panel], start: Cell, kept_page: Int) -> Bool {
   every left: Cell, right: Cell {
-    if left.page == start.page and not comes_before(left, start) and comes_before(left, right) {
+    if left.page <= max(start.page, kept_page)
+        and not comes_before(left, start)
+        and comes_before(left, right) {
       not (left.shares_row(right) and is_free(grid, panels, left) and is_free(grid, panels, right))
     }
   }
@@ -44,6 +47,7 @@ pub spec fn ends_well(
   grid: Grid,
   panels: [Panel],
   first_page: Int,
+  kept_page: Int,
   cells: [Cell],
   lone: LoneReason?,
 ) -> Bool {
@@ -52,12 +56,11 @@ pub spec fn ends_well(
     some(:only_student) => cells.size == 1
     some(:no_room_for_two) => ends_alone(cells)
       and is_packed(grid, panels, first_page, cells)
-      and has_no_pair(grid, panels, cells[cells.size - 1])
+      and has_no_pair(grid, panels, cells[cells.size - 1], kept_page)
   }
 }
 
-// `left` and `right` are the first two free cells that share a row, from `start` on, and they're on
-// its page.
+// `left` and `right` are the first two free cells that share a row, from `start` on.
 pub spec fn is_first_pair(
   grid: Grid,
   panels: [Panel],
@@ -67,7 +70,6 @@ pub spec fn is_first_pair(
 ) -> Bool {
   is_free(grid, panels, left)
     and is_free(grid, panels, right)
-    and left.page == start.page
     and left.shares_row(right)
     and not comes_before(left, start)
     and comes_before(left, right)
@@ -118,37 +120,45 @@ pub spec fn wastes_no_room(grid: Grid, panels: [Panel], first_page: Int, cells: 
   }
 }
 
-// There's no way to place as many portraits that ends on an earlier page.
+// The portraits go past `kept_page` only as far as any way to place them would.
 pub spec fn takes_fewest_pages(
   grid: Grid,
   panels: [Panel],
   first_page: Int,
+  kept_page: Int,
   cells: [Cell],
 ) -> Bool {
   cells.size == 0 or every other: List<Cell> {
     if other.size == cells.size and is_usable(grid, panels, first_page, other) {
-      cells[cells.size - 1].page <= other[other.size - 1].page
+      cells[cells.size - 1].page <= max(other[other.size - 1].page, kept_page)
     }
   }
 }
 
 // Returns a cell for each of `count` portraits. They fill the free cells from the top of
-// `first_page`, except that an earlier row gives one up if the last would be alone.
-pub fn flow(grid: Grid, panels: [Panel], first_page: Positive, count: Size) -> Flow {
+// `first_page`, except that an earlier row gives one up if the last would be alone. The class keeps
+// its pages up to `kept_page` whatever its portraits need, so the last two may move as far as that.
+pub fn flow(
+  grid: Grid,
+  panels: [Panel],
+  first_page: Positive,
+  kept_page: Int,
+  count: Size,
+) -> Flow {
   claim result.cells.size == count
   claim is_usable(grid, panels, first_page, result.cells)
-  claim ends_well(grid, panels, first_page, result.cells, result.lone)
+  claim ends_well(grid, panels, first_page, kept_page, result.cells, result.lone)
   claim wastes_no_room(grid, panels, first_page, result.cells)
-  claim takes_fewest_pages(grid, panels, first_page, result.cells)
+  claim takes_fewest_pages(grid, panels, first_page, kept_page, result.cells)
 
   var cells = fill(grid, panels, first_page, count)
-  proof packed_takes_fewest_pages(grid, panels, first_page, cells)
+  proof packed_takes_fewest_pages(grid, panels, first_page, kept_page, cells)
   if count == 1 { return Flow { cells, lone: :only_student } }
   if count == 0 or cells[count - 2].shares_row(cells[count - 1]) {
     return Flow { cells, lone: none }
   }
 
-  (left, right) = find_pair(grid, panels, cells[count - 1])
+  (left, right) = find_pair(grid, panels, cells[count - 1], kept_page)
     else return Flow { cells, lone: :no_room_for_two }
 
   // Students are matched to cells afterward, so everyone after the gap moves along by one.
@@ -177,16 +187,21 @@ fn fill(grid: Grid, panels: [Panel], first_page: Positive, count: Size) -> List<
   cells
 }
 
-// Returns the first two free cells that share a row, from `start` to the end of its page. They're
-// in `start`'s own row, unless panels leave that only one cell.
-fn find_pair(grid: Grid, panels: [Panel], start: Cell) -> (Cell, Cell)? {
+// Returns the first two free cells that share a row, from `start` to the end of its page, or of
+// `kept_page` if that's later. They're in `start`'s own row, unless panels leave that only one
+// cell.
+fn find_pair(grid: Grid, panels: [Panel], start: Cell, kept_page: Int) -> (Cell, Cell)? {
   claim match result {
-    some((left, right)) => is_first_pair(grid, panels, start, left, right)
-    none => has_no_pair(grid, panels, start)
+    some((left, right)) =>
+      is_first_pair(grid, panels, start, left, right) and left.page <= max(start.page, kept_page)
+    none => has_no_pair(grid, panels, start, kept_page)
   }
 
+  // With more columns, the search ends by the first page that has no panel.
+  if grid.columns == 1 { return none }
+
   var left = grid.first_free(panels, start)
-  while left.page == start.page {
+  while left.page <= max(start.page, kept_page) {
     // No pair has been passed over.
     invariant every a: Cell, b: Cell {
       if not comes_before(a, start) and comes_before(a, left) and comes_before(a, b) {
@@ -217,9 +232,15 @@ fn cell_to_give_up(cells: [Cell]) -> Size {
   cells.size - 1
 }
 
-proof fn packed_takes_fewest_pages(grid: Grid, panels: [Panel], first_page: Int, cells: [Cell]) {
+proof fn packed_takes_fewest_pages(
+  grid: Grid,
+  panels: [Panel],
+  first_page: Int,
+  kept_page: Int,
+  cells: [Cell],
+) {
   require is_usable(grid, panels, first_page, cells), is_packed(grid, panels, first_page, cells)
-  claim takes_fewest_pages(grid, panels, first_page, cells)
+  claim takes_fewest_pages(grid, panels, first_page, kept_page, cells)
 
   if cells.size == 0 { return }
   prove every other: List<Cell> {

@@ -18,7 +18,7 @@ fn draw(page: Str, count: Size) -> (Text, LoneReason?) {
     }
   }
 
-  flowed = flow(Grid { rows: rows.size, columns: rows[0].size }, panels, 1, count)
+  flowed = flow(Grid { rows: rows.size, columns: rows[0].size }, panels, 1, 1, count)
   var picture = ""
   for row, marks in rows {
     for column, mark in marks.bytes {
@@ -57,7 +57,7 @@ test "a portrait in a row of one cell moves down to where another can join it" {
 }
 
 test "a row on the page before gives up a portrait" {
-  flowed = flow(Grid { rows: 1, columns: 3 }, [], 4, 4)
+  flowed = flow(Grid { rows: 1, columns: 3 }, [], 4, 4, 4)
   expect flowed.cells.map(cell => (cell.page, cell.column)) == [(4, 1), (4, 2), (5, 1), (5, 2)]
 }
 

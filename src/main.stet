@@ -106,7 +106,7 @@ fn summary(yearbook: Book, signature: Signature) -> Text {
 
 table explain(reason: LoneReason) -> Str {
   :only_student    => "it has only one student"
-  :no_room_for_two => "neither its last row nor any below it on that page has two free cells"
+  :no_room_for_two => "neither its last row nor any below it on that page has two free cells, and it keeps no later page with such a row"
 }
 
 fn tell(message: Str) { Log.line("portrait-flow: {system.unquoted_line(message)}") }

@@ -57,13 +57,51 @@ test "names each class whose lone portrait can't be helped, and still lays it ou
   messages = """
     portrait-flow: 3 portraits in 2 pages, plus 0 blank pages to make 1 signature of 2
     portrait-flow: class A has to end with a lone portrait, since it has only one student
-    portrait-flow: class B has to end with a lone portrait, since neither its last row nor any below it on that page has two free cells
+    portrait-flow: class B has to end with a lone portrait, since neither its last row nor any below it on that page has two free cells, and it keeps no later page with such a row
     """
   with_files(() => {
     write_file("roster.csv", "class,surname\nA,Wu\nB,Ng\nB,Bo\n")
     write_file("plan.txt", "rows 2\ncolumns 1\n")
     expect run_command(command)
       == CommandResult { exit_code: 1, stdout: "{header}{rows}\n", stderr: "{messages}\n" }
+  })
+}
+
+const four_students = "class,surname\n3A,Diaz\n3A,Abbott\n3A,Cole\n3A,Baker\n"
+const teacher_plan = "rows 2\ncolumns 3\nclass 3A\n  panel row 2 columns 2-3: Ms Okafor\n"
+
+test "a lone portrait moves to a later page that its class keeps" with scenarios {
+  rows = """
+    1,right,panel,2,2,3A,,,,2,3,Ms Okafor
+    1,right,portrait,1,1,3A,Abbott,,,,,
+    1,right,portrait,1,2,3A,Baker,,,,,
+    2,left,panel,1,1,3A,,,,1,3,Our trip
+    2,left,portrait,2,1,3A,Cole,,,,,
+    2,left,portrait,2,2,3A,Diaz,,,,,
+    """
+  with_files(() => {
+    write_file("roster.csv", four_students)
+    write_file("plan.txt", "{teacher_plan}  panel page 2 row 1: Our trip\n")
+    ran = run_command(command)
+    expect (ran.exit_code, ran.stdout) == (0, "{header}{rows}\n")
+  })
+}
+
+test "but not to a page that would be padding" with scenarios {
+  rows = """
+    1,right,panel,2,2,3A,,,,2,3,Ms Okafor
+    1,right,portrait,1,1,3A,Abbott,,,,,
+    1,right,portrait,1,2,3A,Baker,,,,,
+    1,right,portrait,1,3,3A,Cole,,,,,
+    1,right,portrait,2,1,3A,Diaz,,,,,
+    2,left,padding,,,,,,,,,
+    """
+  with_files(() => {
+    write_file("roster.csv", four_students)
+    write_file("plan.txt", teacher_plan)
+    ran = run_command(command)
+    expect (ran.exit_code, ran.stdout) == (1, "{header}{rows}\n")
+    expect ran.stderr.contains("class 3A has to end with a lone portrait")
   })
 }
 

@@ -116,7 +116,7 @@ fn Layout.seat_class(edit self, sample: Sample, class: ClassName, first_page: In
     .sorted_by(id => (Int(sample.pupils[id].surname), Int(sample.pupils[id].given_name), id))
 
   var rows = List<Row>(), waiting = ids.size, page = first_page
-  while waiting > 0 {
+  while waiting > 0 or @blocks.any(block => block.class == class.name and block.page >= page) {
     for row in rows_of(sample, @blocks, page) {
       portraits = min(waiting, row.free_columns.size)
       rows.push(Row { ..row, portraits })
@@ -135,7 +135,8 @@ fn Layout.seat_class(edit self, sample: Sample, class: ClassName, first_page: In
   }
 }
 
-// Returns false if the last portrait has to stay alone. `rows` ends at the foot of its page.
+// Returns false if the last portrait has to stay alone. `rows` has all the pages that the class
+// keeps.
 fn give_company(edit rows: List<Row>) -> Bool {
   last = rows.find_last_where(row => row.portraits > 0) else panic("the class has a pupil")
   if rows[last].portraits > 1 { return true }

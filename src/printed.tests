@@ -47,7 +47,7 @@ fn messages_of(layout: Layout, sample: Sample) -> Text {
       if sample.pupils.count(pupil => pupil.class == class) == 1 {
         "it has only one student\n"
       } else {
-        "neither its last row nor any below it on that page has two free cells\n"
+        "neither its last row nor any below it on that page has two free cells, and it keeps no later page with such a row\n"
       }
     )
   }

@@ -60,13 +60,16 @@ fn check_class(
   is_alone = portraits.count(entry => entry.page == page and entry.row == last_row) == 1
   expect is_alone == messages.contains("class {class.name} has to end with a lone portrait")
   if not is_alone or portraits.size == 1 { return }
-  for row in last_row..=grid.0 {
-    var free = 0
-    for column in 1..=grid.1 {
-      if not panels.any(panel => is_under(panel, page, row, column)) { free += 1 }
-    }
+  last_kept = listed.last_where(entry => entry.class == class.name)?.page else page
+  for kept in page..=last_kept {
+    for row in 1..=grid.0 {
+      var free = 0
+      for column in 1..=grid.1 {
+        if not panels.any(panel => is_under(panel, kept, row, column)) { free += 1 }
+      }
 
-    expect free < 2
+      expect free < 2 or (kept, row) < (page, last_row)
+    }
   }
 }
 

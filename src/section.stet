@@ -27,13 +27,18 @@ pub spec fn Section.shows(self, class: Class) -> Bool {
     }
 }
 
+// The class keeps its pages up to its last panel, even if no portrait reaches them.
+pub spec fn Section.kept_page(self) -> Int {
+  @panels.map(panel => panel.page).max() else @first_page
+}
+
 // Each portrait has a free cell of its own, the last isn't alone without a true reason, and no cell
 // or page is wasted.
 pub spec fn Section.flows_well(self, grid: Grid, book_panels: [Panel]) -> Bool {
   is_usable(grid, book_panels + @panels, @first_page, @cells())
-    and ends_well(grid, book_panels + @panels, @first_page, @cells(), @lone)
+    and ends_well(grid, book_panels + @panels, @first_page, @kept_page(), @cells(), @lone)
     and wastes_no_room(grid, book_panels + @panels, @first_page, @cells())
-    and takes_fewest_pages(grid, book_panels + @panels, @first_page, @cells())
+    and takes_fewest_pages(grid, book_panels + @panels, @first_page, @kept_page(), @cells())
 }
 
 pub spec fn Section.keeps_to_its_pages(self) -> Bool {
@@ -78,12 +83,12 @@ pub fn lay_out_class(
 
   panels = moved_to(first_page, class_panels)
   students = class.students.sorted_by(student => student.sort_key)
-  flowed = flow(grid, book_panels + panels, first_page, students.size)
+  kept_page = panels.map(panel => panel.page).max() else first_page
+  flowed = flow(grid, book_panels + panels, first_page, kept_page, students.size)
   portraits =
     List.filled_by(students.size, at => Portrait { student: students[at], cell: flowed.cells[at] })
 
-  pages = portraits.map(portrait => portrait.cell.page) + panels.map(panel => panel.page)
-  last_page = pages.max() else first_page
+  last_page = max(flowed.cells.last()?.page else first_page, kept_page)
   Section { class_name: class.name, first_page, last_page, panels, portraits, lone: flowed.lone }
 }
 

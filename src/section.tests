@@ -37,3 +37,34 @@ test "given names settle a tie, and then the roster's order does" {
 test "a class keeps the page of a panel that its portraits don't reach" {
   expect lay_out_class(class_of("Abe Bell"), 4, two_by_three, [], [top_left(3)]).last_page == 6
 }
+
+fn rectangle(page: Positive, rows: (Positive, Positive), columns: (Positive, Positive)) -> Panel {
+  Panel {
+    ..top_left(page),
+    rows: Span { first: rows.0, last: rows.1 },
+    columns: Span { first: columns.0, last: columns.1 },
+  }
+}
+
+test "a lone portrait moves to the first row with room, on the pages that its class keeps" {
+  panels = [rectangle(1, (2, 2), (2, 3)), rectangle(2, (1, 2), (1, 2)), top_left(4)]
+  advert = rectangle(7, (1, 1), (1, 2))
+  section = lay_out_class(class_of("Abe Bell Cho Diaz"), 5, two_by_three, [advert], panels)
+  expect section.summary() == "Abe 5.1.1, Bell 5.1.2, Cho 7.2.1, Diaz 7.2.2"
+  expect (section.last_page, section.lone) == (8, none)
+}
+
+test "but the class gains no page for it, even one that has a panel of the book" {
+  last_kept = each(1, 2)
+  var panels: List<Panel> = [rectangle(1, (2, 2), (2, 3))]
+  if last_kept == 2 { panels.push(rectangle(2, (1, 2), (1, 2))) }
+  section = lay_out_class(class_of("Abe Bell Cho Diaz"), 1, two_by_three, [top_left(3)], panels)
+  expect section.summary() == "Abe 1.1.1, Bell 1.1.2, Cho 1.1.3, Diaz 1.2.1"
+  expect (section.last_page, section.lone) == (last_kept, some(:no_room_for_two))
+}
+
+test "a grid of one column isn't searched for a pair, however many pages the class keeps" {
+  grid = Grid { rows: 1000, columns: 1 }
+  section = lay_out_class(class_of("Abe Bell"), 1, grid, [], [top_left(4_000_000_000)])
+  expect section.lone == :no_room_for_two
+}
