@@ -41,7 +41,7 @@ Surnames sort without regard to case or accents, so Ødegaard goes under O. Apos
     rows 4
     columns 3
 
-    # Each class starts on a new page. With "start spread", every class starts on a left page.
+    # Each class starts on a new page. With "start spread", it starts on a left page.
     start page
 
     # These panels stay on the page of the book that they name.
@@ -55,6 +55,10 @@ Surnames sort without regard to case or accents, so Ødegaard goes under O. Apos
     class 3A
       panel rows 2-3 column 1: Ms Okafor
       panel page 2 row 4: Our trip
+
+    # Below a class, "start" is for that class alone.
+    class 3B
+      start spread
 
 Only `rows` and `columns` are needed. Everything counts from 1, and page 1 is a right page. A panel that gives no rows or no columns covers them all, and a class's panel that gives no page is on its first. The classes that the plan names come first, in its order, and the rest follow in the roster's.
 

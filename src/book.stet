@@ -2,7 +2,7 @@
 import ./grid { Cell, Grid, Panel, Positive, is_free }
 import ./mistake { Mistake }
 import ./names
-import ./plan { Plan }
+import ./plan { ClassStart, Plan }
 import ./roster { Class }
 import ./section { Section, are_moved, lay_out_class }
 
@@ -29,7 +29,9 @@ pub fn lay_out(plan: Plan, classes: [Class], signature: Positive) -> Book {
     follows_plan(plan, in_book_order(plan, classes), result.sections)
   }
 
-  claim if succeeds { start_promptly(plan, result.sections) }
+  claim if succeeds {
+    start_promptly(plan, in_book_order(plan, classes), result.sections)
+  }
 
   claim if succeeds {
     is_least_padded(result.page_count, result.last_used_page, signature)
@@ -61,7 +63,7 @@ pub fn lay_out(plan: Plan, classes: [Class], signature: Positive) -> Book {
   for at, class in ordered {
     invariant follows_plan(plan, ordered[..at], sections) and are_apart(sections)
 
-    first_page = starting_page(plan, sections.last()?.last_page else 0)
+    first_page = starting_page(plan, start_for(plan, class), sections.last()?.last_page else 0)
     panels = panels_for(plan, class)
     section = lay_out_class(class, first_page, plan.grid, plan.book_panels, panels)
     check_no_overlap(section.panels, plan.book_panels)
@@ -94,24 +96,25 @@ pub spec fn are_apart(sections: [Section]) -> Bool {
 }
 
 // Each class starts on the first page that it may, after the class before it.
-pub spec fn start_promptly(plan: Plan, sections: [Section]) -> Bool {
-  every i in 0..sections.size {
-    is_first_start(plan, if i == 0 { 0 } else { sections[i - 1].last_page }, sections[i].first_page)
+pub spec fn start_promptly(plan: Plan, classes: [Class], sections: [Section]) -> Bool {
+  sections.size == classes.size and every i in 0..sections.size {
+    last_used = if i == 0 { 0 } else { sections[i - 1].last_page }
+    is_first_start(plan, start_for(plan, classes[i]), last_used, sections[i].first_page)
   }
 }
 
-pub spec fn is_first_start(plan: Plan, last_used: Int, page: Int) -> Bool {
+pub spec fn is_first_start(plan: Plan, start: ClassStart, last_used: Int, page: Int) -> Bool {
   page > last_used
-    and (any cell: Cell { cell.page == page and may_start_at(plan, cell) })
+    and (any cell: Cell { cell.page == page and may_start_at(plan, start, cell) })
     and every cell: Cell {
-      not (last_used < cell.page < page and may_start_at(plan, cell))
+      not (last_used < cell.page < page and may_start_at(plan, start, cell))
     }
 }
 
 // A class may start on a page where the book's panels leave it a cell. A spread's first page is
 // even.
-pub spec fn may_start_at(plan: Plan, cell: Cell) -> Bool {
-  is_free(plan.grid, plan.book_panels, cell) and (plan.start is :page or cell.page % 2 == 0)
+pub spec fn may_start_at(plan: Plan, start: ClassStart, cell: Cell) -> Bool {
+  is_free(plan.grid, plan.book_panels, cell) and (start is :page or cell.page % 2 == 0)
 }
 
 // None of `panels` overlaps another of them, or any of `others`.
@@ -164,20 +167,29 @@ pub fn panels_for(plan: Plan, class: Class) -> List<Panel> {
   plan.every_class_panels + own.panels
 }
 
+pub fn start_for(plan: Plan, class: Class) -> ClassStart {
+  claim match plan.classes.get(names.match_key(class.name))?.start {
+    some(own) => result == own
+    none => result == plan.start
+  }
+
+  plan.classes.get(names.match_key(class.name))?.start else plan.start
+}
+
 // Returns the first page after `last_used` that a class may start on. It passes over a page that
 // the book's panels cover completely, such as a title page.
-fn starting_page(plan: Plan, last_used: Int) -> Positive {
+fn starting_page(plan: Plan, start: ClassStart, last_used: Int) -> Positive {
   require last_used >= 0
-  claim is_first_start(plan, last_used, result)
+  claim is_first_start(plan, start, last_used, result)
 
   var page = last_used + 1
   loop {
     invariant every cell: Cell {
-      not (last_used < cell.page < page and may_start_at(plan, cell))
+      not (last_used < cell.page < page and may_start_at(plan, start, cell))
     }
 
     page = plan.grid.first_free(plan.book_panels, Cell { page, row: 1, column: 1 }).page
-    if plan.start is :page or is_left_page(page) { return page }
+    if start is :page or is_left_page(page) { return page }
     page += 1
   }
 }

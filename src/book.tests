@@ -18,6 +18,14 @@ test "or on the left page of a new spread" {
   expect book_of("start spread", [("A", 6), ("B", 8), ("C", 2)]).summary() == "A 2-2, B 4-5, C 6-6"
 }
 
+test "a class's own start overrides the plan's, for that class alone" {
+  sizes: List<(Str, Size)> = [("A", 2), ("B", 2), ("C", 2), ("D", 2)]
+  expect book_of("class A\nclass B\nclass C\nstart spread", sizes).summary()
+    == "A 1-1, B 2-2, C 4-4, D 5-5"
+  expect book_of("start spread\nclass A\nclass b\nstart page", sizes).summary()
+    == "A 2-2, B 3-3, C 4-4, D 6-6"
+}
+
 test "the plan's classes come first, and the rest in the roster's order" {
   book = book_of("class c\nclass A", [("Z", 2), ("A", 2), ("B", 2), ("C", 2)])
   expect book.summary() == "C 1-1, A 2-2, Z 3-3, B 4-4"

@@ -105,6 +105,28 @@ test "but not to a page that would be padding" with scenarios {
   })
 }
 
+test "one class can start on a spread" with scenarios {
+  rows = """
+    1,right,portrait,1,1,3A,Abbott,,,,,
+    1,right,portrait,1,2,3A,Baker,,,,,
+    2,left,portrait,1,1,3B,Cole,,,,,
+    2,left,portrait,1,2,3B,Diaz,,,,,
+    3,right,blank,,,,,,,,,
+    4,left,portrait,1,1,3C,Evans,,,,,
+    4,left,portrait,1,2,3C,Fox,,,,,
+    5,right,portrait,1,1,3D,Gray,,,,,
+    5,right,portrait,1,2,3D,Hill,,,,,
+    6,left,padding,,,,,,,,,
+    """
+  with_files(() => {
+    students = "3A,Abbott\n3A,Baker\n3B,Cole\n3B,Diaz\n3C,Evans\n3C,Fox\n3D,Gray\n3D,Hill\n"
+    write_file("roster.csv", "class,surname\n{students}")
+    write_file("plan.txt", "rows 2\ncolumns 3\nclass 3A\nclass 3B\nclass 3C\n  start spread\n")
+    ran = run_command(command)
+    expect (ran.exit_code, ran.stdout) == (0, "{header}{rows}\n")
+  })
+}
+
 test "warns of a student who may be listed twice" with scenarios {
   with_files(() => {
     write_file("roster.csv", "class,surname\n3A,Wu\n3A,Wu\n")

@@ -24,7 +24,7 @@ pub fn layout_of(sample: Sample) -> Layout? {
   for class in class_order(sample) {
     if not sample.pupils.any(pupil => pupil.class == class) { return none }
     var first_page = next_page
-    while not may_start_on(sample, book_blocks, first_page) { first_page += 1 }
+    while not may_start_on(sample, class, book_blocks, first_page) { first_page += 1 }
     layout.add_blocks(sample, :every_class, class.name, first_page)
     layout.add_blocks(sample, :class(class), class.name, first_page)
     layout.seat_class(sample, class, first_page)
@@ -77,6 +77,7 @@ fn class_order(sample: Sample) -> List<ClassName> {
     if rectangle.owner is :class(class) { _ = order.push_unique(class) }
   }
 
+  for (class, _) in sample.own_starts() { _ = order.push_unique(class) }
   for pupil in sample.pupils { _ = order.push_unique(pupil.class) }
   order
 }
@@ -91,8 +92,9 @@ fn rows_of(sample: Sample, blocks: [Block], page: Int) -> List<Row> {
   })
 }
 
-fn may_start_on(sample: Sample, book_blocks: [Block], page: Int) -> Bool {
-  if sample.starts_on_spread and page % 2 == 1 { return false }
+fn may_start_on(sample: Sample, class: ClassName, book_blocks: [Block], page: Int) -> Bool {
+  on_spread = sample.class_starts_on_spread.get(class) else sample.starts_on_spread
+  if on_spread and page % 2 == 1 { return false }
   rows_of(sample, book_blocks, page).any(row => not row.free_columns.is_empty())
 }
 

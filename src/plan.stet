@@ -4,11 +4,12 @@ import ./grid { Grid, Panel, Positive, Span }
 import ./mistake { Mistake }
 import ./names
 
-// Each class starts on a new page, or on the left page of a new spread.
+// A class starts on a new page, or on the left page of a new spread.
 pub type ClassStart = page | spread
 
-// A class's panels count their pages from its first page, so they move along with it.
-pub data ClassPlan { name: Text, line: Int, panels: List<Panel> = [] }
+// A class's panels count their pages from its first page, so they move along with it. Its
+// `start` overrides the plan's.
+pub data ClassPlan { name: Text, line: Int, start: ClassStart? = none, panels: List<Panel> = [] }
 
 pub data Plan {
   grid: Grid,
@@ -18,7 +19,7 @@ pub data Plan {
   classes: Map<Text, ClassPlan> = Map(),  // By the `names.match_key` of their names.
 }
 
-// The latest heading, which says whose the next panel is.
+// The latest heading, which says whose the next panel or start is.
 type Owner = book | every_class | class(key: Text)
 
 // What the lines so far have said.
@@ -71,7 +72,12 @@ fn Draft.add_line(edit self, typed: Str, line_number: Int) {
     ("start", some(word)) => {
       start = ClassStart.from_name(word)
         else fail BadLine { message: "expected \"start page\" or \"start spread\"" }
-      set_once(edit @start, start, keyword)
+      if @owner is some(:class(key)) {
+        edit class = @classes.get(key) else panic("its heading added the class")
+        set_once(edit class.start, start, keyword)
+      } else {
+        set_once(edit @start, start, keyword)
+      }
     }
     ("book", none) => @owner = :book
     ("every", some("class")) => @owner = :every_class

@@ -57,6 +57,24 @@ test "a class that's named again keeps its place and its panels" {
   expect plan.classes.values().map(class => (class.line, class.panels.size)) == [(3, 2), (5, 0)]
 }
 
+test "a start below a class is that class's, and any other is the plan's" {
+  heading = each("", "book\n", "every class\n", "class B\nbook\n", "class B\nevery class\n")
+  plan = parse("rows 2\ncolumns 2\n{heading}start spread\nclass B\nclass A\nstart page")
+  expect plan.start == :spread
+  expect plan.classes.values().map(class => class.start) == [none, some(:page)]
+}
+
+test "a start can't be given twice for the plan, or for one class" {
+  lines = each(
+    "start page\nstart page",
+    "start page\nbook\nstart spread",
+    "book\nstart page\nclass A\nevery class\nstart spread",
+    "class A\nstart page\nstart page",
+    "class A\nstart page\nclass B\nstart page\nclass a\nstart spread",
+  )
+  expect mistake_in(lines) == "\"start\" is given twice"
+}
+
 test "a panel isn't lost after a line that ends in CR, or in a line separator" {
   above = each("panel row 1: Title\r", "panel row 1\n# The teacher\u{2028}")
   plan = parse("rows 3\ncolumns 2\nevery class\n{above}panel row 2: Ms Okafor")

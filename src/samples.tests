@@ -39,6 +39,7 @@ pub data Sample {
   rows: Small,
   columns: Small,
   starts_on_spread: Bool,
+  class_starts_on_spread: Map<ClassName, Bool>,
   signature: Int where 1 <= it <= 16,
 }
 
@@ -46,6 +47,13 @@ pub fn within(ends: Ends?, size: Small) -> (Int, Int) {
   given = ends else return (1, size)
   (one, other) = ((given.one - 1) % size + 1, (given.other - 1) % size + 1)
   (min(one, other), max(one, other))
+}
+
+// The plan gives a class a start of its own only if the class has a pupil.
+pub fn Sample.own_starts(self) -> List<(ClassName, Bool)> {
+  @class_starts_on_spread
+    .map((class, on_spread) => (class, on_spread))
+    .filter(((class, _)) => @pupils.any(pupil => pupil.class == class))
 }
 
 pub fn Sample.roster(self) -> Text {
@@ -74,6 +82,10 @@ pub fn Sample.plan(self) -> Text {
     if rectangle.rows is not none { text.add(" rows {top}-{bottom}") }
     if rectangle.columns is not none { text.add(" columns {left}-{right}") }
     text.add(if rectangle.owner is :book { ": No. {at}\n" } else { ": No. {at} \{class}\n" })
+  }
+
+  for (class, on_spread) in @own_starts() {
+    text.add("class {class.name}\nstart {if on_spread { "spread" } else { "page" }}\n")
   }
 
   text
