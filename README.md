@@ -24,7 +24,7 @@ Without it, you get CSV with a row for each `portrait`, `panel`, `blank` page in
 
 | Exit code | Meaning |
 |-|-|
-| 0 | The book is laid out. Read any warnings, since a student may be listed twice. |
+| 0 | The book is laid out. Read any warnings, since a student may be listed twice, or a class may start later than you planned. |
 | 1 | It's laid out, but a class has to end with a lone portrait. The message says which, and why. |
 | 2 | The command, the roster or the plan has a mistake, and nothing is laid out. |
 | 3 | The output couldn't be written. |
@@ -62,6 +62,8 @@ Surnames sort without regard to case or accents, so Ødegaard goes under O. Apos
 
 Only `rows` and `columns` are needed. Everything counts from 1, and page 1 is a right page. A panel that gives no rows or no columns covers them all, and a class's panel that gives no page is on its first. The classes that the plan names come first, in its order, and the rest follow in the roster's.
 
+If one of a class's panels would land on one of the book's, the class starts on the first later page that avoids it, and a warning gives both pages. Two panels of the book that overlap, or two of one class, are refused.
+
 ## What's proved and what's tested
 **From the roster's rows to classes.** It's proved that each row that isn't blank becomes exactly one student, with that row's names and id, in the class that the row names, and that every class has a student. The proof starts from strict CSV, in which two stray quotes make one row of all the lines between them. Refusing such a roster is only tested. Choosing the separator and repairing loose CSV are only tested, and so are which headings mean what, tidying the spaces in a cell, and which spellings name the same class.
 
@@ -70,7 +72,8 @@ Only `rows` and `columns` are needed. Everything counts from 1, and page 1 is a 
 - Each class reads in the order of its students' sort keys. Making a key from a name is only tested, and so is leaving ties in the roster's order.
 - A class ends with a lone portrait only if it's marked with a true reason: it has one student, or no free cell was skipped and no row from its last to the end of the pages that it keeps has two free cells. A class keeps its pages up to its last portrait or its last panel.
 - A class skips no free cell, except to give a lone last portrait company. Then it gives up one cell, in the row that NOTES.md says, and the last two portraits take the first pair of cells that they can. From the same first page, no other way to place it would have it keep fewer pages.
-- Each class starts on the first page that it may, and shares no page with another. The classes that the plan names come first, in its order. That the rest keep the roster's is only tested.
+- Each class starts on the first page that its `start` allows, that the book's panels don't fill, and from which its own panels miss the book's. The warning about a later start is only tested.
+- No two classes share a page. The classes that the plan names come first, in its order. That the rest keep the roster's is only tested.
 - Each panel is on its page, counted from the first of its class or of the book, and no two overlap.
 - The book has the fewest whole signatures that hold its last portrait and its last panel.
 

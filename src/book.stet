@@ -4,7 +4,7 @@ import ./mistake { Mistake }
 import ./names
 import ./plan { ClassStart, Plan }
 import ./roster { Class }
-import ./section { Section, are_moved, lay_out_class }
+import ./section { Section, are_moved, lay_out_class, moved_to }
 
 // `panels` are the book's own, and each section has its class's.
 pub type Book {
@@ -13,13 +13,14 @@ pub type Book {
   pub readonly sections: List<Section>,
   pub readonly last_used_page: Int,
   pub readonly page_count: Int,  // This includes the padding.
+  pub readonly warnings: List<Mistake>,
 }
   // Everything is on one of its pages, and in order, so that a page's part can be looked up.
   claim are_apart(@sections)
   claim every section in @sections { section.keeps_to_its_pages() and section.is_in_page_order() }
   claim ends_on(@last_used_page, @panels, @sections) and 0 <= @last_used_page <= @page_count
 
-// Fails if the plan doesn't fit the roster, or if two of its panels land on the same cell.
+// Fails if the plan doesn't fit the roster, or if two panels of the book, or of one class, overlap.
 pub fn lay_out(plan: Plan, classes: [Class], signature: Positive) -> Book {
   claim if succeeds {
     result.grid == plan.grid and result.panels == plan.book_panels
@@ -56,24 +57,35 @@ pub fn lay_out(plan: Plan, classes: [Class], signature: Positive) -> Book {
   }
 
   check_classes_exist(plan, classes)
-  check_no_overlap(plan.book_panels, [])
+  check_no_overlap(plan.book_panels)
 
   ordered = in_book_order(plan, classes)
-  var sections = List<Section>()
+  var sections = List<Section>(), warnings = List<Mistake>()
   for at, class in ordered {
     invariant follows_plan(plan, ordered[..at], sections) and are_apart(sections)
 
-    first_page = starting_page(plan, start_for(plan, class), sections.last()?.last_page else 0)
+    last_used = sections.last()?.last_page else 0
+    start = start_for(plan, class)
     panels = panels_for(plan, class)
+    usual_page = starting_page(plan, start, [], last_used)
+    first_page = starting_page(plan, start, panels, last_used)
+    if first_page != usual_page { warnings.push(late_start(class, usual_page, first_page)) }
+
     section = lay_out_class(class, first_page, plan.grid, plan.book_panels, panels)
-    check_no_overlap(section.panels, plan.book_panels)
+    check_no_overlap(section.panels)
     sections.push(section)
   }
 
   last_used_page =
     max(plan.book_panels.map(panel => panel.page).max() else 0, sections.last()?.last_page else 0)
   page_count = last_used_page.round_up(signature)
-  Book { grid: plan.grid, panels: plan.book_panels, sections, last_used_page, page_count }
+  Book { grid: plan.grid, panels: plan.book_panels, sections, last_used_page, page_count, warnings }
+}
+
+fn late_start(class: Class, usual_page: Int, first_page: Int) -> Mistake {
+  change =
+    "class {class.name} would have started on page {usual_page}, but starts on page {first_page}"
+  Mistake { line: none, message: "{change}, to keep its panels clear of the book's" }
 }
 
 // There's one section for each class, which keeps every rule about a class.
@@ -99,22 +111,48 @@ pub spec fn are_apart(sections: [Section]) -> Bool {
 pub spec fn start_promptly(plan: Plan, classes: [Class], sections: [Section]) -> Bool {
   sections.size == classes.size and every i in 0..sections.size {
     last_used = if i == 0 { 0 } else { sections[i - 1].last_page }
-    is_first_start(plan, start_for(plan, classes[i]), last_used, sections[i].first_page)
+    is_first_start(
+      plan,
+      start_for(plan, classes[i]),
+      panels_for(plan, classes[i]),
+      last_used,
+      sections[i].first_page,
+    )
   }
 }
 
-pub spec fn is_first_start(plan: Plan, start: ClassStart, last_used: Int, page: Int) -> Bool {
+pub spec fn is_first_start(
+  plan: Plan,
+  start: ClassStart,
+  panels: [Panel],
+  last_used: Int,
+  page: Int,
+) -> Bool {
   page > last_used
-    and (any cell: Cell { cell.page == page and may_start_at(plan, start, cell) })
+    and (any cell: Cell {
+      cell.page == page and may_start_at(plan, start, panels, cell)
+    })
     and every cell: Cell {
-      not (last_used < cell.page < page and may_start_at(plan, start, cell))
+      not (last_used < cell.page < page and may_start_at(plan, start, panels, cell))
     }
 }
 
-// A class may start on a page where the book's panels leave it a cell. A spread's first page is
-// even.
-pub spec fn may_start_at(plan: Plan, start: ClassStart, cell: Cell) -> Bool {
-  is_free(plan.grid, plan.book_panels, cell) and (start is :page or cell.page % 2 == 0)
+// A class may start on a page where the book's panels leave it a cell, and from which its own
+// `panels` miss them. A spread's first page is even.
+pub spec fn may_start_at(plan: Plan, start: ClassStart, panels: [Panel], cell: Cell) -> Bool {
+  is_free(plan.grid, plan.book_panels, cell)
+    and (start is :page or cell.page % 2 == 0)
+    and miss_from(cell.page, panels, plan.book_panels)
+}
+
+// With their page 1 at `first_page` of the book, none of `panels` overlaps any of `others`.
+pub spec fn miss_from(first_page: Int, panels: [Panel], others: [Panel]) -> Bool {
+  every panel in panels {
+    every other in others {
+      other.page - first_page != panel.page - 1
+        or not other.overlaps(Panel { ..panel, page: other.page })
+    }
+  }
 }
 
 // None of `panels` overlaps another of them, or any of `others`.
@@ -176,22 +214,31 @@ pub fn start_for(plan: Plan, class: Class) -> ClassStart {
   plan.classes.get(names.match_key(class.name))?.start else plan.start
 }
 
-// Returns the first page after `last_used` that a class may start on. It passes over a page that
-// the book's panels cover completely, such as a title page.
-fn starting_page(plan: Plan, start: ClassStart, last_used: Int) -> Positive {
+// Returns the first page after `last_used` that a class with these `panels` may start on. It passes
+// over a page that the book's panels cover completely, such as a title page.
+fn starting_page(plan: Plan, start: ClassStart, panels: [Panel], last_used: Int) -> Positive {
   require last_used >= 0
-  claim is_first_start(plan, start, last_used, result)
+  claim is_first_start(plan, start, panels, last_used, result)
 
   var page = last_used + 1
   loop {
     invariant every cell: Cell {
-      not (last_used < cell.page < page and may_start_at(plan, start, cell))
+      not (last_used < cell.page < page and may_start_at(plan, start, panels, cell))
     }
 
     page = plan.grid.first_free(plan.book_panels, Cell { page, row: 1, column: 1 }).page
-    if start is :page or is_left_page(page) { return page }
+    if (start is :page or is_left_page(page)) and not would_clash(page, panels, plan.book_panels) {
+      return page
+    }
+
     page += 1
   }
+}
+
+fn would_clash(first_page: Positive, class_panels: [Panel], book_panels: [Panel]) -> Bool {
+  claim result == not miss_from(first_page, class_panels, book_panels)
+
+  moved_to(first_page, class_panels).any(panel => book_panels.any(other => other.overlaps(panel)))
 }
 
 // Page 1 is on the right, facing the cover.
@@ -207,14 +254,11 @@ fn check_classes_exist(plan: Plan, classes: [Class]) {
   }
 }
 
-// Checks `panels` against each other, and against those that were `checked` before.
-fn check_no_overlap(panels: [Panel], checked: [Panel]) {
-  claim succeeds == are_clear(panels, checked)
+fn check_no_overlap(panels: [Panel]) {
+  claim succeeds == are_clear(panels, [])
 
   for at, panel in panels {
-    clash = checked.first_where(other => other.overlaps(panel))
-      else panels[..at].first_where(other => other.overlaps(panel))
-    if clash is some(other) {
+    if panels[..at].first_where(other => other.overlaps(panel)) is some(other) {
       message = "on page {panel.page}, this panel overlaps the one from line {other.line}"
       fail Mistake { line: panel.line, message }
     }

@@ -55,10 +55,31 @@ test "a class that the roster lacks is refused" {
   }
 }
 
-test "panels that land on the same cell are refused" {
+test "a class starts on the first page from which its panels miss the book's" {
+  adverts = "book\npanel page 2 row 1\npanel page 4 row 2\npanel page 5 row 2\n"
+  sizes: List<(Str, Size)> = [("A", 2), ("B", 2)]
+  expect book_of("{adverts}every class\npanel row 1", sizes).summary() == "A 1-1, B 3-3"
+  expect book_of("{adverts}class A\nclass B\npanel row 2", sizes).summary() == "A 1-1, B 2-3"
+  expect book_of("{adverts}class A\npanel page 2 column 1", sizes).summary() == "A 2-3, B 4-4"
+
+  both = "{adverts}every class\npanel row 1\nclass A\nclass B\npanel page 2 row 2\n"
+  expect book_of(both, sizes).summary() == "A 1-1, B 5-6"
+  expect book_of("{both}start spread", sizes).summary() == "A 1-1, B 6-7"
+}
+
+test "a warning gives both pages, but not for a page that the class would pass over anyway" {
+  lines = "start spread\nbook\npanel page 2\npanel page 4 row 1\nevery class\npanel column 3"
+  book = book_of(lines, [("A", 2), ("B", 2)])
+  expect book.summary() == "A 6-6, B 8-8"
+  expect book.warnings.map(warning => warning.message) == [
+    "class A would have started on page 4, but starts on page 6, to keep its panels clear of the book's",
+  ]
+}
+
+test "two panels of the book, or of one class, that land on the same cell are refused" {
   lines = each(
     "book\npanel page 2 row 1\nbook\npanel page 2 column 3",
-    "book\npanel page 2 row 1\nevery class\npanel column 3",
+    "class B\npanel row 1\nclass B\npanel column 3",
     "every class\npanel row 1\nclass B\npanel column 3",
   )
   expect book_of("start spread\n{lines}", [("B", 2)]) fails Mistake {

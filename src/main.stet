@@ -69,13 +69,17 @@ fn make_book(options: Options) -> Book {
 
   for warning in students.warnings { tell("warning: {locate(warning, options.roster)}") }
 
-  book.lay_out(
+  yearbook = book.lay_out(
     plan.parse(read_text(options.plan)),
     students.classes,
     options.signature,
   ) catch Mistake(e) {
     fail InputError { message: locate(e, options.plan) }
   }
+
+  for warning in yearbook.warnings { tell("warning: {locate(warning, options.plan)}") }
+
+  yearbook
 }
 
 fn read_text(file: cli.File) -> Text {

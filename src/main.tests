@@ -127,6 +127,30 @@ test "one class can start on a spread" with scenarios {
   })
 }
 
+test "a class starts later, with a warning, to keep its panels off the book's" with scenarios {
+  rows = """
+    1,right,panel,1,1,3A,,,,1,3,Class 3A
+    1,right,portrait,2,1,3A,Abbott,,,,,
+    1,right,portrait,2,2,3A,Baker,,,,,
+    2,left,panel,1,1,,,,,1,3,Advert
+    3,right,panel,1,1,3B,,,,1,3,Class 3B
+    3,right,portrait,2,1,3B,Cole,,,,,
+    3,right,portrait,2,2,3B,Diaz,,,,,
+    4,left,padding,,,,,,,,,
+    """
+  messages = """
+    portrait-flow: warning: plan.txt: class 3B would have started on page 2, but starts on page 3, to keep its panels clear of the book's
+    portrait-flow: 4 portraits in 3 pages, plus 1 blank page to make 1 signature of 4
+    """
+  with_files(() => {
+    panels = "book\n  panel page 2 row 1: Advert\nevery class\n  panel row 1: Class \{class}\n"
+    write_file("roster.csv", "class,surname\n3A,Abbott\n3A,Baker\n3B,Cole\n3B,Diaz\n")
+    write_file("plan.txt", "rows 2\ncolumns 3\n{panels}")
+    expect run_command("roster.csv plan.txt --signature 4")
+      == CommandResult { stdout: "{header}{rows}\n", stderr: "{messages}\n" }
+  })
+}
+
 test "warns of a student who may be listed twice" with scenarios {
   with_files(() => {
     write_file("roster.csv", "class,surname\n3A,Wu\n3A,Wu\n")

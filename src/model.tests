@@ -9,6 +9,7 @@ pub data Layout {
   seats: List<Seat> = [],
   class_pages: Map<Int, ClassName> = Map(),
   lone: List<ClassName> = [],
+  late: List<(ClassName, Int, Int)> = [],  // Where each would have started, and where it does.
 }
 
 // One row of one page, and how many portraits it gets.
@@ -25,8 +26,14 @@ pub fn layout_of(sample: Sample) -> Layout? {
     if not sample.pupils.any(pupil => pupil.class == class) { return none }
     var first_page = next_page
     while not may_start_on(sample, class, book_blocks, first_page) { first_page += 1 }
-    layout.add_blocks(sample, :every_class, class.name, first_page)
-    layout.add_blocks(sample, :class(class), class.name, first_page)
+    usual_page = first_page
+    while not may_start_on(sample, class, book_blocks, first_page)
+        or lands_on_book(sample, class, book_blocks, first_page) {
+      first_page += 1
+    }
+
+    if first_page > usual_page { layout.late.push((class, usual_page, first_page)) }
+    layout.add_class_blocks(sample, class, first_page)
     layout.seat_class(sample, class, first_page)
 
     pages = layout.seats.map(seat => seat.page)
@@ -96,6 +103,25 @@ fn may_start_on(sample: Sample, class: ClassName, book_blocks: [Block], page: In
   on_spread = sample.class_starts_on_spread.get(class) else sample.starts_on_spread
   if on_spread and page % 2 == 1 { return false }
   rows_of(sample, book_blocks, page).any(row => not row.free_columns.is_empty())
+}
+
+fn lands_on_book(sample: Sample, class: ClassName, book_blocks: [Block], first_page: Int) -> Bool {
+  var trial = Layout {}
+  trial.add_class_blocks(sample, class, first_page)
+  for block in trial.blocks {
+    for row in block.rows.0..=block.rows.1 {
+      for column in block.columns.0..=block.columns.1 {
+        if book_blocks.any(other => other.hides(block.page, row, column)) { return true }
+      }
+    }
+  }
+
+  false
+}
+
+fn Layout.add_class_blocks(edit self, sample: Sample, class: ClassName, first_page: Int) {
+  @add_blocks(sample, :every_class, class.name, first_page)
+  @add_blocks(sample, :class(class), class.name, first_page)
 }
 
 fn Layout.add_blocks(edit self, sample: Sample, owner: samples.Owner, class: Str, first_page: Int) {

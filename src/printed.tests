@@ -39,7 +39,15 @@ fn messages_of(layout: Layout, sample: Sample) -> Text {
   portraits = sample.pupils.size.with_noun("portrait", "portraits")
   padding = (count - used).with_noun("blank page", "blank pages")
   signatures = (count / sample.signature).with_noun("signature", "signatures")
-  var text = "portrait-flow: {portraits} in {used.with_noun("page", "pages")}, "
+  var text = ""
+  for (class, usual, first) in layout.late {
+    text.add(
+      "portrait-flow: warning: plan: class {class.name} would have started on page {usual}, "
+    )
+    text.add("but starts on page {first}, to keep its panels clear of the book's\n")
+  }
+
+  text.add("portrait-flow: {portraits} in {used.with_noun("page", "pages")}, ")
   text.add("plus {padding} to make {signatures} of {sample.signature}\n")
   for class in layout.lone {
     text.add("portrait-flow: class {class.name} has to end with a lone portrait, since ")

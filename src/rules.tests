@@ -94,6 +94,14 @@ test "the printed layout keeps every rule" (generated: Sample) with scenarios {
       expect not panels.any(panel => is_under(panel, page, row, column))
     }
 
+    for page in Set.of(panels.map(panel => panel.page)) {
+      for row in 1..=rows {
+        for column in 1..=columns {
+          expect panels.count(panel => is_under(panel, page, row, column)) <= 1
+        }
+      }
+    }
+
     for class in ClassName.all {
       check_class(class, pupils, listed, (rows, columns), ran.stderr)
     }

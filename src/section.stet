@@ -92,6 +92,6 @@ pub fn lay_out_class(
   Section { class_name: class.name, first_page, last_page, panels, portraits, lone: flowed.lone }
 }
 
-fn moved_to(first_page: Positive, panels: [Panel]) -> List<Panel> {
+pub fn moved_to(first_page: Positive, panels: [Panel]) -> List<Panel> {
   panels.map(panel => Panel { ..panel, page: first_page - 1 + panel.page })
 }
