@@ -30,6 +30,6 @@
 - A roster's cells may be separated by commas, semicolons, tabs or bars. The one that makes sense of its headings is used.
 - A surname sorts as it's written, so de la Cruz goes under D, and Mc isn't Mac. A Latin letter such as Ɗ or Ɔ sorts as the nearest plain one, and a glottal stop or a click is skipped. Other scripts, and rare phonetic or medieval letters, come after Z in Unicode's order.
 - By default the CSV is for a spreadsheet, and begins with a UTF-8 byte-order mark. A cell that a spreadsheet would run as a formula, or change as it would the id 007 or the class 3-4, begins with an apostrophe. A code such as MAR12 doesn't, though a spreadsheet may take it for a date.
-- With `--plain` the CSV has the same rows and columns, but no byte-order mark and no added apostrophe, and a cell is quoted only where CSV needs it. `--plain` with `--preview` is refused.
+- With `--plain` the CSV has the same rows and columns, but no byte-order mark and no added apostrophe, and a cell is quoted only where CSV needs it: if it has a comma or a quote, or begins with the invisible U+FEFF, which a reader could drop as a byte-order mark. `--plain` with `--preview` is refused.
 - The preview has no byte-order mark. It shortens a name to 12 columns, and a label or a page's title to fit. The CSV never does, and keeps control characters, which the preview replaces.
 - Any signature from 1 is taken, even an odd one. A number in the plan, or a signature, has to fit in 32 bits, and the grid and the book have no other limit.

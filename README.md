@@ -5,6 +5,7 @@
     stet build    # writes tmp/main
     tmp/main example/roster.csv example/plan.txt --signature 8 --preview
     tmp/main example/roster.csv example/plan.txt --signature 8 > layout.csv
+    tmp/main example/roster.csv example/plan.txt --signature 8 --plain > printer.csv
 
 `--signature` is the number of pages that one folded sheet holds. `--preview` draws the spreads:
 
@@ -21,6 +22,8 @@ Without it, you get CSV with a row for each `portrait`, `panel`, `blank` page in
     2,left,panel,2,1,3A,,,,3,1,Ms Okafor
     2,left,portrait,2,2,3A,Abbott,Sam,106,,,
     5,right,padding,,,,,,,,,
+
+That CSV is for a spreadsheet. It begins with a byte-order mark, so that accents show, and puts an apostrophe before a cell that a spreadsheet would run or change, such as the id 007. For the printer's software, add `--plain`, which writes the same rows and columns with neither, and quotes a cell only where CSV needs it. It can't go with `--preview`.
 
 | Exit code | Meaning |
 |-|-|
@@ -79,7 +82,7 @@ If one of a class's panels would land on one of the book's, the class starts on 
 
 The proofs start from the plan in memory, so reading it is only tested. They also don't say that a good roster or plan is accepted, which is only tested.
 
-**From the book to the pages.** It's proved that the pages have each portrait and panel of the book exactly once between them, each on the right page, and that both outputs take every page once and in order. For the CSV, it's proved that the rows given to the CSV writer are just each page's panels and portraits, with the right cells, class, names and id, or one row for a blank page. Panels' labels, the CSV's text and all of the preview's drawing are only tested.
+**From the book to the pages.** It's proved that the pages have each portrait and panel of the book exactly once between them, each on the right page, and that both outputs take every page once and in order. For the CSV, it's proved that the rows given to the CSV writer are just each page's panels and portraits, with the right cells, class, names and id, or one row for a blank page. Panels' labels, the CSV's text in both its forms and all of the preview's drawing are only tested.
 
 **The command** is only tested: passing the files and the signature to these steps, the messages and the exit code.
 

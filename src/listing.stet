@@ -22,8 +22,11 @@ data Entry {
 
 Entry is csv.Csv
 
+// Who the CSV is for. A program, such as the printer's, needs each cell just as it is.
+pub type Audience = spreadsheet | program
+
 // Passes the text to `add` a page at a time.
-pub fn write_listing<E>(book: Book, add: fn(Str) fails E) {
+pub fn write_listing<E>(book: Book, audience: Audience, add: fn(Str) fails E) {
   // Each page is written once and in order, and no row is written in any other way.
   claim before write_page(_, page) {
     page.number == write_page.calls.size + 1 and page.is_from(book)
@@ -32,7 +35,13 @@ pub fn write_listing<E>(book: Book, add: fn(Str) fails E) {
   claim if succeeds { write_page.calls.size == book.page_count }
   claim never uses csv.Writer.write_record except [write_page]
 
-  var writer = csv.Writer.for_people(',', line_ending: :lf)
+  var writer = match audience {
+    :spreadsheet => csv.Writer.for_people(',', line_ending: :lf)
+    :program => csv.Writer.for_programs(',', line_ending: :lf)
+  }
+
+  // Without a byte-order mark, a spreadsheet may not take the file for UTF-8.
+  if audience is :spreadsheet { add("\u{feff}") }
   writer.write_header<Entry>()
   for number in 1..=book.page_count {
     write_page(edit writer, page_of(book, number))

@@ -1,4 +1,4 @@
-// portrait-flow ROSTER PLAN --signature PAGES [--preview]
+// portrait-flow ROSTER PLAN --signature PAGES [--preview | --plain]
 //
 // The layout goes to standard output, and everything else to standard error.
 import cli
@@ -24,7 +24,8 @@ data Options {
   plan: cli.File,  // the grid and the reserved panels
   signature: Signature,  // how many pages one folded sheet holds
   preview: Bool,  // draw the spreads, in place of the CSV list
-}
+  plain: Bool,  // write the CSV for the printer's software, and not for a spreadsheet
+} where not (plain and preview), "--plain is for the CSV, so it can't go with --preview"
 
 Options is cli.Cli {
   roster as "ROSTER", plan as "PLAN", signature as "-s --signature PAGES"
@@ -43,7 +44,8 @@ fn main() -> u8 {
     if options.preview {
       preview.write_preview(yearbook, text => add(text))
     } else {
-      listing.write_listing(yearbook, text => add(text))
+      audience: listing.Audience = if options.plain { :program } else { :spreadsheet }
+      listing.write_listing(yearbook, audience, text => add(text))
     }
   }) catch e {
     tell("the output is incomplete: {e}")

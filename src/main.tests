@@ -4,6 +4,7 @@ import server/scenarios { CommandResult, run_command, start_command, write_file 
 
 const header = "page,side,kind,row,column,class,surname,given_name,id,last_row,last_column,label\n"
 const command = "roster.csv plan.txt --signature 2"
+const byte_order_mark = "\u{feff}"
 
 fn with_files(scene: fn()) {
   files = [
@@ -34,7 +35,7 @@ test "prints the layout and a summary" with scenarios {
     """
   with_files(() => {
     expect run_command(command) == CommandResult {
-      stdout: "{header}{rows}\n",
+      stdout: "{byte_order_mark}{header}{rows}\n",
       stderr: "portrait-flow: 4 portraits in 1 page, plus 1 blank page to make 1 signature of 2\n",
     }
   })
@@ -45,6 +46,52 @@ test "--preview draws the same layout" with scenarios {
     drawn = run_command("{command} --preview")
     expect drawn.exit_code == 0 and drawn.stderr == run_command(command).stderr
     expect drawn.stdout.contains("│ Ávila        Bo           ·            │")
+  })
+}
+
+test "the CSV is for a spreadsheet, or with --plain for the printer's software" with scenarios {
+  for_spreadsheet = """
+    "1","right","portrait","1","1","'3-4","King, Jr.","Bo","8","","",""
+    "1","right","portrait","1","2","'3-4","'True","Inés","'007","","",""
+    2,left,padding,,,,,,,,,
+    """
+  plain = """
+    1,right,portrait,1,1,3-4,"King, Jr.",Bo,8,,,
+    1,right,portrait,1,2,3-4,True,Inés,007,,,
+    2,left,padding,,,,,,,,,
+    """
+  with_files(() => {
+    write_file(
+      "roster.csv",
+      "class,surname,given name,id\n3-4,True,Inés,007\n3-4,\"King, Jr.\",Bo,8\n",
+    )
+    write_file("plan.txt", "rows 2\ncolumns 3\n")
+    ran = run_command(command)
+    expect (ran.exit_code, ran.stdout) == (0, "{byte_order_mark}{header}{for_spreadsheet}\n")
+    expect run_command("{command} --plain") == CommandResult { ..ran, stdout: "{header}{plain}\n" }
+  })
+}
+
+test "--plain can't go with --preview" with scenarios {
+  with_files(() => {
+    ran = run_command("{command} --plain --preview")
+    expect ran.exit_code == 2 and ran.stdout == ""
+    expect ran.stderr.contains("--plain is for the CSV, so it can't go with --preview")
+  })
+}
+
+test "a note of several lines that can't hide a student is read" with scenarios {
+  rows = """
+    1,right,portrait,1,1,3A,Abbott,Sam,,,,
+    1,right,portrait,1,2,3A,Wu,Li,,,,
+    2,left,padding,,,,,,,,,
+    """
+  with_files(() => {
+    students = "3A,Wu,Li,\n3A,Abbott,Sam,\"retake\non Monday\"\n"
+    write_file("roster.csv", "class,surname,given name,notes\n{students}")
+    write_file("plan.txt", "rows 2\ncolumns 3\n")
+    ran = run_command("{command} --plain")
+    expect (ran.exit_code, ran.stdout) == (0, "{header}{rows}\n")
   })
 }
 
@@ -62,8 +109,11 @@ test "names each class whose lone portrait can't be helped, and still lays it ou
   with_files(() => {
     write_file("roster.csv", "class,surname\nA,Wu\nB,Ng\nB,Bo\n")
     write_file("plan.txt", "rows 2\ncolumns 1\n")
-    expect run_command(command)
-      == CommandResult { exit_code: 1, stdout: "{header}{rows}\n", stderr: "{messages}\n" }
+    expect run_command(command) == CommandResult {
+      exit_code: 1,
+      stdout: "{byte_order_mark}{header}{rows}\n",
+      stderr: "{messages}\n",
+    }
   })
 }
 
@@ -82,7 +132,7 @@ test "a lone portrait moves to a later page that its class keeps" with scenarios
   with_files(() => {
     write_file("roster.csv", four_students)
     write_file("plan.txt", "{teacher_plan}  panel page 2 row 1: Our trip\n")
-    ran = run_command(command)
+    ran = run_command("{command} --plain")
     expect (ran.exit_code, ran.stdout) == (0, "{header}{rows}\n")
   })
 }
@@ -99,7 +149,7 @@ test "but not to a page that would be padding" with scenarios {
   with_files(() => {
     write_file("roster.csv", four_students)
     write_file("plan.txt", teacher_plan)
-    ran = run_command(command)
+    ran = run_command("{command} --plain")
     expect (ran.exit_code, ran.stdout) == (1, "{header}{rows}\n")
     expect ran.stderr.contains("class 3A has to end with a lone portrait")
   })
@@ -122,7 +172,7 @@ test "one class can start on a spread" with scenarios {
     students = "3A,Abbott\n3A,Baker\n3B,Cole\n3B,Diaz\n3C,Evans\n3C,Fox\n3D,Gray\n3D,Hill\n"
     write_file("roster.csv", "class,surname\n{students}")
     write_file("plan.txt", "rows 2\ncolumns 3\nclass 3A\nclass 3B\nclass 3C\n  start spread\n")
-    ran = run_command(command)
+    ran = run_command("{command} --plain")
     expect (ran.exit_code, ran.stdout) == (0, "{header}{rows}\n")
   })
 }
@@ -146,7 +196,7 @@ test "a class starts later, with a warning, to keep its panels off the book's" w
     panels = "book\n  panel page 2 row 1: Advert\nevery class\n  panel row 1: Class \{class}\n"
     write_file("roster.csv", "class,surname\n3A,Abbott\n3A,Baker\n3B,Cole\n3B,Diaz\n")
     write_file("plan.txt", "rows 2\ncolumns 3\n{panels}")
-    expect run_command("roster.csv plan.txt --signature 4")
+    expect run_command("roster.csv plan.txt --signature 4 --plain")
       == CommandResult { stdout: "{header}{rows}\n", stderr: "{messages}\n" }
   })
 }

@@ -140,7 +140,8 @@ test "the CSV, the preview and the messages are the model's" (generated: Sample)
   }
 
   scenarios.run(main.main, autostart: false, () => {
-    expect run_on(sample) == listed
+    expect run_on(sample, "--plain") == listed
+    expect run_on(sample) == CommandResult { ..listed, stdout: "\u{feff}{listed.stdout}" }
     expect run_on(sample, "--preview")
       == CommandResult { ..listed, stdout: preview_of(layout, sample) }
   })
