@@ -2,7 +2,7 @@
 import server/scenarios { CommandResult, run_command, write_file }
 import ./main
 import ./model { Block, Layout, accepted_part, layout_of }
-import ./samples { Sample }
+import ./samples { Ends, Pupil, Rectangle, Sample }
 
 fn run_on(sample: Sample, options: Str = "") -> CommandResult {
   write_file("roster", sample.roster())
@@ -129,10 +129,8 @@ fn preview_of(layout: Layout, sample: Sample) -> Text {
   text
 }
 
-test "the CSV, the preview and the messages are the model's" (generated: Sample) with scenarios {
-  if generated.pupils.is_empty() { return }
-  sample = accepted_part(generated)
-  layout = layout_of(sample) else panic("only accepted panels were kept")
+fn expect_as_in_model(sample: Sample) {
+  layout = layout_of(sample) else panic("the plan is one that's accepted")
   listed = CommandResult {
     exit_code: if layout.lone.is_empty() { 0 } else { 1 },
     stdout: listing_of(layout, sample),
@@ -144,6 +142,39 @@ test "the CSV, the preview and the messages are the model's" (generated: Sample)
     expect run_on(sample) == CommandResult { ..listed, stdout: "\u{feff}{listed.stdout}" }
     expect run_on(sample, "--preview")
       == CommandResult { ..listed, stdout: preview_of(layout, sample) }
+  })
+}
+
+test "the CSV, the preview and the messages are the model's" (generated: Sample) with scenarios {
+  if generated.pupils.is_empty() { return }
+  expect_as_in_model(accepted_part(generated))
+}
+
+// Few generated samples have a lone portrait that only a later page can help.
+test "so are they when a lone portrait has no room on its page" with scenarios {
+  pupil = Pupil { class: :a, surname: :smith, given_name: :eva }
+  teacher = Rectangle {
+    owner: :class(:a),
+    page: 1,
+    rows: Ends { one: 2, other: 2 },
+    columns: Ends { one: 2, other: 3 },
+  }
+
+  later = Rectangle {
+    owner: each(samples.Owner.book, :every_class, :class(:a)),
+    page: each(2, 3),
+    rows: Ends { one: 1, other: each(1, 2) },
+    columns: Ends { one: 1, other: each(1, 2) },
+  }
+
+  expect_as_in_model(Sample {
+    pupils: List.filled(4, pupil) + List.filled(2, Pupil { ..pupil, class: :b }),
+    rectangles: [teacher, later],
+    rows: 2,
+    columns: 3,
+    starts_on_spread: false,
+    class_starts_on_spread: Map(),
+    signature: 4,
   })
 }
 
