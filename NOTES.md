@@ -1,7 +1,7 @@
 # Notes
 
 ## Open questions
-- **Should every cell of several lines be refused?** Stray quotes on two lines in a row can still lose the second one's student, with no message, if either line is also short of cells. In a roster of four columns, `3A,Avery,Tom,"` followed by `3A,Baker,"` is read as Avery with a note of two lines, which is just what it looks like. We don't count such a line as well-formed. The alternative is to refuse every note of several lines.
+- **Should the two messages that list a plan's lines name the new ones?** A mistyped `start` still gets `expected "start page" or "start spread"`, and the message for an unknown line doesn't list `keep together`. That's because a plan that uses neither new line has to give the same messages as before.
 
 ## Rules that must always hold
 1. If a book is laid out, every student who has a well-formed line in the roster is in it exactly once, in a cell of their own.
@@ -11,16 +11,22 @@
 5. The book is a whole number of signatures, with the fewest blank pages added.
 6. No room is wasted. No class starts later than the rules below require, and it skips a free cell only to keep rule 4.
 7. No two panels overlap.
+8. No row holds anything of two classes, and each class lies wholly after the one before it.
+9. Changing `start page` to `start row` never makes the book longer.
+10. A class that's kept together is on one spread, unless it can't fit on an empty one.
 
 ## Other rules
 - A lone last portrait and the one before it take the first two free cells of the first row that has two, from the lone one's row to the end of the pages that the class keeps. A class never gains a page for this, even one that would be padding.
 - The row that gives up a portrait is the nearest that would still have two, else the nearest that would still have one, else the nearest. So as a last resort it's left with one, or none, with no message. Short rows stay at the left.
 - A lone portrait that can't be helped still gets a layout, with exit code 1.
-- Rows don't cross the fold. Portraits fill the left page and then the right one, and two classes never share a page.
+- Rows don't cross the fold. Portraits fill the left page and then the right one. A class shares a page with the one before it only by `start row`.
 - Two portraits on either side of a panel are in the same row, so neither is alone.
-- A class's usual start is the first page after the class before it, or the first left page with `start spread`, that the book's panels don't cover completely. It may run past a page that they do cover.
-- If one of its panels, including those of `every class`, would then overlap one of the book's, it starts on the first such page from which none does. The pages passed over hold only the book's panels, or are blank. A warning names the class and both pages, and doesn't change the exit code.
-- `start` below `class NAME` is for that class alone, and overrides the plan's. Anywhere else it's the plan's. Giving it twice for the plan, or twice for one class, is refused.
+- A class's usual page is the first after the class before it, or the first left page with `start spread`, that the book's panels don't cover completely. It may run past a page that they do cover.
+- With `start page` or `start spread`, it starts at the top of the first such page from which none of its panels, including those of `every class`, overlaps one of the book's. The pages passed over hold only the book's panels, or are blank.
+- With `start row`, it starts on the first row that works, after the last in which the class before it has a portrait or a panel. Row 1 works just when `start page` could start it there. From a lower row it uses nothing above that row, and the panels of its first page move down with it, while those of its later pages keep their rows. A lower row works only if all its panels stay on the grid and miss the book's, two of its portraits (or its only one) end up on that page, and it doesn't end with a lone portrait, unless it has one student.
+- With `keep together`, a class takes the first start that its `start` allows from which all its portraits and panels are on one spread. Page 1 is a spread by itself. If it wouldn't fit from the top of a spread with no panel of the book, it's placed as if the line weren't there, and a warning names it.
+- A warning names a class and both pages just when its panels would land on the book's from the top of its usual page, and it starts after that page. No warning changes the exit code.
+- `start` or `keep together` below `class NAME` is for that class alone, and its `start` overrides the plan's. Anywhere else they're the plan's. Giving either twice for the plan, or twice for one class, is refused.
 - A panel is never dropped. A class keeps its pages up to its last panel, and so does the book, even if the pages between are blank.
 - Two panels of the book that overlap are refused, and so are two of one class, a panel that leaves the grid and a plan that names a class with no students.
 - Class names match whatever their case, and are shown as the roster first spells them.
@@ -31,5 +37,7 @@
 - A surname sorts as it's written, so de la Cruz goes under D, and Mc isn't Mac. A Latin letter such as Ɗ or Ɔ sorts as the nearest plain one, and a glottal stop or a click is skipped. Other scripts, and rare phonetic or medieval letters, come after Z in Unicode's order.
 - By default the CSV is for a spreadsheet, and begins with a UTF-8 byte-order mark. A cell that a spreadsheet would run as a formula, or change as it would the id 007 or the class 3-4, begins with an apostrophe. A code such as MAR12 doesn't, though a spreadsheet may take it for a date.
 - With `--plain` the CSV has the same rows and columns, but no byte-order mark and no added apostrophe, and a cell is quoted only where CSV needs it: if it has a comma or a quote, or begins with the invisible U+FEFF, which a reader could drop as a byte-order mark. `--plain` with `--preview` is refused.
+- For each page, the CSV lists the book's panels and then each class in turn, with its panels before its portraits. A panel's rows are the ones where it ends up.
+- In the preview, a page's title names its classes in order. The line that parts two of them is just below the first one's last row, and passes behind any panel of the book that's on both sides of it.
 - The preview has no byte-order mark. It shortens a name to 12 columns, and a label or a page's title to fit. The CSV never does, and keeps control characters, which the preview replaces.
 - Any signature from 1 is taken, even an odd one. A number in the plan, or a signature, has to fit in 32 bits, and the grid and the book have no other limit.
