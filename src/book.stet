@@ -1,5 +1,5 @@
 // Puts the classes one after another in a book, and pads it for the printer.
-import ./grid { Cell, Grid, Panel, Positive, is_free }
+import ./grid { Cell, Grid, Panel, Positive, is_free, top_of }
 import ./mistake { Mistake }
 import ./names
 import ./plan { ClassStart, Plan }
@@ -17,7 +17,7 @@ pub type Book {
 }
   // Everything is on one of its pages, and in order, so that a page's part can be looked up.
   claim are_apart(@sections)
-  claim every section in @sections { section.keeps_to_its_pages() and section.is_in_page_order() }
+  claim every section in @sections { section.keeps_to_its_rows() and section.is_in_page_order() }
   claim ends_on(@last_used_page, @panels, @sections) and 0 <= @last_used_page <= @page_count
 
 // Fails if the plan doesn't fit the roster, or if two panels of the book, or of one class, overlap.
@@ -64,20 +64,22 @@ pub fn lay_out(plan: Plan, classes: [Class], signature: Positive) -> Book {
   for at, class in ordered {
     invariant follows_plan(plan, ordered[..at], sections) and are_apart(sections)
 
-    last_used = sections.last()?.last_page else 0
+    last_used = sections.last()?.last_row.page else 0
     start = start_for(plan, class)
     panels = panels_for(plan, class)
     usual_page = starting_page(plan, start, [], last_used)
     first_page = starting_page(plan, start, panels, last_used)
     if first_page != usual_page { warnings.push(late_start(class, usual_page, first_page)) }
 
-    section = lay_out_class(class, first_page, plan.grid, plan.book_panels, panels)
+    section = lay_out_class(class, top_of(first_page), plan.grid, plan.book_panels, panels)
     check_no_overlap(section.panels)
     sections.push(section)
   }
 
-  last_used_page =
-    max(plan.book_panels.map(panel => panel.page).max() else 0, sections.last()?.last_page else 0)
+  last_used_page = max(
+    plan.book_panels.map(panel => panel.page).max() else 0,
+    sections.last()?.last_row.page else 0,
+  )
   page_count = last_used_page.round_up(signature)
   Book { grid: plan.grid, panels: plan.book_panels, sections, last_used_page, page_count, warnings }
 }
@@ -93,30 +95,30 @@ pub spec fn follows_plan(plan: Plan, classes: [Class], sections: [Section]) -> B
   sections.size == classes.size and every i in 0..sections.size {
     sections[i].shows(classes[i])
       and sections[i].flows_well(plan.grid, plan.book_panels)
-      and sections[i].keeps_to_its_pages()
+      and sections[i].keeps_to_its_rows()
       and sections[i].is_in_page_order()
-      and sections[i].uses_its_last_page()
-      and are_moved(panels_for(plan, classes[i]), sections[i].first_page, sections[i].panels)
+      and sections[i].uses_its_last_row()
+      and are_moved(panels_for(plan, classes[i]), sections[i].first_row, sections[i].panels)
   }
 }
 
 // No two classes share a page.
 pub spec fn are_apart(sections: [Section]) -> Bool {
   every i in 0..sections.size {
-    every j in i + 1..sections.size { sections[i].last_page < sections[j].first_page }
+    every j in i + 1..sections.size { sections[i].last_row.page < sections[j].first_row.page }
   }
 }
 
 // Each class starts on the first page that it may, after the class before it.
 pub spec fn start_promptly(plan: Plan, classes: [Class], sections: [Section]) -> Bool {
   sections.size == classes.size and every i in 0..sections.size {
-    last_used = if i == 0 { 0 } else { sections[i - 1].last_page }
+    last_used = if i == 0 { 0 } else { sections[i - 1].last_row.page }
     is_first_start(
       plan,
       start_for(plan, classes[i]),
       panels_for(plan, classes[i]),
       last_used,
-      sections[i].first_page,
+      sections[i].first_row.page,
     )
   }
 }
@@ -166,10 +168,10 @@ pub spec fn are_clear(panels: [Panel], others: [Panel]) -> Bool {
 // Nothing is after this page, and something is on it, unless the book is empty.
 pub spec fn ends_on(page: Int, panels: [Panel], sections: [Section]) -> Bool {
   (every panel in panels { panel.page <= page })
-    and (every section in sections { section.last_page <= page })
+    and (every section in sections { section.last_row.page <= page })
     and (page == 0
       or (any panel in panels { panel.page == page })
-      or any section in sections { section.last_page == page })
+      or any section in sections { section.last_row.page == page })
 }
 
 // The book is whole signatures, and one fewer wouldn't hold its pages.
@@ -238,7 +240,8 @@ fn starting_page(plan: Plan, start: ClassStart, panels: [Panel], last_used: Int)
 fn would_clash(first_page: Positive, class_panels: [Panel], book_panels: [Panel]) -> Bool {
   claim result == not miss_from(first_page, class_panels, book_panels)
 
-  moved_to(first_page, class_panels).any(panel => book_panels.any(other => other.overlaps(panel)))
+  moved_to(top_of(first_page), class_panels)
+    .any(panel => book_panels.any(other => other.overlaps(panel)))
 }
 
 // Page 1 is on the right, facing the cover.

@@ -7,7 +7,7 @@ fn book_of(plan_lines: Str, sizes: [(Str, Size)], signature: Positive = 4) -> Bo
 }
 
 fn Book.summary(self) -> Text {
-  @sections.map(s => "{s.class_name} {s.first_page}-{s.last_page}").join(", ")
+  @sections.map(s => "{s.class_name} {s.first_row.page}-{s.last_row.page}").join(", ")
 }
 
 test "each class starts on a new page" {

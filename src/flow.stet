@@ -1,5 +1,5 @@
 // Chooses the cells for one class's portraits.
-import ./grid { Cell, Grid, Panel, Positive, comes_before, is_free }
+import ./grid { Cell, Grid, Panel, Row, comes_before, is_free, row_of }
 
 // Why a class has to end with a lone portrait.
 pub type LoneReason = only_student | no_room_for_two
@@ -7,8 +7,8 @@ pub type LoneReason = only_student | no_room_for_two
 pub data Flow { cells: List<Cell>, lone: LoneReason? }
 
 // Every cell is free, and they're in reading order, so none is used twice.
-pub spec fn is_usable(grid: Grid, panels: [Panel], first_page: Int, cells: [Cell]) -> Bool {
-  (every cell in cells { is_free(grid, panels, cell) and cell.page >= first_page })
+pub spec fn is_usable(grid: Grid, panels: [Panel], first_row: Row, cells: [Cell]) -> Bool {
+  (every cell in cells { is_free(grid, panels, cell) and row_of(cell) >= first_row })
     and every i in 0..cells.size {
       every j in i + 1..cells.size { comes_before(cells[i], cells[j]) }
     }
@@ -20,10 +20,10 @@ pub spec fn ends_alone(cells: [Cell]) -> Bool {
 }
 
 // No free cell was passed over, so the class couldn't have ended any sooner.
-pub spec fn is_packed(grid: Grid, panels: [Panel], first_page: Int, cells: [Cell]) -> Bool {
+pub spec fn is_packed(grid: Grid, panels: [Panel], first_row: Row, cells: [Cell]) -> Bool {
   cells.size == 0 or every cell: Cell {
     if is_free(grid, panels, cell)
-        and cell.page >= first_page
+        and row_of(cell) >= first_row
         and comes_before(cell, cells[cells.size - 1]) {
       cells.has(cell)
     }
@@ -46,7 +46,7 @@ pub spec fn has_no_pair(grid: Grid, panels: [Panel], start: Cell, kept_page: Int
 pub spec fn ends_well(
   grid: Grid,
   panels: [Panel],
-  first_page: Int,
+  first_row: Row,
   kept_page: Int,
   cells: [Cell],
   lone: LoneReason?,
@@ -55,7 +55,7 @@ pub spec fn ends_well(
     none => not ends_alone(cells)
     some(:only_student) => cells.size == 1
     some(:no_room_for_two) => ends_alone(cells)
-      and is_packed(grid, panels, first_page, cells)
+      and is_packed(grid, panels, first_row, cells)
       and has_no_pair(grid, panels, cells[cells.size - 1], kept_page)
   }
 }
@@ -112,10 +112,10 @@ pub spec fn is_mended(grid: Grid, panels: [Panel], packed: [Cell], cells: [Cell]
 }
 
 // No free cell is skipped, except to mend a lone last portrait.
-pub spec fn wastes_no_room(grid: Grid, panels: [Panel], first_page: Int, cells: [Cell]) -> Bool {
-  is_packed(grid, panels, first_page, cells) or any packed: List<Cell> {
-    is_usable(grid, panels, first_page, packed)
-      and is_packed(grid, panels, first_page, packed)
+pub spec fn wastes_no_room(grid: Grid, panels: [Panel], first_row: Row, cells: [Cell]) -> Bool {
+  is_packed(grid, panels, first_row, cells) or any packed: List<Cell> {
+    is_usable(grid, panels, first_row, packed)
+      and is_packed(grid, panels, first_row, packed)
       and is_mended(grid, panels, packed, cells)
   }
 }
@@ -124,35 +124,29 @@ pub spec fn wastes_no_room(grid: Grid, panels: [Panel], first_page: Int, cells: 
 pub spec fn takes_fewest_pages(
   grid: Grid,
   panels: [Panel],
-  first_page: Int,
+  first_row: Row,
   kept_page: Int,
   cells: [Cell],
 ) -> Bool {
   cells.size == 0 or every other: List<Cell> {
-    if other.size == cells.size and is_usable(grid, panels, first_page, other) {
+    if other.size == cells.size and is_usable(grid, panels, first_row, other) {
       cells[cells.size - 1].page <= max(other[other.size - 1].page, kept_page)
     }
   }
 }
 
-// Returns a cell for each of `count` portraits. They fill the free cells from the top of
-// `first_page`, except that an earlier row gives one up if the last would be alone. The class keeps
+// Returns a cell for each of `count` portraits. They fill the free cells from the left of
+// `first_row`, except that an earlier row gives one up if the last would be alone. The class keeps
 // its pages up to `kept_page` whatever its portraits need, so the last two may move as far as that.
-pub fn flow(
-  grid: Grid,
-  panels: [Panel],
-  first_page: Positive,
-  kept_page: Int,
-  count: Size,
-) -> Flow {
+pub fn flow(grid: Grid, panels: [Panel], first_row: Row, kept_page: Int, count: Size) -> Flow {
   claim result.cells.size == count
-  claim is_usable(grid, panels, first_page, result.cells)
-  claim ends_well(grid, panels, first_page, kept_page, result.cells, result.lone)
-  claim wastes_no_room(grid, panels, first_page, result.cells)
-  claim takes_fewest_pages(grid, panels, first_page, kept_page, result.cells)
+  claim is_usable(grid, panels, first_row, result.cells)
+  claim ends_well(grid, panels, first_row, kept_page, result.cells, result.lone)
+  claim wastes_no_room(grid, panels, first_row, result.cells)
+  claim takes_fewest_pages(grid, panels, first_row, kept_page, result.cells)
 
-  var cells = fill(grid, panels, first_page, count)
-  proof packed_takes_fewest_pages(grid, panels, first_page, kept_page, cells)
+  var cells = fill(grid, panels, first_row, count)
+  proof packed_takes_fewest_pages(grid, panels, first_row, kept_page, cells)
   if count == 1 { return Flow { cells, lone: :only_student } }
   if count == 0 or cells[count - 2].shares_row(cells[count - 1]) {
     return Flow { cells, lone: none }
@@ -171,16 +165,17 @@ pub fn flow(
   Flow { cells, lone: none }
 }
 
-fn fill(grid: Grid, panels: [Panel], first_page: Positive, count: Size) -> List<Cell> {
+fn fill(grid: Grid, panels: [Panel], first_row: Row, count: Size) -> List<Cell> {
   claim result.size == count
-  claim is_usable(grid, panels, first_page, result)
-  claim is_packed(grid, panels, first_page, result)
+  claim is_usable(grid, panels, first_row, result)
+  claim is_packed(grid, panels, first_row, result)
 
   var cells = List<Cell>()
   while cells.size < count {
     cells.push(match cells.last() {
       some(previous) => grid.next_free(panels, previous)
-      none => grid.first_free(panels, Cell { page: first_page, row: 1, column: 1 })
+      none =>
+        grid.first_free(panels, Cell { page: first_row.page, row: first_row.number, column: 1 })
     })
   }
 
@@ -235,20 +230,20 @@ fn cell_to_give_up(cells: [Cell]) -> Size {
 proof fn packed_takes_fewest_pages(
   grid: Grid,
   panels: [Panel],
-  first_page: Int,
+  first_row: Row,
   kept_page: Int,
   cells: [Cell],
 ) {
-  require is_usable(grid, panels, first_page, cells), is_packed(grid, panels, first_page, cells)
-  claim takes_fewest_pages(grid, panels, first_page, kept_page, cells)
+  require is_usable(grid, panels, first_row, cells), is_packed(grid, panels, first_row, cells)
+  claim takes_fewest_pages(grid, panels, first_row, kept_page, cells)
 
   if cells.size == 0 { return }
   prove every other: List<Cell> {
-    if other.size == cells.size and is_usable(grid, panels, first_page, other) {
+    if other.size == cells.size and is_usable(grid, panels, first_row, other) {
       not comes_before(other[other.size - 1], cells[cells.size - 1])
     }
   } by {
-    packed_is_never_behind(grid, panels, first_page, cells, other, cells.size - 1)
+    packed_is_never_behind(grid, panels, first_row, cells, other, cells.size - 1)
   }
 }
 
@@ -256,17 +251,17 @@ proof fn packed_takes_fewest_pages(
 proof fn packed_is_never_behind(
   grid: Grid,
   panels: [Panel],
-  first_page: Int,
+  first_row: Row,
   cells: [Cell],
   other: [Cell],
   at: Int,
 ) {
-  require is_usable(grid, panels, first_page, cells), is_packed(grid, panels, first_page, cells)
-  require is_usable(grid, panels, first_page, other), 0 <= at < cells.size == other.size
+  require is_usable(grid, panels, first_row, cells), is_packed(grid, panels, first_row, cells)
+  require is_usable(grid, panels, first_row, other), 0 <= at < cells.size == other.size
   claim not comes_before(other[at], cells[at])
   decreases at
 
   if at > 0 {
-    packed_is_never_behind(grid, panels, first_page, cells, other, at - 1)
+    packed_is_never_behind(grid, panels, first_row, cells, other, at - 1)
   }
 }

@@ -1,8 +1,8 @@
-import ./grid { Span }
+import ./grid { Span, top_of }
 
 // Lays out the class in a picture of a page, and draws what it gets. Rows are separated by spaces,
 // # is a reserved cell and o is a portrait.
-fn draw(page: Str, count: Size) -> (Text, LoneReason?) {
+fn draw(page: Str, count: Size, first_row: Int = 1) -> (Text, LoneReason?) {
   rows = page.words().list()
   var panels = List<Panel>()
   for row, marks in rows {
@@ -18,7 +18,13 @@ fn draw(page: Str, count: Size) -> (Text, LoneReason?) {
     }
   }
 
-  flowed = flow(Grid { rows: rows.size, columns: rows[0].size }, panels, 1, 1, count)
+  flowed = flow(
+    Grid { rows: rows.size, columns: rows[0].size },
+    panels,
+    Row { page: 1, number: first_row },
+    1,
+    count,
+  )
   var picture = ""
   for row, marks in rows {
     for column, mark in marks.bytes {
@@ -56,8 +62,13 @@ test "a portrait in a row of one cell moves down to where another can join it" {
   expect draw(".... ###. ###. ....", 5) == ("ooo. ###. ###. oo..", none)
 }
 
+test "from a lower row, nothing above it is used or gives up a portrait" {
+  expect draw("... .#. ...", 5, first_row: 2) == ("... o#o ooo", none)
+  expect draw("... .#. ...", 3, first_row: 2) == ("... o#. oo.", none)
+}
+
 test "a row on the page before gives up a portrait" {
-  flowed = flow(Grid { rows: 1, columns: 3 }, [], 4, 4, 4)
+  flowed = flow(Grid { rows: 1, columns: 3 }, [], top_of(4), 4, 4)
   expect flowed.cells.map(cell => (cell.page, cell.column)) == [(4, 1), (4, 2), (5, 1), (5, 2)]
 }
 

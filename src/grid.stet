@@ -8,6 +8,11 @@ pub data Grid { rows: Positive, columns: Positive }
 // Pages, rows and columns all count from 1.
 pub data Cell { page: Positive, row: Positive, column: Positive }
 
+// One row of one page. Rows compare in reading order.
+pub data Row { page: Positive, number: Positive }
+
+pub Row is Ordered
+
 // A run of rows or columns, including both ends.
 pub data Span { first: Positive, last: Positive } where first <= last
 
@@ -49,6 +54,12 @@ pub fn Cell.shares_row(self, other: Cell) -> Bool {
 
   @page == other.page and @row == other.row
 }
+
+pub fn row_of(cell: Cell) -> Row { Row { page: cell.page, number: cell.row } }
+pub fn top_of(page: Positive) -> Row { Row { page, number: 1 } }
+
+pub fn Panel.first_row(self) -> Row { Row { page: @page, number: @rows.first } }
+pub fn Panel.last_row(self) -> Row { Row { page: @page, number: @rows.last } }
 
 // Reading order: left to right, then top to bottom, then page by page.
 pub spec fn comes_before(a: Cell, b: Cell) -> Bool {

@@ -87,9 +87,9 @@ pub fn page_of(book: Book, number: Positive) -> Page {
   var page = Page { number, is_padding: number > book.last_used_page }
   page.panels = panels_of(book.panels, none, number)
 
-  at = book.sections.partition_point(section => section.last_page < number)
+  at = book.sections.partition_point(section => section.last_row.page < number)
   proof only_one_section_reaches(book, number, at)
-  if book.sections.get(at) is some(section) and section.first_page <= number {
+  if book.sections.get(at) is some(section) and section.first_row.page <= number {
     page.class_name = section.class_name
     page.panels.append(panels_of(section.panels, section.class_name, number))
     page.portraits = portraits_of(section, number)
@@ -119,10 +119,10 @@ fn portraits_of(section: Section, number: Int) -> List<Portrait> {
 // A page has nothing of any section but the first one that doesn't end before it.
 proof fn only_one_section_reaches(book: Book, number: Int, at: Int) {
   require 0 <= at <= book.sections.size
-  require every i in 0..book.sections.size { (book.sections[i].last_page < number) == (i < at) }
+  require every i in 0..book.sections.size { (book.sections[i].last_row.page < number) == (i < at) }
 
   spec own_panels = book_panels(book).filter(placed => placed.panel.page == number)
-  claim if book.sections.get(at) is some(section) and section.first_page <= number {
+  claim if book.sections.get(at) is some(section) and section.first_row.page <= number {
     portraits_on(book, number)
         == section_portraits(section).filter(placed => placed.portrait.cell.page == number)
       and panels_on(book, number)
@@ -131,7 +131,7 @@ proof fn only_one_section_reaches(book: Book, number: Int, at: Int) {
     portraits_on(book, number).size == 0 and panels_on(book, number) == own_panels
   }
 
-  owner = if book.sections.get(at) is some(section) and section.first_page <= number {
+  owner = if book.sections.get(at) is some(section) and section.first_row.page <= number {
     at
   } else {
     -1

@@ -1,6 +1,6 @@
-// The pages of one class: who is in which cell, and where its panels are.
+// The rows of one class: who is in which cell, and where its panels are.
 import ./flow { LoneReason, ends_well, flow, is_usable, takes_fewest_pages, wastes_no_room }
-import ./grid { Cell, Grid, Panel, Positive }
+import ./grid { Cell, Grid, Panel, Row, Span, row_of }
 import ./roster { Class, Student }
 
 pub data Portrait { student: Student, cell: Cell }
@@ -8,8 +8,8 @@ pub data Portrait { student: Student, cell: Cell }
 // The portraits are in reading order. All page numbers here are the book's.
 pub data Section {
   class_name: Text,
-  first_page: Positive,
-  last_page: Positive,
+  first_row: Row,
+  last_row: Row,
   panels: List<Panel>,
   portraits: List<Portrait>,
   lone: LoneReason?,
@@ -29,22 +29,24 @@ pub spec fn Section.shows(self, class: Class) -> Bool {
 
 // The class keeps its pages up to its last panel, even if no portrait reaches them.
 pub spec fn Section.kept_page(self) -> Int {
-  @panels.map(panel => panel.page).max() else @first_page
+  @panels.map(panel => panel.page).max() else @first_row.page
 }
 
 // Each portrait has a free cell of its own, the last isn't alone without a true reason, and no cell
 // or page is wasted.
 pub spec fn Section.flows_well(self, grid: Grid, book_panels: [Panel]) -> Bool {
-  is_usable(grid, book_panels + @panels, @first_page, @cells())
-    and ends_well(grid, book_panels + @panels, @first_page, @kept_page(), @cells(), @lone)
-    and wastes_no_room(grid, book_panels + @panels, @first_page, @cells())
-    and takes_fewest_pages(grid, book_panels + @panels, @first_page, @kept_page(), @cells())
+  is_usable(grid, book_panels + @panels, @first_row, @cells())
+    and ends_well(grid, book_panels + @panels, @first_row, @kept_page(), @cells(), @lone)
+    and wastes_no_room(grid, book_panels + @panels, @first_row, @cells())
+    and takes_fewest_pages(grid, book_panels + @panels, @first_row, @kept_page(), @cells())
 }
 
-pub spec fn Section.keeps_to_its_pages(self) -> Bool {
-  @first_page <= @last_page
-    and (every portrait in @portraits { @first_page <= portrait.cell.page <= @last_page })
-    and every panel in @panels { @first_page <= panel.page <= @last_page }
+pub spec fn Section.keeps_to_its_rows(self) -> Bool {
+  @first_row <= @last_row
+    and (every portrait in @portraits { @first_row <= row_of(portrait.cell) <= @last_row })
+    and every panel in @panels {
+      @first_row <= panel.first_row() and panel.last_row() <= @last_row
+    }
 }
 
 pub spec fn Section.is_in_page_order(self) -> Bool {
@@ -53,45 +55,58 @@ pub spec fn Section.is_in_page_order(self) -> Bool {
   }
 }
 
-pub spec fn Section.uses_its_last_page(self) -> Bool {
+pub spec fn Section.uses_its_last_row(self) -> Bool {
   @portraits.size == 0
-    or (any portrait in @portraits { portrait.cell.page == @last_page })
-    or any panel in @panels { panel.page == @last_page }
+    or (any portrait in @portraits { row_of(portrait.cell) == @last_row })
+    or any panel in @panels { panel.last_row() == @last_row }
 }
 
-// `placed` is `planned`, with the page that those call 1 at `first_page` of the book.
-pub spec fn are_moved(planned: [Panel], first_page: Int, placed: [Panel]) -> Bool {
+// `placed` is `planned`, with what those call row 1 of page 1 at `first_row` of the book. Panels on
+// later pages keep their rows.
+pub spec fn are_moved(planned: [Panel], first_row: Row, placed: [Panel]) -> Bool {
   placed.size == planned.size and every i in 0..placed.size {
-    placed[i].page - first_page == planned[i].page - 1
-      and Panel { ..placed[i], page: planned[i].page } == planned[i]
+    down = if planned[i].page == 1 { first_row.number - 1 } else { 0 }
+    placed[i].page - first_row.page == planned[i].page - 1
+      and placed[i].rows.first == planned[i].rows.first + down
+      and placed[i].rows.last == planned[i].rows.last + down
+      and Panel { ..placed[i], page: planned[i].page, rows: planned[i].rows } == planned[i]
   }
 }
 
 // The pages of `class_panels` count from the class's first page, as they do in the plan.
 pub fn lay_out_class(
   class: Class,
-  first_page: Positive,
+  first_row: Row,
   grid: Grid,
   book_panels: [Panel],
   class_panels: [Panel],
 ) -> Section {
-  claim result.first_page == first_page and are_moved(class_panels, first_page, result.panels)
+  claim result.first_row == first_row and are_moved(class_panels, first_row, result.panels)
   claim result.shows(class)
   claim result.flows_well(grid, book_panels)
-  claim result.keeps_to_its_pages() and result.uses_its_last_page()
+  claim result.keeps_to_its_rows() and result.uses_its_last_row()
   claim result.is_in_page_order()
 
-  panels = moved_to(first_page, class_panels)
+  panels = moved_to(first_row, class_panels)
   students = class.students.sorted_by(student => student.sort_key)
-  kept_page = panels.map(panel => panel.page).max() else first_page
-  flowed = flow(grid, book_panels + panels, first_page, kept_page, students.size)
+  kept_page = panels.map(panel => panel.page).max() else first_row.page
+  flowed = flow(grid, book_panels + panels, first_row, kept_page, students.size)
   portraits =
     List.filled_by(students.size, at => Portrait { student: students[at], cell: flowed.cells[at] })
 
-  last_page = max(flowed.cells.last()?.page else first_page, kept_page)
-  Section { class_name: class.name, first_page, last_page, panels, portraits, lone: flowed.lone }
+  last_row = max(
+    flowed.cells.last().map(cell => row_of(cell)) else first_row,
+    panels.map(panel => panel.last_row()).max() else first_row,
+  )
+  Section { class_name: class.name, first_row, last_row, panels, portraits, lone: flowed.lone }
 }
 
-pub fn moved_to(first_page: Positive, panels: [Panel]) -> List<Panel> {
-  panels.map(panel => Panel { ..panel, page: first_page - 1 + panel.page })
+pub fn moved_to(first_row: Row, panels: [Panel]) -> List<Panel> {
+  claim are_moved(panels, first_row, result)
+
+  panels.map(panel => {
+    down = if panel.page == 1 { first_row.number - 1 } else { 0 }
+    rows = Span { first: panel.rows.first + down, last: panel.rows.last + down }
+    Panel { ..panel, page: first_row.page - 1 + panel.page, rows }
+  })
 }
