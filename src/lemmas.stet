@@ -1,32 +1,5 @@
 // Facts about lists, for the proofs in other modules.
 
-// If only the piece at `at` has items that pass a filter, the others can be ignored. There may be
-// no such piece.
-pub proof fn filter_one_piece<T: Exact, U: Exact>(
-  xs: [T],
-  piece: fn(T) -> [U],
-  keep: fn(U) -> Bool,
-  at: Int,
-) {
-  require every i in 0..xs.size {
-    i == at or every item in piece(xs[i]) { not keep(item) }
-  }
-
-  claim if 0 <= at < xs.size {
-    identical(xs.flat_map(piece).filter(keep), piece(xs[at]).filter(keep))
-  } else {
-    xs.flat_map(piece).filter(keep).size == 0
-  }
-
-  decreases xs.size
-
-  last = xs.last() else return
-  before = xs[..xs.size - 1]
-  filter_one_piece(before, piece, keep, at)
-  filter_join(before.flat_map(piece), piece(last), keep)
-  if at != xs.size - 1 { filter_none(piece(last), keep) }
-}
-
 // Gathering the items by a key from 1 to `last` loses none, and repeats none.
 pub proof fn groups_are_permutation<T: Exact>(
   xs: [T],

@@ -1,7 +1,8 @@
 // Writes the layout as CSV, with a row for each portrait, panel and blank page.
 import csv
 import ./book { Book, is_left_page }
-import ./page { Page, PagePanel, page_of }
+import ./grid { Panel }
+import ./page { Page, label_of, page_of }
 import ./section { Portrait }
 
 // A panel reaches from `row` and `column` to `last_row` and `last_column`.
@@ -61,26 +62,25 @@ fn write_page(edit writer: csv.Writer, page: Page) {
   }
 }
 
-spec fn row_count(page: Page) -> Int { max(page.panels.size + page.portraits.size, 1) }
+spec fn row_count(page: Page) -> Int { max(page.items.size, 1) }
 
-// A page has a row for each panel and then each portrait, or else one that says it has neither.
+// A page has a row for each of its items, in order, or else one that says it has none.
 spec fn Entry.is_row_of(self, page: Page, at: Int) -> Bool {
   if @page != page.number or @side != ["left", "right"][page.number % 2] { return false }
-  if page.panels.get(at) is some(placed) { return @gives_panel(placed) }
-  if page.portraits.get(at - page.panels.size) is some(portrait) {
-    return @gives_portrait(portrait) and @class == page.class_name
+  item = page.items.get(at)
+    else return at == 0 and @kind == if page.is_padding { "padding" } else { "blank" }
+  @class == item.class_name and match item.content {
+    :panel(panel) => @gives_panel(panel)
+    :portrait(portrait) => @gives_portrait(portrait)
   }
-
-  at == 0 and @kind == if page.is_padding { "padding" } else { "blank" }
 }
 
-spec fn Entry.gives_panel(self, placed: PagePanel) -> Bool {
+spec fn Entry.gives_panel(self, panel: Panel) -> Bool {
   @kind == "panel"
-    and @row == placed.panel.rows.first
-    and @last_row == placed.panel.rows.last
-    and @column == placed.panel.columns.first
-    and @last_column == placed.panel.columns.last
-    and @class == placed.class_name
+    and @row == panel.rows.first
+    and @last_row == panel.rows.last
+    and @column == panel.columns.first
+    and @last_column == panel.columns.last
 }
 
 spec fn Entry.gives_portrait(self, portrait: Portrait) -> Bool {
@@ -101,29 +101,28 @@ fn entries(page: Page) -> List<Entry> {
     return [Entry { page: page.number, side, kind }]
   }
 
-  panels = page.panels.map(placed => Entry {
-    page: page.number,
-    side,
-    kind: "panel",
-    row: placed.panel.rows.first,
-    column: placed.panel.columns.first,
-    class: placed.class_name,
-    last_row: placed.panel.rows.last,
-    last_column: placed.panel.columns.last,
-    label: placed.label(),
+  page.items.map(item => match item.content {
+    :panel(panel) => Entry {
+      page: page.number,
+      side,
+      kind: "panel",
+      row: panel.rows.first,
+      column: panel.columns.first,
+      class: item.class_name,
+      last_row: panel.rows.last,
+      last_column: panel.columns.last,
+      label: label_of(panel, item.class_name),
+    }
+    :portrait(portrait) => Entry {
+      page: page.number,
+      side,
+      kind: "portrait",
+      row: portrait.cell.row,
+      column: portrait.cell.column,
+      class: item.class_name,
+      surname: portrait.student.surname,
+      given_name: portrait.student.given_name,
+      id: portrait.student.id,
+    }
   })
-
-  portraits = page.portraits.map(portrait => Entry {
-    page: page.number,
-    side,
-    kind: "portrait",
-    row: portrait.cell.row,
-    column: portrait.cell.column,
-    class: page.class_name,
-    surname: portrait.student.surname,
-    given_name: portrait.student.given_name,
-    id: portrait.student.id,
-  })
-
-  panels + portraits
 }

@@ -2,8 +2,8 @@
 import printf
 import unicode
 import ./book { Book }
-import ./grid { Cell, Grid, Positive }
-import ./page { Page, PagePanel, page_of }
+import ./grid { Cell, Grid, Panel, Positive }
+import ./page { Page, label_of, page_of }
 
 const cell_width = 12
 const lines_per_row = 3  // The surname, the given name and a gap.
@@ -41,19 +41,23 @@ fn width_of(columns: Int) -> Int { columns * (cell_width + 1) - 1 }
 // Returns lines that are all equally wide.
 fn draw_page(grid: Grid, page: Page) -> List<Text> {
   width = width_of(grid.columns)
-  names = Map.of(
-    page.portraits,
-    portrait => (portrait.cell, [portrait.student.surname, portrait.student.given_name, ""]),
-  )
+  var panels = List<Panel>(), names = Map<Cell, [Text; 3]>()
+  for item in page.items {
+    match item.content {
+      :panel(panel) => panels.push(Panel { ..panel, label: label_of(panel, item.class_name) })
+      :portrait(portrait) =>
+        names[portrait.cell] = [portrait.student.surname, portrait.student.given_name, ""]
+    }
+  }
 
   var lines: List<Text> = ["┌{unicode.pad_end(" {shorten(title(page), width)} ", width + 2, '─')}┐"]
   for line in 0..grid.rows * lines_per_row - 1 {
     var pieces = List<Text>(), column = 1
     while column <= grid.columns {
       cell = Cell { page: page.number, row: line / lines_per_row + 1, column }
-      if page.panels.first_where(placed => placed.panel.covers(cell)) is some(placed) {
-        pieces.push(draw_panel(placed, line))
-        column = placed.panel.columns.last + 1
+      if panels.first_where(panel => panel.covers(cell)) is some(panel) {
+        pieces.push(draw_panel(panel, line))
+        column = panel.columns.last + 1
       } else {
         mark = if line % lines_per_row == 0 and not page.is_blank() { "·" } else { "" }
         text = if names.get(cell) is some(name) { name[line % lines_per_row] } else { mark }
@@ -72,18 +76,18 @@ fn draw_page(grid: Grid, page: Page) -> List<Text> {
 fn title(page: Page) -> Text {
   if page.is_padding { return "{page.number} (padding)" }
   if page.is_blank() { return "{page.number} (blank)" }
-  if page.class_name is some(name) { "{page.number}: {name}" } else { "{page.number}" }
+  if page.class_names.is_empty() { return "{page.number}" }
+  "{page.number}: {page.class_names.join(", ")}"
 }
 
 // Returns the panel's part of one line of its page, counting lines from 0.
-fn draw_panel(placed: PagePanel, line: Int) -> Text {
-  panel = placed.panel
+fn draw_panel(panel: Panel, line: Int) -> Text {
   width = width_of(panel.columns.last - panel.columns.first + 1)
   top = (panel.rows.first - 1) * lines_per_row
   gap_below = panel.rows.last * lines_per_row - 1
   if line == gap_below { return " ".repeat(width) }
   if line != (top + gap_below - 1) / 2 or panel.label.is_empty() { return "░".repeat(width) }
-  unicode.center(" {shorten(placed.label(), width - 2)} ", width, '░')
+  unicode.center(" {shorten(panel.label, width - 2)} ", width, '░')
 }
 
 // A name comes from a file, so it mustn't be able to send commands to the terminal.
