@@ -1,10 +1,11 @@
 // Puts the classes one after another in a book, and pads it for the printer.
-import ./grid { Cell, Grid, Panel, Positive, is_free, top_of }
+import ./grid { Grid, Panel, Positive, Row, top_of }
 import ./mistake { Mistake }
 import ./names
 import ./plan { ClassStart, Plan }
 import ./roster { Class }
 import ./section { Section, are_moved, lay_out_class, moved_to }
+import ./starts { Needs, is_first_start, starting_row, usual_page, would_clash }
 
 // `panels` are the book's own, and each section has its class's.
 pub type Book {
@@ -38,7 +39,7 @@ pub fn lay_out(plan: Plan, classes: [Class], signature: Positive) -> Book {
     is_least_padded(result.page_count, result.last_used_page, signature)
   }
 
-  // No cell is under two panels. Those of different classes are on different pages.
+  // No cell is under two panels. Those of different classes are in different rows.
   claim if succeeds {
     are_clear(result.panels, [])
       and every section in result.sections { are_clear(section.panels, result.panels) }
@@ -64,14 +65,19 @@ pub fn lay_out(plan: Plan, classes: [Class], signature: Positive) -> Book {
   for at, class in ordered {
     invariant follows_plan(plan, ordered[..at], sections) and are_apart(sections)
 
-    last_used = sections.last()?.last_row.page else 0
-    start = start_for(plan, class)
-    panels = panels_for(plan, class)
-    usual_page = starting_page(plan, start, [], last_used)
-    first_page = starting_page(plan, start, panels, last_used)
-    if first_page != usual_page { warnings.push(late_start(class, usual_page, first_page)) }
+    previous = sections.last()?.last_row
+    needs = Needs {
+      size: class.students.size,
+      panels: panels_for(plan, class),
+      start: start_for(plan, class),
+    }
 
-    section = lay_out_class(class, top_of(first_page), plan.grid, plan.book_panels, panels)
+    first_row = starting_row(plan, needs, previous)
+    if late_start(plan, class, needs, previous, first_row.page) is some(warning) {
+      warnings.push(warning)
+    }
+
+    section = lay_out_class(class, first_row, plan.grid, plan.book_panels, needs.panels)
     check_no_overlap(section.panels)
     sections.push(section)
   }
@@ -84,9 +90,15 @@ pub fn lay_out(plan: Plan, classes: [Class], signature: Positive) -> Book {
   Book { grid: plan.grid, panels: plan.book_panels, sections, last_used_page, page_count, warnings }
 }
 
-fn late_start(class: Class, usual_page: Int, first_page: Int) -> Mistake {
-  change =
-    "class {class.name} would have started on page {usual_page}, but starts on page {first_page}"
+// Returns a warning if the class starts after its usual page, where its panels would have clashed.
+fn late_start(plan: Plan, class: Class, needs: Needs, previous: Row?, first_page: Int) -> Mistake? {
+  usual = usual_page(plan, needs.start, previous)
+  if first_page <= usual
+      or not would_clash(moved_to(top_of(usual), needs.panels), plan.book_panels) {
+    return none
+  }
+
+  change = "class {class.name} would have started on page {usual}, but starts on page {first_page}"
   Mistake { line: none, message: "{change}, to keep its panels clear of the book's" }
 }
 
@@ -102,58 +114,23 @@ pub spec fn follows_plan(plan: Plan, classes: [Class], sections: [Section]) -> B
   }
 }
 
-// No two classes share a page.
+// No two classes share a row, and each lies wholly after the one before it.
 pub spec fn are_apart(sections: [Section]) -> Bool {
   every i in 0..sections.size {
-    every j in i + 1..sections.size { sections[i].last_row.page < sections[j].first_row.page }
+    every j in i + 1..sections.size { sections[i].last_row < sections[j].first_row }
   }
 }
 
-// Each class starts on the first page that it may, after the class before it.
+// Each class starts on the first row that it may, after the class before it.
 pub spec fn start_promptly(plan: Plan, classes: [Class], sections: [Section]) -> Bool {
   sections.size == classes.size and every i in 0..sections.size {
-    last_used = if i == 0 { 0 } else { sections[i - 1].last_row.page }
-    is_first_start(
-      plan,
-      start_for(plan, classes[i]),
-      panels_for(plan, classes[i]),
-      last_used,
-      sections[i].first_row.page,
-    )
-  }
-}
-
-pub spec fn is_first_start(
-  plan: Plan,
-  start: ClassStart,
-  panels: [Panel],
-  last_used: Int,
-  page: Int,
-) -> Bool {
-  page > last_used
-    and (any cell: Cell {
-      cell.page == page and may_start_at(plan, start, panels, cell)
-    })
-    and every cell: Cell {
-      not (last_used < cell.page < page and may_start_at(plan, start, panels, cell))
+    needs = Needs {
+      size: classes[i].students.size,
+      panels: panels_for(plan, classes[i]),
+      start: start_for(plan, classes[i]),
     }
-}
 
-// A class may start on a page where the book's panels leave it a cell, and from which its own
-// `panels` miss them. A spread's first page is even.
-pub spec fn may_start_at(plan: Plan, start: ClassStart, panels: [Panel], cell: Cell) -> Bool {
-  is_free(plan.grid, plan.book_panels, cell)
-    and (start is :page or cell.page % 2 == 0)
-    and miss_from(cell.page, panels, plan.book_panels)
-}
-
-// With their page 1 at `first_page` of the book, none of `panels` overlaps any of `others`.
-pub spec fn miss_from(first_page: Int, panels: [Panel], others: [Panel]) -> Bool {
-  every panel in panels {
-    every other in others {
-      other.page - first_page != panel.page - 1
-        or not other.overlaps(Panel { ..panel, page: other.page })
-    }
+    is_first_start(plan, needs, sections.get(i - 1)?.last_row, sections[i].first_row)
   }
 }
 
@@ -215,37 +192,6 @@ pub fn start_for(plan: Plan, class: Class) -> ClassStart {
 
   plan.classes.get(names.match_key(class.name))?.start else plan.start
 }
-
-// Returns the first page after `last_used` that a class with these `panels` may start on. It passes
-// over a page that the book's panels cover completely, such as a title page.
-fn starting_page(plan: Plan, start: ClassStart, panels: [Panel], last_used: Int) -> Positive {
-  require last_used >= 0
-  claim is_first_start(plan, start, panels, last_used, result)
-
-  var page = last_used + 1
-  loop {
-    invariant every cell: Cell {
-      not (last_used < cell.page < page and may_start_at(plan, start, panels, cell))
-    }
-
-    page = plan.grid.first_free(plan.book_panels, Cell { page, row: 1, column: 1 }).page
-    if (start is :page or is_left_page(page)) and not would_clash(page, panels, plan.book_panels) {
-      return page
-    }
-
-    page += 1
-  }
-}
-
-fn would_clash(first_page: Positive, class_panels: [Panel], book_panels: [Panel]) -> Bool {
-  claim result == not miss_from(first_page, class_panels, book_panels)
-
-  moved_to(top_of(first_page), class_panels)
-    .any(panel => book_panels.any(other => other.overlaps(panel)))
-}
-
-// Page 1 is on the right, facing the cover.
-pub fn is_left_page(page: Positive) -> Bool { page % 2 == 0 }
 
 // A misspelled class would otherwise lose its panels without a word.
 fn check_classes_exist(plan: Plan, classes: [Class]) {

@@ -1,3 +1,4 @@
+import ./grid { Cell }
 import ./roster { Student }
 
 // Lays out classes of these sizes on pages of six cells.
@@ -99,4 +100,80 @@ test "the fewest pages that complete a signature are added" {
 test "a panel beyond the last class is still in the book" {
   book = book_of("book\npanel page 9\npanel page 1", [("A", 2)])
   expect (book.last_used_page, book.page_count) == (9, 12)
+}
+
+// Gives the first and last row of each class, as page.row, when pages have this grid.
+fn rows_of(grid: (Int, Int), plan_lines: Str, sizes: [Size]) -> Text {
+  book_on(grid, plan_lines, sizes).sections
+    .map(s => "{s.first_row.page}.{s.first_row.number}-{s.last_row.page}.{s.last_row.number}")
+    .join(" ")
+}
+
+// The classes are A, B, C and D, in that order.
+fn book_on(grid: (Int, Int), plan_lines: Str, sizes: [Size]) -> Book {
+  classes = List.filled_by(sizes.size, at => Class {
+    name: ["A", "B", "C", "D"][at],
+    students: List.filled(sizes[at], Student("Wu")),
+  })
+
+  order = classes.map(class => "class {class.name}\n").join("")
+  lay_out(plan.parse("rows {grid.0}\ncolumns {grid.1}\n{order}book\n{plan_lines}"), classes, 1)
+}
+
+test "with start row, a class follows the last portrait or panel of the one before" {
+  expect rows_of((4, 3), "start row", [2, 4, 6]) == "1.1-1.1 1.2-1.3 1.4-2.1"
+  expect rows_of((4, 3), "start row\nclass A\npanel rows 1-3 column 3", [2, 2]) == "1.1-1.3 1.4-1.4"
+  expect rows_of((4, 3), "start row\nclass A\npanel page 2 row 2", [2, 2]) == "1.1-2.2 2.3-2.3"
+
+  // A's last two portraits have moved down to row 3.
+  expect rows_of((4, 3), "start row\npanel page 1 row 2 columns 1-2", [4, 2]) == "1.1-1.3 1.4-1.4"
+}
+
+test "a class that has to start a page or a spread doesn't join one that starts on a row" {
+  lines = "start row\nclass B\nstart page\nclass D\nstart spread"
+  expect rows_of((4, 3), lines, [2, 2, 2, 2]) == "1.1-1.1 2.1-2.1 2.2-2.2 4.1-4.1"
+}
+
+test "from a lower row, a class's panels have to stay on the grid and miss the book's" {
+  expect rows_of((4, 3), "start row\nclass B\npanel rows 1-3 column 1", [2, 2]) == "1.1-1.1 1.2-1.4"
+  expect rows_of((4, 3), "start row\nclass B\npanel column 1", [2, 2]) == "1.1-1.1 2.1-2.4"
+
+  advert = "start row\npanel page 1 row 2 column 1\n"
+  expect rows_of((4, 3), "{advert}class B\npanel row 1", [2, 2]) == "1.1-1.1 1.3-1.4"
+  later = "start row\npanel page 2 row 4\nclass B\npanel page 2 row 4"
+  expect rows_of((4, 3), later, [2, 2]) == "1.1-1.1 2.1-3.4"
+}
+
+test "two of its portraits, or its only one, have to end up on that page" {
+  one_cell = "start row\nclass B\npanel row 1 columns 1-2"
+  expect rows_of((2, 3), one_cell, [2, 4]) == "1.1-1.1 2.1-2.2"
+  expect rows_of((2, 3), one_cell, [2, 1]) == "1.1-1.1 1.2-1.2"
+  expect rows_of((2, 3), "start row\nclass B\npanel row 1", [2, 1]) == "1.1-1.1 2.1-2.2"
+
+  // Row 2 has room for two, but would give one up to join the third.
+  expect rows_of((2, 2), "start row", [2, 3]) == "1.1-1.1 2.1-2.2"
+}
+
+test "it can't end with a lone portrait from a lower row, though it can from the top" {
+  expect rows_of((3, 3), "start row\npanel page 1 row 3 columns 1-2", [2, 4]) == "1.1-1.1 2.1-2.2"
+  expect rows_of((4, 1), "start row", [1, 1, 2]) == "1.1-1.1 1.2-1.2 2.1-2.2"
+}
+
+test "rows that can't work aren't tried, however many there are" {
+  expect rows_of((4_000_000_000, 1), "start row", [2, 2]) == "1.1-1.2 2.1-2.2"
+  expect rows_of((4_000_000_000, 3), "start row\nclass B\npanel column 1", [2, 2])
+    == "1.1-1.1 2.1-2.4000000000"
+}
+
+test "a class that starts on a row is warned of only if it starts after its usual page" {
+  // The class's title would land on the advert from the top of page 2.
+  lines = "start row\npanel page 2 row 1\nevery class\npanel row 1\n"
+  expect rows_of((4, 3), lines, [2, 2]) == "1.1-1.2 1.3-1.4"
+  expect rows_of((4, 3), lines, [9, 2]) == "1.1-1.4 2.2-2.3"
+  expect book_on((4, 3), lines, [each(2, 9), 2]).warnings == []
+
+  expect rows_of((2, 3), lines, [2, 2]) == "1.1-1.2 3.1-3.2"
+  expect book_on((2, 3), lines, [2, 2]).warnings.map(warning => warning.message) == [
+    "class B would have started on page 2, but starts on page 3, to keep its panels clear of the book's",
+  ]
 }

@@ -55,6 +55,9 @@ pub fn Cell.shares_row(self, other: Cell) -> Bool {
   @page == other.page and @row == other.row
 }
 
+// Page 1 is on the right, facing the cover.
+pub fn is_left_page(page: Positive) -> Bool { page % 2 == 0 }
+
 pub fn row_of(cell: Cell) -> Row { Row { page: cell.page, number: cell.row } }
 pub fn top_of(page: Positive) -> Row { Row { page, number: 1 } }
 

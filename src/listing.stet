@@ -1,7 +1,7 @@
 // Writes the layout as CSV, with a row for each portrait, panel and blank page.
 import csv
-import ./book { Book, is_left_page }
-import ./grid { Panel }
+import ./book { Book }
+import ./grid { Panel, is_left_page }
 import ./page { Page, label_of, page_of }
 import ./section { Portrait }
 

@@ -201,6 +201,145 @@ test "a class starts later, with a warning, to keep its panels off the book's" w
   })
 }
 
+// Each of `classes` is a name, followed by its students' surnames.
+fn run_plain(classes: [Str], page_plan: Str, signature: Int) -> CommandResult {
+  var students = "class,surname\n"
+  for class in classes {
+    words = class.words().list()
+    for surname in words[1..] { students.add("{words[0]},{surname}\n") }
+  }
+
+  write_file("roster.csv", students)
+  write_file("plan.txt", page_plan)
+  run_command("roster.csv plan.txt --signature {signature} --plain")
+}
+
+test "classes share a page, and their titles move down with them" with scenarios {
+  page_plan = """
+    rows 4
+    columns 3
+    start row
+    every class
+      panel row 1: Class \{class}
+    """
+  rows = """
+    1,right,panel,1,1,3A,,,,1,3,Class 3A
+    1,right,portrait,2,1,3A,Abbott,,,,,
+    1,right,portrait,2,2,3A,Baker,,,,,
+    1,right,portrait,2,3,3A,Cole,,,,,
+    1,right,panel,3,1,3B,,,,3,3,Class 3B
+    1,right,portrait,4,1,3B,Diaz,,,,,
+    1,right,portrait,4,2,3B,Evans,,,,,
+    2,left,portrait,1,1,3B,Fox,,,,,
+    2,left,portrait,1,2,3B,Gray,,,,,
+    2,left,panel,2,1,3C,,,,2,3,Class 3C
+    2,left,portrait,3,1,3C,Hill,,,,,
+    2,left,portrait,3,2,3C,Ito,,,,,
+    """
+  with_files(() => {
+    ran = run_plain(["3A Abbott Baker Cole", "3B Diaz Evans Fox Gray", "3C Hill Ito"], page_plan, 2)
+    expect (ran.exit_code, ran.stdout) == (0, "{header}{rows}\n")
+  })
+}
+
+test "a title isn't stranded at the foot of a page" with scenarios {
+  page_plan = """
+    rows 3
+    columns 3
+    start row
+    every class
+      panel row 1: Class \{class}
+    """
+  rows = """
+    1,right,panel,1,1,3A,,,,1,3,Class 3A
+    1,right,portrait,2,1,3A,Abbott,,,,,
+    1,right,portrait,2,2,3A,Baker,,,,,
+    2,left,panel,1,1,3B,,,,1,3,Class 3B
+    2,left,portrait,2,1,3B,Cole,,,,,
+    2,left,portrait,2,2,3B,Diaz,,,,,
+    """
+  with_files(() => {
+    ran = run_plain(["3A Abbott Baker", "3B Cole Diaz"], page_plan, 2)
+    expect (ran.exit_code, ran.stdout) == (0, "{header}{rows}\n")
+  })
+}
+
+test "a class starts below the book's panel, and its later panels keep their rows" with scenarios {
+  page_plan = """
+    rows 4
+    columns 3
+    start row
+    book
+      panel page 1 row 1: Year 3
+    every class
+      panel row 1: Class \{class}
+    class 3A
+      panel page 2 row 2: Our trip
+    """
+  rows = """
+    1,right,panel,1,1,,,,,1,3,Year 3
+    1,right,panel,2,1,3A,,,,2,3,Class 3A
+    1,right,portrait,3,1,3A,Abbott,,,,,
+    1,right,portrait,3,2,3A,Baker,,,,,
+    2,left,panel,2,1,3A,,,,2,3,Our trip
+    2,left,panel,3,1,3B,,,,3,3,Class 3B
+    2,left,portrait,4,1,3B,Cole,,,,,
+    2,left,portrait,4,2,3B,Diaz,,,,,
+    3,right,padding,,,,,,,,,
+    4,left,padding,,,,,,,,,
+    """
+  with_files(() => {
+    ran = run_plain(["3A Abbott Baker", "3B Cole Diaz"], page_plan, 4)
+    expect (ran.exit_code, ran.stdout) == (0, "{header}{rows}\n")
+  })
+}
+
+test "a class takes the next page if it would end alone from a lower row" with scenarios {
+  page_plan = """
+    rows 3
+    columns 3
+    start row
+    class 3A
+    class 3B
+      panel row 2 columns 2-3: Mr Lind
+    """
+  rows = """
+    1,right,portrait,1,1,3A,Abbott,,,,,
+    1,right,portrait,1,2,3A,Baker,,,,,
+    2,left,panel,2,2,3B,,,,2,3,Mr Lind
+    2,left,portrait,1,1,3B,Cole,,,,,
+    2,left,portrait,1,2,3B,Diaz,,,,,
+    2,left,portrait,3,1,3B,Evans,,,,,
+    2,left,portrait,3,2,3B,Fox,,,,,
+    """
+  with_files(() => {
+    ran = run_plain(["3A Abbott Baker", "3B Cole Diaz Evans Fox"], page_plan, 2)
+    expect (ran.exit_code, ran.stdout) == (0, "{header}{rows}\n")
+  })
+}
+
+test "one class can start on a row" with scenarios {
+  page_plan = """
+    rows 3
+    columns 3
+    class 3A
+    class 3B
+      start row
+    """
+  rows = """
+    1,right,portrait,1,1,3A,Abbott,,,,,
+    1,right,portrait,1,2,3A,Baker,,,,,
+    1,right,portrait,2,1,3B,Cole,,,,,
+    1,right,portrait,2,2,3B,Diaz,,,,,
+    2,left,portrait,1,1,3C,Evans,,,,,
+    2,left,portrait,1,2,3C,Fox,,,,,
+    """
+  with_files(() => {
+    ran = run_plain(["3A Abbott Baker", "3B Cole Diaz", "3C Evans Fox"], page_plan, 2)
+    expect (ran.exit_code, ran.stdout) == (0, "{header}{rows}\n")
+  })
+}
+
 test "warns of a student who may be listed twice" with scenarios {
   with_files(() => {
     write_file("roster.csv", "class,surname\n3A,Wu\n3A,Wu\n")

@@ -4,8 +4,8 @@ import ./grid { Grid, Panel, Positive, Span }
 import ./mistake { Mistake }
 import ./names
 
-// A class starts on a new page, or on the left page of a new spread.
-pub type ClassStart = page | spread
+// A class starts on a new page, on the left page of a new spread, or on the first row that works.
+pub type ClassStart = page | spread | row
 
 // A class's panels count their pages from its first page, so they move along with it. Its
 // `start` overrides the plan's.

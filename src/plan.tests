@@ -70,6 +70,7 @@ test "a start can't be given twice for the plan, or for one class" {
     "start page\nbook\nstart spread",
     "book\nstart page\nclass A\nevery class\nstart spread",
     "class A\nstart page\nstart page",
+    "class A\nstart row\nstart page",
     "class A\nstart page\nclass B\nstart page\nclass a\nstart spread",
   )
   expect mistake_in(lines) == "\"start\" is given twice"
@@ -101,7 +102,7 @@ test "a number has to be in range" {
 test "a line that's unclear is refused, and not guessed at" {
   expect mistake_in("rows 6") == "\"rows\" is given twice"
   expect mistake_in("class A\npanel row 1 row 2") == "\"rows\" is given twice"
-  expect mistake_in("start row").starts_with("expected \"start page\"")
+  expect mistake_in("start column").starts_with("expected \"start page\"")
   expect mistake_in(each("clas A", "class", "book 1")).starts_with("expected rows N")
   expect mistake_in("panel page 1").starts_with("a panel has to be below")
   expect mistake_in("book\npanel row 1").starts_with("a panel of the book needs a page")

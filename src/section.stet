@@ -1,5 +1,5 @@
 // The rows of one class: who is in which cell, and where its panels are.
-import ./flow { LoneReason, ends_well, flow, is_usable, takes_fewest_pages, wastes_no_room }
+import ./flow { Flow, LoneReason, ends_well, flow, is_usable, takes_fewest_pages, wastes_no_room }
 import ./grid { Cell, Grid, Panel, Row, Span, row_of }
 import ./roster { Class, Student }
 
@@ -89,8 +89,7 @@ pub fn lay_out_class(
 
   panels = moved_to(first_row, class_panels)
   students = class.students.sorted_by(student => student.sort_key)
-  kept_page = panels.map(panel => panel.page).max() else first_row.page
-  flowed = flow(grid, book_panels + panels, first_row, kept_page, students.size)
+  flowed = flow_class(students.size, first_row, grid, book_panels, panels)
   portraits =
     List.filled_by(students.size, at => Portrait { student: students[at], cell: flowed.cells[at] })
 
@@ -99,6 +98,18 @@ pub fn lay_out_class(
     panels.map(panel => panel.last_row()).max() else first_row,
   )
   Section { class_name: class.name, first_row, last_row, panels, portraits, lone: flowed.lone }
+}
+
+// `panels` are the class's, once they've been moved to `first_row`.
+pub fn flow_class(
+  size: Size,
+  first_row: Row,
+  grid: Grid,
+  book_panels: [Panel],
+  panels: [Panel],
+) -> Flow {
+  kept_page = panels.map(panel => panel.page).max() else first_row.page
+  flow(grid, book_panels + panels, first_row, kept_page, size)
 }
 
 pub fn moved_to(first_row: Row, panels: [Panel]) -> List<Panel> {
