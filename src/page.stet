@@ -1,6 +1,6 @@
 // One page of a finished book, as the outputs show it.
 import ./book { Book }
-import ./grid { Panel, Positive }
+import ./grid { Panel, Positive, Row }
 import ./lemmas
 import ./section { Portrait, Section }
 
@@ -15,10 +15,13 @@ pub fn label_of(panel: Panel, class_name: Text?) -> Text {
   panel.label.replace(`{class}`, name)
 }
 
+// A class that's on a page, or runs past it.
+pub data PageClass { name: Text, last_row: Row }
+
 pub data Page {
   number: Positive,
   is_padding: Bool,
-  class_names: List<Text>,
+  classes: List<PageClass>,
   items: List<Item>,  // The book's panels, and then each class's panels and portraits in turn.
 }
 
@@ -91,8 +94,9 @@ pub fn page_of(book: Book, number: Positive) -> Page {
     items.append(portraits_on(section, number))
   }
 
-  class_names = sections.map(section => section.class_name)
-  Page { number, is_padding: number > book.last_used_page, class_names, items }
+  classes =
+    sections.map(section => PageClass { name: section.class_name, last_row: section.last_row })
+  Page { number, is_padding: number > book.last_used_page, classes, items }
 }
 
 fn panels_on(panels: [Panel], class_name: Text?, number: Int) -> List<Item> {

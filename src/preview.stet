@@ -38,26 +38,39 @@ pub fn write_preview<E>(book: Book, add: fn(Str) fails E) {
 
 fn width_of(columns: Int) -> Int { columns * (cell_width + 1) - 1 }
 
+// Returns the line of a page that's between this row and the next, counting lines from 0.
+fn gap_below(row: Positive) -> Int { row * lines_per_row - 1 }
+
 // Returns lines that are all equally wide.
 fn draw_page(grid: Grid, page: Page) -> List<Text> {
   width = width_of(grid.columns)
-  var panels = List<Panel>(), names = Map<Cell, [Text; 3]>()
+  var panels = List<Panel>(), names = Map<Cell, [Text; 2]>()
   for item in page.items {
     match item.content {
       :panel(panel) => panels.push(Panel { ..panel, label: label_of(panel, item.class_name) })
       :portrait(portrait) =>
-        names[portrait.cell] = [portrait.student.surname, portrait.student.given_name, ""]
+        names[portrait.cell] = [portrait.student.surname, portrait.student.given_name]
     }
+  }
+
+  // A line parts each class from the next, in the gap below its last row.
+  var partings = Set<Int>()
+  for at in 1..page.classes.size {
+    partings.add(gap_below(page.classes[at - 1].last_row.number))
   }
 
   var lines: List<Text> = ["┌{unicode.pad_end(" {shorten(title(page), width)} ", width + 2, '─')}┐"]
   for line in 0..grid.rows * lines_per_row - 1 {
+    (left, gap, right) = if partings.has(line) { ("├", "─", "┤") } else { ("│", " ", "│") }
     var pieces = List<Text>(), column = 1
     while column <= grid.columns {
       cell = Cell { page: page.number, row: line / lines_per_row + 1, column }
       if panels.first_where(panel => panel.covers(cell)) is some(panel) {
-        pieces.push(draw_panel(panel, line))
+        pieces.push(draw_panel(panel, line, gap))
         column = panel.columns.last + 1
+      } else if line == gap_below(cell.row) {
+        pieces.push(gap.repeat(cell_width))
+        column += 1
       } else {
         mark = if line % lines_per_row == 0 and not page.is_blank() { "·" } else { "" }
         text = if names.get(cell) is some(name) { name[line % lines_per_row] } else { mark }
@@ -66,7 +79,7 @@ fn draw_page(grid: Grid, page: Page) -> List<Text> {
       }
     }
 
-    lines.push("│ {pieces.join(" ")} │")
+    lines.push("{left}{gap}{pieces.join(gap)}{gap}{right}")
   }
 
   lines.push("└{"─".repeat(width + 2)}┘")
@@ -76,17 +89,17 @@ fn draw_page(grid: Grid, page: Page) -> List<Text> {
 fn title(page: Page) -> Text {
   if page.is_padding { return "{page.number} (padding)" }
   if page.is_blank() { return "{page.number} (blank)" }
-  if page.class_names.is_empty() { return "{page.number}" }
-  "{page.number}: {page.class_names.join(", ")}"
+  if page.classes.is_empty() { return "{page.number}" }
+  "{page.number}: {page.classes.map(class => class.name).join(", ")}"
 }
 
-// Returns the panel's part of one line of its page, counting lines from 0.
-fn draw_panel(panel: Panel, line: Int) -> Text {
+// Returns the panel's part of one line of its page. The line below it is filled with `gap`.
+fn draw_panel(panel: Panel, line: Int, gap: Str) -> Text {
   width = width_of(panel.columns.last - panel.columns.first + 1)
   top = (panel.rows.first - 1) * lines_per_row
-  gap_below = panel.rows.last * lines_per_row - 1
-  if line == gap_below { return " ".repeat(width) }
-  if line != (top + gap_below - 1) / 2 or panel.label.is_empty() { return "░".repeat(width) }
+  below = gap_below(panel.rows.last)
+  if line == below { return gap.repeat(width) }
+  if line != (top + below - 1) / 2 or panel.label.is_empty() { return "░".repeat(width) }
   unicode.center(" {shorten(panel.label, width - 2)} ", width, '░')
 }
 

@@ -42,6 +42,31 @@ test "facing pages are drawn side by side" {
       """
 }
 
+test "a shared page names its classes, and a line parts them but doesn't cut the book's panel" {
+  students = "class,surname\nA,Wu\nA,Ng\nB,Roy\nC,Abe\nC,Bo"
+  panels = "book\npanel page 1 rows 1-2 column 3: Crest\nclass A\nclass B\npanel row 1 column 1: Hi"
+  expect preview_of(students, "rows 4\ncolumns 3\nstart row\n{panels}", 1)
+      .lines()
+      .map(line => line.trim())
+      .join("\n")
+    == """
+      ┌ 1: A, B, C ────────────────────────────┐
+      │ Ng           Wu           ░░░░░░░░░░░░ │
+      │                           ░░░░░░░░░░░░ │
+      ├───────────────────────────░░ Crest ░░░─┤
+      │ ░░░░ Hi ░░░░ Roy          ░░░░░░░░░░░░ │
+      │ ░░░░░░░░░░░░              ░░░░░░░░░░░░ │
+      ├────────────────────────────────────────┤
+      │ Abe          Bo           ·            │
+      │                                        │
+      │                                        │
+      │ ·            ·            ·            │
+      │                                        │
+      └────────────────────────────────────────┘
+
+      """
+}
+
 test "an odd number of pages ends with a whole spread" {
   expect preview_of("class,surname\nA,Wu", "rows 1\ncolumns 1", 3).count("┌") == 3
 }
