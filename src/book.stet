@@ -5,7 +5,10 @@ import ./names
 import ./plan { ClassStart, Plan }
 import ./roster { Class }
 import ./section { Section, are_moved, lay_out_class, moved_to }
-import ./starts { Needs, is_first_start, starting_row, usual_page, would_clash }
+import ./starts {
+  Needs, can_keep_together, fits_empty_spread, is_first_start, starting_row, usual_page,
+  would_clash,
+}
 
 // `panels` are the book's own, and each section has its class's.
 pub type Book {
@@ -65,13 +68,13 @@ pub fn lay_out(plan: Plan, classes: [Class], signature: Positive) -> Book {
   for at, class in ordered {
     invariant follows_plan(plan, ordered[..at], sections) and are_apart(sections)
 
-    previous = sections.last()?.last_row
-    needs = Needs {
-      size: class.students.size,
-      panels: panels_for(plan, class),
-      start: start_for(plan, class),
-    }
+    panels = panels_for(plan, class)
+    keep_together = keep_together_for(plan, class)
+    one_spread = keep_together and can_keep_together(class, plan.grid, panels)
+    if keep_together and not one_spread { warnings.push(not_together(class)) }
 
+    needs = Needs { size: class.students.size, panels, start: start_for(plan, class), one_spread }
+    previous = sections.last()?.last_row
     first_row = starting_row(plan, needs, previous)
     if late_start(plan, class, needs, previous, first_row.page) is some(warning) {
       warnings.push(warning)
@@ -88,6 +91,12 @@ pub fn lay_out(plan: Plan, classes: [Class], signature: Positive) -> Book {
   )
   page_count = last_used_page.round_up(signature)
   Book { grid: plan.grid, panels: plan.book_panels, sections, last_used_page, page_count, warnings }
+}
+
+fn not_together(class: Class) -> Mistake {
+  message =
+    "class {class.name} can't be kept together, since it doesn't fit even on an empty spread"
+  Mistake { line: none, message }
 }
 
 // Returns a warning if the class starts after its usual page, where its panels would have clashed.
@@ -128,10 +137,16 @@ pub spec fn start_promptly(plan: Plan, classes: [Class], sections: [Section]) ->
       size: classes[i].students.size,
       panels: panels_for(plan, classes[i]),
       start: start_for(plan, classes[i]),
+      one_spread: needs_one_spread(plan, classes[i]),
     }
 
     is_first_start(plan, needs, sections.get(i - 1)?.last_row, sections[i].first_row)
   }
+}
+
+pub spec fn needs_one_spread(plan: Plan, class: Class) -> Bool {
+  keep_together_for(plan, class)
+    and fits_empty_spread(plan.grid, class.students.size, panels_for(plan, class))
 }
 
 // None of `panels` overlaps another of them, or any of `others`.
@@ -191,6 +206,15 @@ pub fn start_for(plan: Plan, class: Class) -> ClassStart {
   }
 
   plan.classes.get(names.match_key(class.name))?.start else plan.start
+}
+
+pub fn keep_together_for(plan: Plan, class: Class) -> Bool {
+  claim match plan.classes.get(names.match_key(class.name)) {
+    some(own) => result == (plan.keep_together or own.keep_together)
+    none => result == plan.keep_together
+  }
+
+  plan.keep_together or (plan.classes.get(names.match_key(class.name))?.keep_together else false)
 }
 
 // A misspelled class would otherwise lose its panels without a word.

@@ -177,3 +177,33 @@ test "a class that starts on a row is warned of only if it starts after its usua
     "class B would have started on page 2, but starts on page 3, to keep its panels clear of the book's",
   ]
 }
+
+test "a class that's kept together takes the first start from which it's on one spread" {
+  expect rows_of((2, 3), "keep together", [8, 2, 8, 2]) == "2.1-3.1 4.1-4.1 6.1-7.1 8.1-8.1"
+  expect rows_of((2, 3), "keep together\nstart row", [2, 5, 5, 5])
+    == "1.1-1.1 2.1-2.2 3.1-3.2 4.1-4.2"
+  expect rows_of((3, 3), "keep together\nstart row", [9, 2, 15]) == "1.1-1.3 2.1-2.1 2.2-3.3"
+  expect rows_of((2, 3), "class B\nkeep together", [8, 8, 2, 8])
+    == "1.1-2.1 4.1-5.1 6.1-6.1 7.1-8.1"
+}
+
+test "its panels count, and so does the room that the book's take" {
+  expect rows_of((2, 3), "keep together\nclass A\npanel page 2 row 1", [2]) == "2.1-3.1"
+  expect rows_of((2, 3), "keep together\nstart spread\npanel page 3 row 1", [12]) == "4.1-5.2"
+  expect book_on((2, 3), "keep together\npanel page 3 row 1", [12]).warnings == []
+}
+
+test "it may start on a page where it's left with nothing, if it's on one spread from there" {
+  lines = "keep together\npanel page 1 columns 1-2\nclass A\npanel page 2 column 1"
+  expect book_on((1, 3), lines, [2]).sections[0].portraits.map(portrait => portrait.cell.page)
+    == [2, 2]
+}
+
+test "a class that fits on no spread is placed as if it weren't kept together, with a warning" {
+  (panels, size) = each(("", 13), ("panel row 1", 10), ("panel page 3 row 1", 2))
+  lines = "{each("start row", "start page", "start spread")}\nclass B\n{panels}\n"
+  book = book_on((2, 3), "{lines}keep together", [2, size, 2])
+  expect book.sections == book_on((2, 3), lines, [2, size, 2]).sections
+  expect book.warnings.map(warning => warning.message)
+    == ["class B can't be kept together, since it doesn't fit even on an empty spread"]
+}

@@ -340,6 +340,84 @@ test "one class can start on a row" with scenarios {
   })
 }
 
+test "classes that share pages are each kept on one spread" with scenarios {
+  page_plan = """
+    rows 3
+    columns 3
+    start row
+    keep together
+    book
+      panel page 1 row 1: Year 3
+    """
+  rows = """
+    1,right,panel,1,1,,,,,1,3,Year 3
+    1,right,portrait,2,1,3A,Abbott,,,,,
+    1,right,portrait,2,2,3A,Baker,,,,,
+    2,left,portrait,1,1,3B,Cole,,,,,
+    2,left,portrait,1,2,3B,Diaz,,,,,
+    2,left,portrait,1,3,3B,Evans,,,,,
+    2,left,portrait,2,1,3B,Fox,,,,,
+    2,left,portrait,2,2,3B,Gray,,,,,
+    2,left,portrait,3,1,3C,Hill,,,,,
+    2,left,portrait,3,2,3C,Ito,,,,,
+    2,left,portrait,3,3,3C,Jones,,,,,
+    3,right,portrait,1,1,3C,Khan,,,,,
+    3,right,portrait,1,2,3C,Lee,,,,,
+    4,left,padding,,,,,,,,,
+    """
+  with_files(() => {
+    ran = run_plain(
+      ["3A Abbott Baker", "3B Cole Diaz Evans Fox Gray", "3C Hill Ito Jones Khan Lee"],
+      page_plan,
+      4,
+    )
+    expect (ran.exit_code, ran.stdout) == (0, "{header}{rows}\n")
+  })
+}
+
+test "a class that's too large for a spread is still laid out, with a warning" with scenarios {
+  page_plan = """
+    rows 1
+    columns 3
+    class 3A
+      keep together
+    """
+  rows = """
+    1,right,portrait,1,1,3A,Abbott,,,,,
+    1,right,portrait,1,2,3A,Baker,,,,,
+    1,right,portrait,1,3,3A,Cole,,,,,
+    2,left,portrait,1,1,3A,Diaz,,,,,
+    2,left,portrait,1,2,3A,Evans,,,,,
+    2,left,portrait,1,3,3A,Fox,,,,,
+    3,right,portrait,1,1,3A,Gray,,,,,
+    3,right,portrait,1,2,3A,Hill,,,,,
+    4,left,portrait,1,1,3B,Ito,,,,,
+    4,left,portrait,1,2,3B,Jones,,,,,
+    4,left,portrait,1,3,3B,Khan,,,,,
+    5,right,portrait,1,1,3B,Lee,,,,,
+    5,right,portrait,1,2,3B,Moss,,,,,
+    6,left,padding,,,,,,,,,
+    """
+  with_files(() => {
+    ran = run_plain(
+      ["3A Abbott Baker Cole Diaz Evans Fox Gray Hill", "3B Ito Jones Khan Lee Moss"],
+      page_plan,
+      2,
+    )
+    expect (ran.exit_code, ran.stdout) == (0, "{header}{rows}\n")
+    expect ran.stderr.lines()[0]
+      == "portrait-flow: warning: plan.txt: class 3A can't be kept together, since it doesn't fit even on an empty spread"
+  })
+}
+
+test "keep together is refused if the plan has it twice" with scenarios {
+  page_plan = "rows 2\ncolumns 3\nkeep together\nevery class\n  keep together\n"
+  with_files(() => {
+    expect run_plain(["3A Abbott Baker"], page_plan, 2)
+      == refusal("plan.txt:5: \"keep together\" is given twice")
+  })
+}
+
 test "warns of a student who may be listed twice" with scenarios {
   with_files(() => {
     write_file("roster.csv", "class,surname\n3A,Wu\n3A,Wu\n")

@@ -9,17 +9,24 @@ pub type ClassStart = page | spread | row
 
 // A class's panels count their pages from its first page, so they move along with it. Its
 // `start` overrides the plan's.
-pub data ClassPlan { name: Text, line: Int, start: ClassStart? = none, panels: List<Panel> = [] }
+pub data ClassPlan {
+  name: Text,
+  line: Int,
+  start: ClassStart? = none,
+  keep_together: Bool = false,
+  panels: List<Panel> = [],
+}
 
 pub data Plan {
   grid: Grid,
   start: ClassStart = :page,
+  keep_together: Bool = false,
   book_panels: List<Panel> = [],
   every_class_panels: List<Panel> = [],
   classes: Map<Text, ClassPlan> = Map(),  // By the `names.match_key` of their names.
 }
 
-// The latest heading, which says whose the next panel or start is.
+// The latest heading, which says whose the next panel, start or "keep together" is.
 type Owner = book | every_class | class(key: Text)
 
 // What the lines so far have said.
@@ -27,6 +34,7 @@ type Draft {
   rows: Positive? = none,
   columns: Positive? = none,
   start: ClassStart? = none,
+  keep_together: Bool = false,
   owner: Owner? = none,
   book_panels: List<Panel> = [],
   every_class_panels: List<Panel> = [],
@@ -44,6 +52,7 @@ pub fn parse(text: Str) -> Plan {
   Plan {
     grid: draft.grid() catch e { fail Mistake { line: none, message: e.message } },
     start: draft.start else :page,
+    keep_together: draft.keep_together,
     book_panels: draft.book_panels,
     every_class_panels: draft.every_class_panels,
     classes: draft.classes,
@@ -77,6 +86,14 @@ fn Draft.add_line(edit self, typed: Str, line_number: Int) {
         set_once(edit class.start, start, keyword)
       } else {
         set_once(edit @start, start, keyword)
+      }
+    }
+    ("keep", some("together")) => {
+      if @owner is some(:class(key)) {
+        edit class = @classes.get(key) else panic("its heading added the class")
+        turn_on(edit class.keep_together, line)
+      } else {
+        turn_on(edit @keep_together, line)
       }
     }
     ("book", none) => @owner = :book
@@ -138,9 +155,16 @@ fn Draft.add_panel(edit self, text: Str, line: Int) {
 }
 
 fn set_once<T: Copy>(edit setting: T?, take value: T, name: Str) {
-  if setting is not none { fail BadLine { message: "\"{name}\" is given twice" } }
+  if setting is not none { fail given_twice(name) }
   setting = value
 }
+
+fn turn_on(edit setting: Bool, name: Str) {
+  if setting { fail given_twice(name) }
+  setting = true
+}
+
+fn given_twice(name: Str) -> BadLine { BadLine { message: "\"{name}\" is given twice" } }
 
 // Reads "2" or "2-4".
 fn parse_span(text: Str, size: Positive, noun: Str) -> Span {

@@ -76,6 +76,22 @@ test "a start can't be given twice for the plan, or for one class" {
   expect mistake_in(lines) == "\"start\" is given twice"
 }
 
+test "keep together below a class is that class's, and any other is the plan's" {
+  heading = each("", "book\n", "every class\n", "class B\nbook\n", "class B\nevery class\n")
+  plan = parse("rows 2\ncolumns 2\n{heading}keep together\nclass B\nclass A\nkeep  together")
+  expect plan.keep_together
+  expect plan.classes.values().map(class => class.keep_together) == [false, true]
+  expect not parse("rows 2\ncolumns 2\nclass A\nkeep together").keep_together
+}
+
+test "keep together can't be given twice for the plan, or for one class" {
+  lines = each(
+    "keep together\nevery class\nkeep together",
+    "class A\nkeep together\nclass B\nkeep together\nclass a\nkeep together",
+  )
+  expect mistake_in(lines) == "\"keep together\" is given twice"
+}
+
 test "a panel isn't lost after a line that ends in CR, or in a line separator" {
   above = each("panel row 1: Title\r", "panel row 1\n# The teacher\u{2028}")
   plan = parse("rows 3\ncolumns 2\nevery class\n{above}panel row 2: Ms Okafor")
@@ -103,7 +119,8 @@ test "a line that's unclear is refused, and not guessed at" {
   expect mistake_in("rows 6") == "\"rows\" is given twice"
   expect mistake_in("class A\npanel row 1 row 2") == "\"rows\" is given twice"
   expect mistake_in("start column").starts_with("expected \"start page\"")
-  expect mistake_in(each("clas A", "class", "book 1")).starts_with("expected rows N")
+  expect mistake_in(each("clas A", "class", "book 1", "keep", "keep apart"))
+    .starts_with("expected rows N")
   expect mistake_in("panel page 1").starts_with("a panel has to be below")
   expect mistake_in("book\npanel row 1").starts_with("a panel of the book needs a page")
   expect mistake_in("class A\npanel row 1 Title").starts_with("expected a panel such as")
