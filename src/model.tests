@@ -7,10 +7,15 @@ pub data Seat { page: Int, row: Int, column: Int, id: Int, pupil: Pupil }
 pub data Layout {
   blocks: List<Block> = [],
   seats: List<Seat> = [],
-  class_pages: Map<Int, ClassName> = Map(),
+  class_pages: List<(Int, ClassName)> = [],
+  // The page and row where each class ends, if the next is below it.
+  partings: List<(Int, Int)> = [],
   lone: List<ClassName> = [],
-  late: List<(ClassName, Int, Int)> = [],  // Where each would have started, and where it does.
+  warnings: List<Warning> = [],
 }
+
+// A late class has the page where it would have started, and the one where it does.
+pub type Warning = late(ClassName, Int, Int) | not_together(ClassName)
 
 // One row of one page, and how many portraits it gets.
 data Row { page: Int, number: Int, free_columns: List<Int>, portraits: Int }
@@ -18,28 +23,38 @@ data Row { page: Int, number: Int, free_columns: List<Int>, portraits: Int }
 // Returns none if the plan has to be refused.
 pub fn layout_of(sample: Sample) -> Layout? {
   var layout = Layout {}
-  layout.add_blocks(sample, :book, "", 1)
+  layout.add_blocks(sample, :book, "", (1, 1))
   book_blocks = copy layout.blocks
 
-  var next_page = 1
+  var end: (Int, Int) = (0, sample.rows)
   for class in class_order(sample) {
     if not sample.pupils.any(pupil => pupil.class == class) { return none }
-    var first_page = next_page
-    while not may_start_on(sample, class, book_blocks, first_page) { first_page += 1 }
-    usual_page = first_page
-    while not may_start_on(sample, class, book_blocks, first_page)
-        or lands_on_book(sample, class, book_blocks, first_page) {
-      first_page += 1
+    together = sample.keeps_together(class) and trial_of(sample, class, [], (2, 1)).spreads() == 1
+    if sample.keeps_together(class) and not together { layout.warnings.push(:not_together(class)) }
+
+    var start = row_after(sample, end)
+    while not works(sample, class, book_blocks, start)
+        or (together and trial_of(sample, class, book_blocks, start).spreads() > 1) {
+      start = row_after(sample, start)
     }
 
-    if first_page > usual_page { layout.late.push((class, usual_page, first_page)) }
-    layout.add_class_blocks(sample, class, first_page)
-    layout.seat_class(sample, class, first_page)
+    var usual_page = end.0 + 1
+    while not may_start_on(sample, class, book_blocks, usual_page) { usual_page += 1 }
+    if start.0 > usual_page
+        and trial_of(sample, class, book_blocks, (usual_page, 1)).lands_on(book_blocks) {
+      layout.warnings.push(:late(class, usual_page, start.0))
+    }
 
-    pages = layout.seats.map(seat => seat.page)
-      + layout.blocks[book_blocks.size..].map(block => block.page)
-    next_page = (pages.max() else panic("the class has a pupil")) + 1
-    for page in first_page..next_page { layout.class_pages[page] = class }
+    if start.0 == end.0 { layout.partings.push(end) }
+    own = trial_of(sample, class, book_blocks, start)
+    layout.blocks.extend(own.blocks)
+    layout.seats.extend(own.seats)
+    layout.lone.extend(own.lone)
+
+    rows = own.seats.map(seat => (seat.page, seat.row))
+      + own.blocks.map(block => (block.page, block.rows.1))
+    end = rows.max() else panic("the class has a pupil")
+    for page in start.0..=end.0 { layout.class_pages.push((page, class)) }
   }
 
   for block in layout.blocks {
@@ -68,6 +83,10 @@ pub fn Layout.last_used_page(self) -> Int {
   (@seats.map(seat => seat.page) + @blocks.map(block => block.page)).max() else 0
 }
 
+pub fn Layout.classes_on(self, page: Int) -> List<Text> {
+  @class_pages.filter(pair => pair.0 == page).map(pair => "{pair.1.name}")
+}
+
 pub fn Layout.page_count(self, signature: Int) -> Int {
   var count = 0
   while count < @last_used_page() { count += signature }
@@ -84,7 +103,7 @@ fn class_order(sample: Sample) -> List<ClassName> {
     if rectangle.owner is :class(class) { _ = order.push_unique(class) }
   }
 
-  for (class, _) in sample.own_starts() { _ = order.push_unique(class) }
+  for (class, _) in sample.own_settings() { _ = order.push_unique(class) }
   for pupil in sample.pupils { _ = order.push_unique(pupil.class) }
   order
 }
@@ -100,15 +119,44 @@ fn rows_of(sample: Sample, blocks: [Block], page: Int) -> List<Row> {
 }
 
 fn may_start_on(sample: Sample, class: ClassName, book_blocks: [Block], page: Int) -> Bool {
-  on_spread = sample.class_starts_on_spread.get(class) else sample.starts_on_spread
-  if on_spread and page % 2 == 1 { return false }
+  if sample.start_of(class) is :spread and page % 2 == 1 { return false }
   rows_of(sample, book_blocks, page).any(row => not row.free_columns.is_empty())
 }
 
-fn lands_on_book(sample: Sample, class: ClassName, book_blocks: [Block], first_page: Int) -> Bool {
+fn row_after(sample: Sample, place: (Int, Int)) -> (Int, Int) {
+  (page, row) = place
+  if row == sample.rows { (page + 1, 1) } else { (page, row + 1) }
+}
+
+fn works(sample: Sample, class: ClassName, book_blocks: [Block], start: (Int, Int)) -> Bool {
+  (page, row) = start
+  trial = trial_of(sample, class, book_blocks, start)
+  if trial.lands_on(book_blocks) { return false }
+  if row == 1 { return may_start_on(sample, class, book_blocks, page) }
+
+  sample.start_of(class) is :row
+    and trial.blocks.all(block => block.rows.1 <= sample.rows)
+    and trial.seats.count(seat => seat.page == page) >= min(2, trial.seats.size)
+    and (trial.lone.is_empty() or trial.seats.size == 1)
+}
+
+// Returns just the class, laid out from this page and row.
+fn trial_of(sample: Sample, class: ClassName, book_blocks: [Block], start: (Int, Int)) -> Layout {
   var trial = Layout {}
-  trial.add_class_blocks(sample, class, first_page)
-  for block in trial.blocks {
+  trial.add_blocks(sample, :every_class, class.name, start)
+  trial.add_blocks(sample, :class(class), class.name, start)
+  trial.seat_class(sample, class, book_blocks, start)
+  trial
+}
+
+// Returns how many spreads have something on them.
+fn Layout.spreads(self) -> Int {
+  pages = @seats.map(seat => seat.page) + @blocks.map(block => block.page)
+  Set.of(pages.map(page => page - page % 2)).size
+}
+
+fn Layout.lands_on(self, book_blocks: [Block]) -> Bool {
+  for block in @blocks {
     for row in block.rows.0..=block.rows.1 {
       for column in block.columns.0..=block.columns.1 {
         if book_blocks.any(other => other.hides(block.page, row, column)) { return true }
@@ -119,17 +167,23 @@ fn lands_on_book(sample: Sample, class: ClassName, book_blocks: [Block], first_p
   false
 }
 
-fn Layout.add_class_blocks(edit self, sample: Sample, class: ClassName, first_page: Int) {
-  @add_blocks(sample, :every_class, class.name, first_page)
-  @add_blocks(sample, :class(class), class.name, first_page)
-}
-
-fn Layout.add_blocks(edit self, sample: Sample, owner: samples.Owner, class: Str, first_page: Int) {
+fn Layout.add_blocks(
+  edit self,
+  sample: Sample,
+  owner: samples.Owner,
+  class: Str,
+  start: (Int, Int),
+) {
   for at, rectangle in sample.rectangles {
     if rectangle.owner != owner { continue }
+    (top, bottom) = within(rectangle.rows, sample.rows)
     @blocks.push(Block {
-      page: first_page + rectangle.page - 1,
-      rows: within(rectangle.rows, sample.rows),
+      page: start.0 + rectangle.page - 1,
+      rows: if rectangle.page == 1 {
+        (start.1 + top - 1, start.1 + bottom - 1)
+      } else {
+        (top, bottom)
+      },
       columns: within(rectangle.columns, sample.columns),
       class,
       label: "No. {at} {class}".trim(),
@@ -137,15 +191,22 @@ fn Layout.add_blocks(edit self, sample: Sample, owner: samples.Owner, class: Str
   }
 }
 
-fn Layout.seat_class(edit self, sample: Sample, class: ClassName, first_page: Int) {
+fn Layout.seat_class(
+  edit self,
+  sample: Sample,
+  class: ClassName,
+  book_blocks: [Block],
+  start: (Int, Int),
+) {
   var ids = List
     .filled_by(sample.pupils.size, id => id)
     .filter(id => sample.pupils[id].class == class)
     .sorted_by(id => (Int(sample.pupils[id].surname), Int(sample.pupils[id].given_name), id))
 
-  var rows = List<Row>(), waiting = ids.size, page = first_page
-  while waiting > 0 or @blocks.any(block => block.class == class.name and block.page >= page) {
-    for row in rows_of(sample, @blocks, page) {
+  var rows = List<Row>(), waiting = ids.size, page = start.0
+  while waiting > 0 or @blocks.any(block => block.page >= page) {
+    for row in rows_of(sample, book_blocks + @blocks, page) {
+      if (page, row.number) < start { continue }
       portraits = min(waiting, row.free_columns.size)
       rows.push(Row { ..row, portraits })
       waiting -= portraits

@@ -2,7 +2,7 @@
 import server/scenarios { CommandResult, run_command, write_file }
 import ./main
 import ./model { Block, Layout, accepted_part, layout_of }
-import ./samples { Ends, Pupil, Rectangle, Sample }
+import ./samples { Crowd, Ends, Pupil, Rectangle, Sample }
 
 fn run_on(sample: Sample, options: Str = "") -> CommandResult {
   write_file("roster", sample.roster())
@@ -14,14 +14,18 @@ fn listing_of(layout: Layout, sample: Sample) -> Text {
   var text = "page,side,kind,row,column,class,surname,given_name,id,last_row,last_column,label\n"
   for page in 1..=layout.page_count(sample.signature) {
     var rows = List<Text>()
-    for block in layout.blocks.filter(block => block.page == page) {
-      ((top, bottom), (left, right)) = (block.rows, block.columns)
-      rows.push("panel,{top},{left},{block.class},,,,{bottom},{right},{block.label}")
-    }
+    for owner in [""] + layout.classes_on(page) {
+      for block in layout.blocks.filter(block => block.page == page and block.class == owner) {
+        ((top, bottom), (left, right)) = (block.rows, block.columns)
+        rows.push("panel,{top},{left},{block.class},,,,{bottom},{right},{block.label}")
+      }
 
-    for seat in layout.seats.filter(seat => seat.page == page) {
-      who = "{seat.pupil.class.name},{seat.pupil.surname.text},{seat.pupil.given_name.text}"
-      rows.push("portrait,{seat.row},{seat.column},{who},{seat.id},,,")
+      for seat in layout.seats.filter(
+        seat => seat.page == page and seat.pupil.class.name == owner
+      ) {
+        who = "{owner},{seat.pupil.surname.text},{seat.pupil.given_name.text}"
+        rows.push("portrait,{seat.row},{seat.column},{who},{seat.id},,,")
+      }
     }
 
     if rows.is_empty() {
@@ -40,11 +44,17 @@ fn messages_of(layout: Layout, sample: Sample) -> Text {
   padding = (count - used).with_noun("blank page", "blank pages")
   signatures = (count / sample.signature).with_noun("signature", "signatures")
   var text = ""
-  for (class, usual, first) in layout.late {
-    text.add(
-      "portrait-flow: warning: plan: class {class.name} would have started on page {usual}, "
-    )
-    text.add("but starts on page {first}, to keep its panels clear of the book's\n")
+  for warning in layout.warnings {
+    text.add("portrait-flow: warning: plan: class ")
+    match warning {
+      :late(class, usual, first) => {
+        text.add("{class.name} would have started on page {usual}, ")
+        text.add("but starts on page {first}, to keep its panels clear of the book's\n")
+      }
+      :not_together(class) => text.add(
+        "{class.name} can't be kept together, since it doesn't fit even on an empty spread\n"
+      )
+    }
   }
 
   text.add("portrait-flow: {portraits} in {used.with_noun("page", "pages")}, ")
@@ -65,7 +75,7 @@ fn messages_of(layout: Layout, sample: Sample) -> Text {
 
 // The inside of a page, as a list of characters for each line. A cell is 12 wide and 2 high, and
 // there's a gap of 1 between cells.
-type Canvas { lines: List<List<Char>> }
+type Canvas { lines: List<List<Char>>, ruled: Set<Int> = Set() }
 
 fn Canvas.write(edit self, line: Int, from: Int, text: Str) {
   for at, c in text.char_list() { @lines[line][from + at] = c }
@@ -88,7 +98,11 @@ fn Canvas.framed(self, title: Str) -> List<Text> {
   width = @lines[0].size
   shown = if title.size <= width { "{title}" } else { "{title[..width - 1]}…" }
   var framed: List<Text> = ["┌ {shown} {"─".repeat(width - shown.char_count())}┐"]
-  for line in @lines { framed.push("│ {line.map(c => "{c}").join("")} │") }
+  for at, line in @lines {
+    inside = line.map(c => "{c}").join("")
+    framed.push(if @ruled.has(at) { "├─{inside}─┤" } else { "│ {inside} │" })
+  }
+
   framed + ["└{"─".repeat(width + 2)}┘"]
 }
 
@@ -106,13 +120,18 @@ fn picture_of(layout: Layout, sample: Sample, page: Int) -> List<Text> {
     for column in 1..=sample.columns { canvas.write_cell(row, column, "·", "") }
   }
 
+  for (_, row) in layout.partings.filter(parting => parting.0 == page) {
+    canvas.write(3 * row - 1, 0, "─".repeat(13 * sample.columns - 1))
+    canvas.ruled.add(3 * row - 1)
+  }
+
   for block in blocks { canvas.paint(block) }
   for seat in seats {
     canvas.write_cell(seat.row, seat.column, seat.pupil.surname.text, seat.pupil.given_name.text)
   }
 
-  class = layout.class_pages.get(page) else return canvas.framed("{page}")
-  canvas.framed("{page}: {class.name}")
+  classes = layout.classes_on(page)
+  canvas.framed(if classes.is_empty() { "{page}" } else { "{page}: {classes.join(", ")}" })
 }
 
 fn preview_of(layout: Layout, sample: Sample) -> Text {
@@ -150,6 +169,10 @@ test "the CSV, the preview and the messages are the model's" (generated: Sample)
   expect_as_in_model(accepted_part(generated))
 }
 
+test "so are they when classes share pages" (crowd: Crowd) with scenarios {
+  expect_as_in_model(accepted_part(crowd.to_sample()))
+}
+
 // Few generated samples have a lone portrait that only a later page can help.
 test "so are they when a lone portrait has no room on its page" with scenarios {
   pupil = Pupil { class: :a, surname: :smith, given_name: :eva }
@@ -172,8 +195,9 @@ test "so are they when a lone portrait has no room on its page" with scenarios {
     rectangles: [teacher, later],
     rows: 2,
     columns: 3,
-    starts_on_spread: false,
-    class_starts_on_spread: Map(),
+    start: :page,
+    keep_together: false,
+    class_settings: Map(),
     signature: 4,
   })
 }

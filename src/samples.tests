@@ -20,7 +20,9 @@ pub table GivenName | text: Str {
 }
 
 pub type ClassName = a | b | c
+pub type Start = page | spread | row
 pub type Small = Int where 1 <= it <= 4
+pub type ClassSize = Int where 1 <= it <= 9
 
 // A pupil's id is their position in the roster.
 pub data Pupil { class: ClassName, surname: Surname, given_name: GivenName }
@@ -33,13 +35,16 @@ pub data Rectangle { owner: Owner, page: Small, rows: Ends?, columns: Ends? }
 // Two numbers, which `within` turns into a range that any grid has.
 pub data Ends { one: Small, other: Small }
 
+pub data Settings { start: Start?, keep_together: Bool }
+
 pub data Sample {
   pupils: List<Pupil>,
   rectangles: List<Rectangle>,
   rows: Small,
   columns: Small,
-  starts_on_spread: Bool,
-  class_starts_on_spread: Map<ClassName, Bool>,
+  start: Start,
+  keep_together: Bool,
+  class_settings: Map<ClassName, Settings>,
   signature: Int where 1 <= it <= 16,
 }
 
@@ -49,11 +54,19 @@ pub fn within(ends: Ends?, size: Small) -> (Int, Int) {
   (min(one, other), max(one, other))
 }
 
-// The plan gives a class a start of its own only if the class has a pupil.
-pub fn Sample.own_starts(self) -> List<(ClassName, Bool)> {
-  @class_starts_on_spread
-    .map((class, on_spread) => (class, on_spread))
+// The plan gives a class settings of its own only if the class has a pupil.
+pub fn Sample.own_settings(self) -> List<(ClassName, Settings)> {
+  @class_settings
+    .map((class, settings) => (class, settings))
     .filter(((class, _)) => @pupils.any(pupil => pupil.class == class))
+}
+
+pub fn Sample.start_of(self, class: ClassName) -> Start {
+  @class_settings.get(class)?.start else @start
+}
+
+pub fn Sample.keeps_together(self, class: ClassName) -> Bool {
+  @keep_together or (@class_settings.get(class)?.keep_together else false)
 }
 
 pub fn Sample.roster(self) -> Text {
@@ -68,7 +81,8 @@ pub fn Sample.roster(self) -> Text {
 // Each panel's label is its position in the plan, followed by its class if it has one.
 pub fn Sample.plan(self) -> Text {
   var text = "rows {@rows}\ncolumns {@columns}\n"
-  if @starts_on_spread { text.add("start spread\n") }
+  if @start is not :page { text.add("start {@start.name}\n") }
+  if @keep_together { text.add("keep together\n") }
   for at, rectangle in @rectangles {
     text.add(match rectangle.owner {
       :book => "book\n"
@@ -84,9 +98,34 @@ pub fn Sample.plan(self) -> Text {
     text.add(if rectangle.owner is :book { ": No. {at}\n" } else { ": No. {at} \{class}\n" })
   }
 
-  for (class, on_spread) in @own_starts() {
-    text.add("class {class.name}\nstart {if on_spread { "spread" } else { "page" }}\n")
+  for (class, settings) in @own_settings() {
+    text.add("class {class.name}\n")
+    if settings.start is some(start) { text.add("start {start.name}\n") }
+    if settings.keep_together { text.add("keep together\n") }
   }
 
   text
+}
+
+// Few generated samples have classes that share a page, or that fill more than one. These often do.
+pub data Crowd {
+  sample: Sample,
+  sizes: [ClassSize; 3],
+  strips: List<(Owner, Small, Small, Ends?)>,  // Panels of one row, by their page and row.
+}
+
+pub fn Crowd.to_sample(self) -> Sample {
+  var pupils = List<Pupil>()
+  for at, class in ClassName.all {
+    pupils.grow_by(@sizes[at], Pupil { class, surname: :smith, given_name: :eva })
+  }
+
+  strips = @strips.first_items(4).map(((owner, page, row, columns)) => Rectangle {
+    owner,
+    page: if owner is :book { page } else if page == 4 { 2 } else { 1 },
+    rows: Ends { one: row, other: row },
+    columns,
+  })
+
+  Sample { ..@sample, pupils, rectangles: strips + @sample.rectangles.first_items(1), start: :row }
 }
