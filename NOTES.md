@@ -1,6 +1,7 @@
 # Notes
 
 ## Open questions
+- **Which gives way when starting on the first row that works makes the book longer?** The ticket asks for both that and rule 9, and they can clash if a later class already has `start row`. That class may now start higher but end lower, because its panels move up with it and its lone portrait has to move down past them. Take 5 rows by 2 columns, `start row`, classes A to D of 8, 2, 3 and 2 students, book panels in column 1 of rows 2 and 4 of page 2, and a panel of C's in row 3, column 2. The book has two pages if B has `start page`, and three if B has `start row`. We keep to the first row that works. The alternative is to let a class start later than that, whenever it would end sooner.
 - **Should the two messages that list a plan's lines name the new ones?** A mistyped `start` still gets `expected "start page" or "start spread"`, and the message for an unknown line doesn't list `keep together`. That's because a plan that uses neither new line has to give the same messages as before.
 
 ## Rules that must always hold
@@ -12,7 +13,7 @@
 6. No room is wasted. No class starts later than the rules below require, and it skips a free cell only to keep rule 4.
 7. No two panels overlap.
 8. No row holds anything of two classes, and each class lies wholly after the one before it.
-9. Changing `start page` to `start row` never makes the book longer.
+9. Changing `start page` to `start row` never makes the book longer, unless a later class already had `start row` (see the first open question).
 10. A class that's kept together is on one spread, unless it can't fit on an empty one.
 
 ## Other rules

@@ -178,6 +178,20 @@ test "a class that starts on a row is warned of only if it starts after its usua
   ]
 }
 
+// This is an open question in NOTES.md.
+test "a class that starts higher can end lower, if its lone portrait has to move" {
+  lines = """
+    start row
+    panel page 2 row 2 column 1
+    panel page 2 row 4 column 1
+    class C
+    panel row 3 column 2
+    class B
+    """
+  expect rows_of((5, 2), "{lines}\nstart page", [8, 2, 3, 2]) == "1.1-1.4 2.1-2.1 2.2-2.4 2.5-2.5"
+  expect rows_of((5, 2), "{lines}\nstart row", [8, 2, 3, 2]) == "1.1-1.4 1.5-1.5 2.1-2.5 3.1-3.1"
+}
+
 test "a class that's kept together takes the first start from which it's on one spread" {
   expect rows_of((2, 3), "keep together", [8, 2, 8, 2]) == "2.1-3.1 4.1-4.1 6.1-7.1 8.1-8.1"
   expect rows_of((2, 3), "keep together\nstart row", [2, 5, 5, 5])

@@ -4,7 +4,7 @@ import csv
 import server/scenarios { run_command, write_file }
 import ./main
 import ./model { accepted_part }
-import ./samples { ClassName, GivenName, Pupil, Sample, Surname }
+import ./samples { ClassName, Crowd, GivenName, Pupil, Sample, Settings, Surname }
 
 data Listed {
   page: Int,
@@ -73,9 +73,58 @@ fn check_class(
   }
 }
 
+// In the order that they're listed, each class's rows all come after those of the one before.
+fn check_apart(listed: [Listed]) {
+  var above = (0, 0)
+  for _, entries in listed.filter(entry => entry.class is not none).group_by(entry => entry.class) {
+    var rows = List<(Int, Int)>()
+    for entry in entries {
+      top = entry.row else panic("a class's entry has a row")
+      rows.extend([(entry.page, top), (entry.page, entry.last_row else top)])
+    }
+
+    expect rows.all(row => row > above)
+    above = rows.max() else panic("the class has an entry")
+  }
+}
+
+fn check_together(class: ClassName, sample: Sample, listed: [Listed], messages: Str) {
+  is_warned_of = messages.contains("class {class.name} can't be kept together")
+  spreads = Set.of(listed.filter(entry => entry.class == class.name).map(entry => entry.page / 2))
+  if not sample.keeps_together(class) or spreads.is_empty() {
+    expect not is_warned_of
+    return
+  }
+
+  // Whether it fits on an empty spread is a matter of counting cells.
+  panels = listed.filter(entry => entry.kind == "panel" and entry.class == class.name)
+  var cells = sample.pupils.count(pupil => pupil.class == class)
+  for page in Set.of(panels.map(panel => panel.page)) {
+    for row in 1..=sample.rows {
+      for column in 1..=sample.columns {
+        if panels.any(panel => is_under(panel, page, row, column)) { cells += 1 }
+      }
+    }
+  }
+
+  fits = cells <= 2 * sample.rows * sample.columns
+    and not sample.rectangles.any(
+      r => r.page > 2 and (r.owner is :every_class or r.owner == :class(class))
+    )
+  expect is_warned_of == not fits
+  if fits { expect spreads.size == 1 }
+}
+
 test "the printed layout keeps every rule" (generated: Sample) with scenarios {
   if generated.pupils.is_empty() { return }
-  sample = accepted_part(generated)
+  check_rules(accepted_part(generated))
+}
+
+test "and so does one whose classes share pages" (crowd: Crowd) with scenarios {
+  check_rules(accepted_part(crowd.to_sample()))
+}
+
+fn check_rules(sample: Sample) {
   Sample { pupils, rectangles, rows, columns, signature, .. } = sample
   class_count = Set.of(pupils.map(pupil => pupil.class)).size
   scenarios.run(main.main, autostart: false, () => {
@@ -104,7 +153,10 @@ test "the printed layout keeps every rule" (generated: Sample) with scenarios {
 
     for class in ClassName.all {
       check_class(class, pupils, listed, (rows, columns), ran.stderr)
+      check_together(class, sample, listed, ran.stderr)
     }
+
+    check_apart(listed)
 
     last_used =
       listed.last_where(entry => entry.row is not none)?.page else panic("there's a portrait")
@@ -114,5 +166,37 @@ test "the printed layout keeps every rule" (generated: Sample) with scenarios {
     pages.dedup()
     expect pages == List.filled_by(page_count, at => at + 1)
     expect listed.count(entry => entry.kind == "padding") == page_count - last_used
+  })
+}
+
+fn pages_used(sample: Sample) -> Int {
+  write_file("roster", sample.roster())
+  write_file("plan", sample.plan())
+  listed = csv.decode<Listed>(run_command("roster plan --signature 1").stdout, ',')
+  listed.last()?.page else panic("the book is laid out")
+}
+
+// NOTES.md says why no class starts on a row before the change.
+test "changing start page to start row never makes the book longer" (
+  crowd: Crowd,
+  changed: Set<ClassName>,
+) with scenarios {
+  var before = Sample { ..accepted_part(crowd.to_sample()), start: :page }
+  for class in ClassName.all {
+    edit settings =
+      before.class_settings.get_or_insert(class, Settings { start: none, keep_together: false })
+    if settings.start is some(:row) { settings.start = :page }
+  }
+
+  var some_changed = copy before
+  for class in changed {
+    edit settings = some_changed.class_settings.get(class) else panic("each class has settings")
+    if settings.start is not some(:spread) { settings.start = :row }
+  }
+
+  scenarios.run(main.main, autostart: false, () => {
+    pages = pages_used(before)
+    expect pages_used(Sample { ..before, start: :row }) <= pages
+    expect pages_used(some_changed) <= pages
   })
 }
