@@ -1,13 +1,13 @@
 // Puts the classes one after another in a book, and pads it for the printer.
-import ./grid { Grid, Panel, Positive, Row, top_of }
+import ./grid { Cell, Grid, Panel, Positive, Row, row_of, top_of }
 import ./mistake { Mistake }
 import ./names
 import ./plan { ClassStart, Plan }
 import ./roster { Class }
 import ./section { Section, are_moved, lay_out_class, moved_to }
 import ./starts {
-  Needs, can_keep_together, fits_empty_spread, is_first_start, starting_row, usual_page,
-  would_clash,
+  Needs, can_keep_together, fits_empty_spread, is_first_start, on_one_spread, starting_row,
+  usual_page, would_clash,
 }
 
 // `panels` are the book's own, and each section has its class's.
@@ -60,6 +60,26 @@ pub fn lay_out(plan: Plan, classes: [Class], signature: Positive) -> Book {
     }
   }
 
+  // Whatever a class has is in a later row than anything of a class before it.
+  claim if succeeds {
+    every i in 0..result.sections.size {
+      every j in i + 1..result.sections.size {
+        every a: Cell, b: Cell {
+          if result.sections[i].holds(a) and result.sections[j].holds(b) { row_of(a) < row_of(b) }
+        }
+      }
+    }
+  }
+
+  // A class that's kept together is on one spread, unless it can't fit on an empty one.
+  claim if succeeds {
+    every i, class in in_book_order(plan, classes) {
+      if needs_one_spread(plan, class) {
+        on_one_spread(result.sections[i].panels, result.sections[i].cells())
+      }
+    }
+  }
+
   check_classes_exist(plan, classes)
   check_no_overlap(plan.book_panels)
 
@@ -67,6 +87,7 @@ pub fn lay_out(plan: Plan, classes: [Class], signature: Positive) -> Book {
   var sections = List<Section>(), warnings = List<Mistake>()
   for at, class in ordered {
     invariant follows_plan(plan, ordered[..at], sections) and are_apart(sections)
+    invariant start_promptly(plan, ordered[..at], sections)
 
     panels = panels_for(plan, class)
     keep_together = keep_together_for(plan, class)

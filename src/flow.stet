@@ -135,15 +135,28 @@ pub spec fn takes_fewest_pages(
   }
 }
 
+// Each portrait has a free cell of its own, the last isn't alone without a true reason, and no cell
+// or page is wasted.
+pub spec fn keeps_rules(
+  grid: Grid,
+  panels: [Panel],
+  first_row: Row,
+  kept_page: Int,
+  cells: [Cell],
+  lone: LoneReason?,
+) -> Bool {
+  is_usable(grid, panels, first_row, cells)
+    and ends_well(grid, panels, first_row, kept_page, cells, lone)
+    and wastes_no_room(grid, panels, first_row, cells)
+    and takes_fewest_pages(grid, panels, first_row, kept_page, cells)
+}
+
 // Returns a cell for each of `count` portraits. They fill the free cells from the left of
 // `first_row`, except that an earlier row gives one up if the last would be alone. The class keeps
 // its pages up to `kept_page` whatever its portraits need, so the last two may move as far as that.
 pub fn flow(grid: Grid, panels: [Panel], first_row: Row, kept_page: Int, count: Size) -> Flow {
   claim result.cells.size == count
-  claim is_usable(grid, panels, first_row, result.cells)
-  claim ends_well(grid, panels, first_row, kept_page, result.cells, result.lone)
-  claim wastes_no_room(grid, panels, first_row, result.cells)
-  claim takes_fewest_pages(grid, panels, first_row, kept_page, result.cells)
+  claim keeps_rules(grid, panels, first_row, kept_page, result.cells, result.lone)
 
   var cells = fill(grid, panels, first_row, count)
   proof packed_takes_fewest_pages(grid, panels, first_row, kept_page, cells)
@@ -264,4 +277,94 @@ proof fn packed_is_never_behind(
   if at > 0 {
     packed_is_never_behind(grid, panels, first_row, cells, other, at - 1)
   }
+}
+
+// There's only one way to keep the rules, so one trial settles whether a start works.
+pub proof fn rules_leave_no_choice(
+  grid: Grid,
+  panels: [Panel],
+  first_row: Row,
+  kept_page: Int,
+  a: [Cell],
+  a_lone: LoneReason?,
+  b: [Cell],
+  b_lone: LoneReason?,
+) {
+  require a.size == b.size
+  require keeps_rules(grid, panels, first_row, kept_page, a, a_lone)
+  require keeps_rules(grid, panels, first_row, kept_page, b, b_lone)
+  claim a == b
+
+  if is_packed(grid, panels, first_row, a) {
+    packed_leaves_no_choice(grid, panels, first_row, kept_page, a, a_lone, b, b_lone)
+  } else if is_packed(grid, panels, first_row, b) {
+    packed_leaves_no_choice(grid, panels, first_row, kept_page, b, b_lone, a, a_lone)
+  } else {
+    prove every x: List<Cell>, y: List<Cell> {
+      if is_usable(grid, panels, first_row, x)
+          and is_packed(grid, panels, first_row, x)
+          and is_mended(grid, panels, x, a)
+          and is_usable(grid, panels, first_row, y)
+          and is_packed(grid, panels, first_row, y)
+          and is_mended(grid, panels, y, b) {
+        a == b
+      }
+    } by {
+      one_way_to_pack(grid, panels, first_row, x, y)
+      one_way_to_mend(grid, panels, x, a, b)
+    }
+  }
+}
+
+// If packed cells keep the rules, there was nothing to mend.
+proof fn packed_leaves_no_choice(
+  grid: Grid,
+  panels: [Panel],
+  first_row: Row,
+  kept_page: Int,
+  a: [Cell],
+  a_lone: LoneReason?,
+  b: [Cell],
+  b_lone: LoneReason?,
+) {
+  require a.size == b.size, is_packed(grid, panels, first_row, a)
+  require keeps_rules(grid, panels, first_row, kept_page, a, a_lone)
+  require keeps_rules(grid, panels, first_row, kept_page, b, b_lone)
+  claim a == b
+
+  if is_packed(grid, panels, first_row, b) {
+    one_way_to_pack(grid, panels, first_row, a, b)
+    return
+  }
+
+  prove every packed: List<Cell> {
+    if is_usable(grid, panels, first_row, packed)
+        and is_packed(grid, panels, first_row, packed)
+        and packed.size == b.size {
+      not is_mended(grid, panels, packed, b)
+    }
+  } by {
+    one_way_to_pack(grid, panels, first_row, a, packed)
+  }
+}
+
+proof fn one_way_to_pack(grid: Grid, panels: [Panel], first_row: Row, a: [Cell], b: [Cell]) {
+  require a.size == b.size
+  require is_usable(grid, panels, first_row, a), is_packed(grid, panels, first_row, a)
+  require is_usable(grid, panels, first_row, b), is_packed(grid, panels, first_row, b)
+  claim a == b
+
+  prove every at in 0..a.size { a[at] == b[at] } by {
+    packed_is_never_behind(grid, panels, first_row, a, b, at)
+    packed_is_never_behind(grid, panels, first_row, b, a, at)
+  }
+}
+
+proof fn one_way_to_mend(grid: Grid, panels: [Panel], packed: [Cell], a: [Cell], b: [Cell]) {
+  require is_mended(grid, panels, packed, a), is_mended(grid, panels, packed, b)
+  claim a == b
+
+  last = packed.size - 1
+  prove a[last - 1] == b[last - 1] and a[last] == b[last]
+  prove a[..last - 1] == b[..last - 1]
 }

@@ -1,5 +1,32 @@
 // Facts about lists, for the proofs in other modules.
 
+// If only the pieces in `from..to` have items that pass a filter, the others can be ignored.
+pub proof fn filter_some_pieces<T: Exact, U: Exact>(
+  xs: [T],
+  piece: fn(T) -> [U],
+  keep: fn(U) -> Bool,
+  from: Int,
+  to: Int,
+) {
+  require 0 <= from <= to <= xs.size
+  require every i in 0..xs.size {
+    from <= i < to or every item in piece(xs[i]) { not keep(item) }
+  }
+
+  claim identical(xs.flat_map(piece).filter(keep), xs[from..to].flat_map(piece).filter(keep))
+  decreases xs.size
+
+  last = xs.last() else return
+  before = xs[..xs.size - 1]
+  filter_some_pieces(before, piece, keep, min(from, before.size), min(to, before.size))
+  filter_join(before.flat_map(piece), piece(last), keep)
+  if from <= before.size < to {
+    filter_join(xs[from..before.size].flat_map(piece), piece(last), keep)
+  } else {
+    filter_none(piece(last), keep)
+  }
+}
+
 // Gathering the items by a key from 1 to `last` loses none, and repeats none.
 pub proof fn groups_are_permutation<T: Exact>(
   xs: [T],

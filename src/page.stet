@@ -85,6 +85,7 @@ pub fn page_of(book: Book, number: Positive) -> Page {
   from = book.sections.partition_point(section => section.last_row.page < number)
   to = book.sections.partition_point(section => section.first_row.page <= number)
   sections = book.sections[from..to]
+  proof others_miss_the_page(book, number, from, to)
 
   var items = panels_on(book.panels, none, number)
   for at, section in sections {
@@ -117,4 +118,21 @@ fn portraits_on(section: Section, number: Int) -> List<Item> {
     content: :portrait(portrait),
     class_name: section.class_name,
   })
+}
+
+// A page has nothing of a section that ends before it or starts after it.
+proof fn others_miss_the_page(book: Book, number: Int, from: Int, to: Int) {
+  require 0 <= from <= to <= book.sections.size
+  require every i in 0..from { book.sections[i].last_row.page < number }
+  require every i in to..book.sections.size { book.sections[i].first_row.page > number }
+  claim on_page(all_items(book.panels, book.sections), number)
+    == on_page(all_items(book.panels, book.sections[from..to]), number)
+
+  lemmas.filter_some_pieces(
+    book.sections,
+    section => section_items(section),
+    item => item.page() == number,
+    from,
+    to,
+  )
 }

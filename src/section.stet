@@ -1,5 +1,5 @@
 // The rows of one class: who is in which cell, and where its panels are.
-import ./flow { Flow, LoneReason, ends_well, flow, is_usable, takes_fewest_pages, wastes_no_room }
+import ./flow { Flow, LoneReason, flow, keeps_rules }
 import ./grid { Cell, Grid, Panel, Row, Span, row_of }
 import ./roster { Class, Student }
 
@@ -18,6 +18,11 @@ pub data Section {
 pub spec fn Section.students(self) -> [Student] { @portraits.map(portrait => portrait.student) }
 pub spec fn Section.cells(self) -> [Cell] { @portraits.map(portrait => portrait.cell) }
 
+pub spec fn Section.holds(self, cell: Cell) -> Bool {
+  (any portrait in @portraits { portrait.cell == cell })
+    or any panel in @panels { panel.covers(cell) }
+}
+
 // It has each of the class's students once, and nobody else, in surname order.
 pub spec fn Section.shows(self, class: Class) -> Bool {
   @class_name == class.name
@@ -28,17 +33,13 @@ pub spec fn Section.shows(self, class: Class) -> Bool {
 }
 
 // The class keeps its pages up to its last panel, even if no portrait reaches them.
-pub spec fn Section.kept_page(self) -> Int {
-  @panels.map(panel => panel.page).max() else @first_row.page
+pub spec fn kept_page_of(first_row: Row, panels: [Panel]) -> Int {
+  panels.map(panel => panel.page).max() else first_row.page
 }
 
-// Each portrait has a free cell of its own, the last isn't alone without a true reason, and no cell
-// or page is wasted.
 pub spec fn Section.flows_well(self, grid: Grid, book_panels: [Panel]) -> Bool {
-  is_usable(grid, book_panels + @panels, @first_row, @cells())
-    and ends_well(grid, book_panels + @panels, @first_row, @kept_page(), @cells(), @lone)
-    and wastes_no_room(grid, book_panels + @panels, @first_row, @cells())
-    and takes_fewest_pages(grid, book_panels + @panels, @first_row, @kept_page(), @cells())
+  kept_page = kept_page_of(@first_row, @panels)
+  keeps_rules(grid, book_panels + @panels, @first_row, kept_page, @cells(), @lone)
 }
 
 pub spec fn Section.keeps_to_its_rows(self) -> Bool {
@@ -108,6 +109,10 @@ pub fn flow_class(
   book_panels: [Panel],
   panels: [Panel],
 ) -> Flow {
+  spec kept = kept_page_of(first_row, panels)
+  claim result.cells.size == size
+  claim keeps_rules(grid, book_panels + panels, first_row, kept, result.cells, result.lone)
+
   kept_page = panels.map(panel => panel.page).max() else first_row.page
   flow(grid, book_panels + panels, first_row, kept_page, size)
 }

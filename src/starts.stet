@@ -1,9 +1,9 @@
 // Chooses the row that a class starts on.
-import ./flow { ends_alone }
+import ./flow { LoneReason, ends_alone, keeps_rules, rules_leave_no_choice }
 import ./grid { Cell, Grid, Panel, Positive, Row, is_free, is_left_page, top_of }
 import ./plan { ClassStart, Plan }
 import ./roster { Class }
-import ./section { Section, are_moved, flow_class, lay_out_class, moved_to }
+import ./section { Section, are_moved, flow_class, kept_page_of, lay_out_class, moved_to }
 
 // All that bears on where a class starts. `panels` count from its first page, as in the plan.
 pub data Needs { size: Size, panels: List<Panel>, start: ClassStart, one_spread: Bool }
@@ -84,14 +84,41 @@ pub spec fn is_after(previous: Row?, row: Row) -> Bool {
   if previous is some(last) { last < row } else { true }
 }
 
-// The class may start on `row`, and on none between the class before it and `row`.
-pub spec fn is_first_start(plan: Plan, needs: Needs, previous: Row?, row: Row) -> Bool {
-  is_after(previous, row) and every section: Section {
-    if is_layout(plan.grid, plan.book_panels, needs.size, needs.panels, section)
-        and is_after(previous, section.first_row)
-        and section.first_row <= row {
-      starts_well(plan, needs, section) == (section.first_row == row)
+// The class, laid out from `row`, starts well just if `is_allowed`.
+pub spec fn is_verdict(plan: Plan, needs: Needs, row: Row, is_allowed: Bool) -> Bool {
+  every section: Section {
+    if section.first_row == row
+        and is_layout(plan.grid, plan.book_panels, needs.size, needs.panels, section) {
+      starts_well(plan, needs, section) == is_allowed
     }
+  }
+}
+
+// The class can start on no row between `previous` and `row`.
+pub spec fn has_no_start_between(plan: Plan, needs: Needs, previous: Row?, row: Row) -> Bool {
+  every earlier: Row {
+    if is_after(previous, earlier) and earlier < row { is_verdict(plan, needs, earlier, false) }
+  }
+}
+
+pub spec fn is_first_start(plan: Plan, needs: Needs, previous: Row?, row: Row) -> Bool {
+  is_after(previous, row)
+    and is_verdict(plan, needs, row, true)
+    and has_no_start_between(plan, needs, previous, row)
+}
+
+spec fn may_move_down(grid: Grid, needs: Needs, number: Int) -> Bool {
+  needs.start is :row
+    and (grid.columns > 1 or needs.size <= 1)
+    and number <= grid.rows
+    and every panel in needs.panels { panel.page > 1 or panel.rows.last + number - 1 <= grid.rows }
+}
+
+// `row` passes the tests that don't take a trial layout.
+spec fn is_worth_trying(plan: Plan, needs: Needs, row: Row) -> Bool {
+  if row.number > 1 { return may_move_down(plan.grid, needs, row.number) }
+  any cell: Cell {
+    cell.page == row.page and opens_page(plan, needs.start, cell)
   }
 }
 
@@ -100,11 +127,20 @@ pub fn starting_row(plan: Plan, needs: Needs, previous: Row?) -> Row {
   claim is_first_start(plan, needs, previous, result)
 
   var row = next_to_try(plan, needs, previous)
-  while not works(plan, needs, row) { row = next_to_try(plan, needs, row) }
+  while not works(plan, needs, row) {
+    invariant is_after(previous, row) and is_worth_trying(plan, needs, row)
+    invariant has_no_start_between(plan, needs, previous, row)
+
+    row = next_to_try(plan, needs, row)
+  }
+
   row
 }
 
 fn next_to_try(plan: Plan, needs: Needs, previous: Row?) -> Row {
+  claim is_after(previous, result) and is_worth_trying(plan, needs, result)
+  claim has_no_start_between(plan, needs, previous, result)
+
   if previous is some(row) and row.number < lowest_start(plan.grid, needs) {
     return Row { ..row, number: row.number + 1 }
   }
@@ -114,6 +150,12 @@ fn next_to_try(plan: Plan, needs: Needs, previous: Row?) -> Row {
 
 // Returns the number of the last row of a page that's worth trying.
 fn lowest_start(grid: Grid, needs: Needs) -> Int {
+  claim every number in 2..=grid.rows + 1 {
+    (number <= result) == may_move_down(grid, needs, number)
+  }
+
+  claim result <= grid.rows
+
   if needs.start is not :row { return 1 }
 
   // In one column every portrait is alone, so a tall grid needn't be searched.
@@ -126,8 +168,19 @@ fn lowest_start(grid: Grid, needs: Needs) -> Int {
 // Returns the first page after `previous` that `start` allows. It passes over a page that the
 // book's panels cover completely, such as a title page.
 pub fn usual_page(plan: Plan, start: ClassStart, previous: Row?) -> Positive {
+  spec last_used = previous?.page else 0
+  claim result > last_used
+    and any cell: Cell { cell.page == result and opens_page(plan, start, cell) }
+  claim every cell: Cell {
+    not (last_used < cell.page < result and opens_page(plan, start, cell))
+  }
+
   var page = (previous?.page else 0) + 1
   loop {
+    invariant every cell: Cell {
+      not (last_used < cell.page < page and opens_page(plan, start, cell))
+    }
+
     page = plan.grid.first_free(plan.book_panels, Cell { page, row: 1, column: 1 }).page
     if start is not :spread or is_left_page(page) { return page }
     page += 1
@@ -136,22 +189,30 @@ pub fn usual_page(plan: Plan, start: ClassStart, previous: Row?) -> Positive {
 
 // Says whether the class can start on a row that `next_to_try` gave.
 fn works(plan: Plan, needs: Needs, row: Row) -> Bool {
+  proved require is_worth_trying(plan, needs, row)
+  claim is_verdict(plan, needs, row, result)
+
   panels = moved_to(row, needs.panels)
+  proof one_way_to_move(needs.panels, row, panels)
   if would_clash(panels, plan.book_panels) { return false }
   if row.number == 1 and not needs.one_spread { return true }
 
   flowed = flow_class(needs.size, row, plan.grid, plan.book_panels, panels)
+  proof one_layout(
+    plan.grid, plan.book_panels, needs.panels, row, panels, flowed.cells, flowed.lone,
+  )
   if needs.one_spread and not is_on_one_spread(panels, flowed.cells) { return false }
   if row.number == 1 { return true }
 
-  on_page = flowed.cells.count(cell => cell.page == row.page)
-  if needs.size == 1 { on_page == 1 } else { on_page >= 2 and flowed.lone is none }
+  if needs.size == 1 { return flowed.cells[0].page == row.page }
+  flowed.cells.get(1)?.page == row.page and flowed.lone is none
 }
 
 pub fn can_keep_together(class: Class, grid: Grid, panels: [Panel]) -> Bool {
   claim result == fits_empty_spread(grid, class.students.size, panels)
 
   section = lay_out_class(class, top_of(2), grid, [], panels)
+  proof one_layout(grid, [], panels, top_of(2), section.panels, section.cells(), section.lone)
   is_on_one_spread(section.panels, section.portraits.map(portrait => portrait.cell))
 }
 
@@ -166,4 +227,45 @@ pub fn would_clash(panels: [Panel], book_panels: [Panel]) -> Bool {
   claim result == not miss(panels, book_panels)
 
   panels.any(panel => book_panels.any(other => other.overlaps(panel)))
+}
+
+proof fn one_way_to_move(planned: [Panel], row: Row, panels: [Panel]) {
+  require are_moved(planned, row, panels)
+  claim every section: Section {
+    if are_moved(planned, row, section.panels) { section.panels == panels }
+  }
+}
+
+// Any layout of a class from this row has the panels and the cells of the one that was tried.
+proof fn one_layout(
+  grid: Grid,
+  book_panels: [Panel],
+  planned: [Panel],
+  row: Row,
+  panels: [Panel],
+  cells: [Cell],
+  lone: LoneReason?,
+) {
+  spec kept_page = kept_page_of(row, panels)
+
+  require are_moved(planned, row, panels)
+  require keeps_rules(grid, book_panels + panels, row, kept_page, cells, lone)
+
+  claim every section: Section {
+    if section.first_row == row and is_layout(grid, book_panels, cells.size, planned, section) {
+      section.panels == panels and section.cells() == cells
+    }
+  } by {
+    one_way_to_move(planned, row, panels)
+    rules_leave_no_choice(
+      grid,
+      book_panels + panels,
+      row,
+      kept_page,
+      cells,
+      lone,
+      section.cells(),
+      section.lone,
+    )
+  }
 }
