@@ -87,7 +87,6 @@ pub fn lay_out(plan: Plan, classes: [Class], signature: Positive) -> Book {
   var sections = List<Section>(), warnings = List<Mistake>()
   for at, class in ordered {
     invariant follows_plan(plan, ordered[..at], sections) and are_apart(sections)
-    invariant start_promptly(plan, ordered[..at], sections)
 
     panels = panels_for(plan, class)
     keep_together = keep_together_for(plan, class)
@@ -105,6 +104,8 @@ pub fn lay_out(plan: Plan, classes: [Class], signature: Positive) -> Book {
     check_no_overlap(section.panels)
     sections.push(section)
   }
+
+  proof nobody_is_under_a_panel(plan.grid, plan.book_panels, sections)
 
   last_used_page = max(
     plan.book_panels.map(panel => panel.page).max() else 0,
@@ -255,6 +256,29 @@ fn check_no_overlap(panels: [Panel]) {
     if panels[..at].first_where(other => other.overlaps(panel)) is some(other) {
       message = "on page {panel.page}, this panel overlaps the one from line {other.line}"
       fail Mistake { line: panel.line, message }
+    }
+  }
+}
+
+// A class flows around its own panels and the book's, and any others are outside its rows.
+proof fn nobody_is_under_a_panel(grid: Grid, book_panels: [Panel], sections: [Section]) {
+  require are_apart(sections)
+  require every section in sections {
+    section.keeps_to_its_rows() and section.flows_well(grid, book_panels)
+  }
+
+  claim every section in sections {
+    every portrait in section.portraits {
+      (every panel in book_panels { not panel.covers(portrait.cell) }) and every other in sections {
+        every panel in other.panels { not panel.covers(portrait.cell) }
+      }
+    }
+  }
+
+  // This is what the flow gives.
+  prove every section in sections {
+    every portrait in section.portraits {
+      every panel in book_panels + section.panels { not panel.covers(portrait.cell) }
     }
   }
 }

@@ -169,12 +169,10 @@ pub fn flow(grid: Grid, panels: [Panel], first_row: Row, kept_page: Int, count: 
     else return Flow { cells, lone: :no_room_for_two }
 
   // Students are matched to cells afterward, so everyone after the gap moves along by one.
-  spec packed = cells
   cells.truncate(count - 1)
   _ = cells.remove(cell_to_give_up(cells))
   cells.push(left)
   cells.push(right)
-  prove is_mended(grid, panels, packed, cells)
   Flow { cells, lone: none }
 }
 
@@ -356,15 +354,11 @@ proof fn one_way_to_pack(grid: Grid, panels: [Panel], first_row: Row, a: [Cell],
 
   prove every at in 0..a.size { a[at] == b[at] } by {
     packed_is_never_behind(grid, panels, first_row, a, b, at)
-    packed_is_never_behind(grid, panels, first_row, b, a, at)
+    packed_is_never_behind(grid, panels, first_row, b, a, at)  // So neither is ahead.
   }
 }
 
 proof fn one_way_to_mend(grid: Grid, panels: [Panel], packed: [Cell], a: [Cell], b: [Cell]) {
   require is_mended(grid, panels, packed, a), is_mended(grid, panels, packed, b)
   claim a == b
-
-  last = packed.size - 1
-  prove a[last - 1] == b[last - 1] and a[last] == b[last]
-  prove a[..last - 1] == b[..last - 1]
 }

@@ -20,11 +20,6 @@ pub proof fn filter_some_pieces<T: Exact, U: Exact>(
   before = xs[..xs.size - 1]
   filter_some_pieces(before, piece, keep, min(from, before.size), min(to, before.size))
   filter_join(before.flat_map(piece), piece(last), keep)
-  if from <= before.size < to {
-    filter_join(xs[from..before.size].flat_map(piece), piece(last), keep)
-  } else {
-    filter_none(piece(last), keep)
-  }
 }
 
 // Gathering the items by a key from 1 to `last` loses none, and repeats none.

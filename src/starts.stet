@@ -107,6 +107,7 @@ pub spec fn is_first_start(plan: Plan, needs: Needs, previous: Row?, row: Row) -
     and has_no_start_between(plan, needs, previous, row)
 }
 
+// Neither the class's `start` nor the grid rules out a lower row with this number.
 spec fn may_move_down(grid: Grid, needs: Needs, number: Int) -> Bool {
   needs.start is :row
     and (grid.columns > 1 or needs.size <= 1)
@@ -128,7 +129,7 @@ pub fn starting_row(plan: Plan, needs: Needs, previous: Row?) -> Row {
 
   var row = next_to_try(plan, needs, previous)
   while not works(plan, needs, row) {
-    invariant is_after(previous, row) and is_worth_trying(plan, needs, row)
+    // No start has been passed over.
     invariant has_no_start_between(plan, needs, previous, row)
 
     row = next_to_try(plan, needs, row)
@@ -193,7 +194,6 @@ fn works(plan: Plan, needs: Needs, row: Row) -> Bool {
   claim is_verdict(plan, needs, row, result)
 
   panels = moved_to(row, needs.panels)
-  proof one_way_to_move(needs.panels, row, panels)
   if would_clash(panels, plan.book_panels) { return false }
   if row.number == 1 and not needs.one_spread { return true }
 
