@@ -27,7 +27,7 @@ That CSV is for a spreadsheet. It begins with a byte-order mark, so that accents
 
 | Exit code | Meaning |
 |-|-|
-| 0 | The book is laid out. Read any warnings, since a student may be listed twice, or a class may start later than you planned. |
+| 0 | The book is laid out. Read any warnings, since a student may be listed twice, or a class may start later than you planned or be too large to keep together. |
 | 1 | It's laid out, but a class has to end with a lone portrait. The message says which, and why. |
 | 2 | The command, the roster or the plan has a mistake, and nothing is laid out. |
 | 3 | The output couldn't be written. |
@@ -44,7 +44,8 @@ Surnames sort without regard to case or accents, so Ødegaard goes under O. Apos
     rows 4
     columns 3
 
-    # Each class starts on a new page. With "start spread", it starts on a left page.
+    # Each class starts on a new page. With "start spread", it starts on a left page,
+    # and with "start row", just below the class before it if there's room.
     start page
 
     # These panels stay on the page of the book that they name.
@@ -59,13 +60,51 @@ Surnames sort without regard to case or accents, so Ødegaard goes under O. Apos
       panel rows 2-3 column 1: Ms Okafor
       panel page 2 row 4: Our trip
 
-    # Below a class, "start" is for that class alone.
+    # Below a class, "start" and "keep together" are for that class alone.
     class 3B
       start spread
+      keep together
 
 Only `rows` and `columns` are needed. Everything counts from 1, and page 1 is a right page. A panel that gives no rows or no columns covers them all, and a class's panel that gives no page is on its first. The classes that the plan names come first, in its order, and the rest follow in the roster's.
 
-If one of a class's panels would land on one of the book's, the class starts on the first later page that avoids it, and a warning gives both pages. Two panels of the book that overlap, or two of one class, are refused.
+If one of a class's panels would land on one of the book's, the class starts at the next place that avoids it. If the clash is from the top of its usual page, and it starts after that page, a warning gives both. Its usual page is the first new one, or left one with `start spread`, that the book's panels don't fill. Two panels of the book that overlap, or two of one class, are refused.
+
+### Sharing pages
+    rows 5
+    columns 3
+    start row
+    keep together
+
+    every class
+      panel row 1: Class {class}
+
+With `start row`, a class starts on the first row that works, below the last portrait or panel of the class before it. The panels of its first page move down with it, and those of its later pages keep their rows. It starts partway down a page only if:
+- its panels stay on the grid and miss the book's, so a first-page panel that covers every row keeps it at the top of a page;
+- at least two of its portraits, or its only one, are on that page;
+- it doesn't end with a lone portrait, unless it has one student.
+
+The CSV lists a page's classes in turn, after the book's panels, and gives each panel's rows where they end up. The preview draws a line between them:
+
+    ┌ 1: 3A, 3B ─────────────────────────────┐
+    │ ░░░░░░░░░░░░░░ Class 3A ░░░░░░░░░░░░░░ │
+    │ ░░░░░░░░░░░░░░░░░░░░░░░░░░░░░░░░░░░░░░ │
+    │                                        │
+    │ Abbott       Baker        Cole         │
+    │ Sam          Jo           Mia          │
+    ├────────────────────────────────────────┤
+    │ ░░░░░░░░░░░░░░ Class 3B ░░░░░░░░░░░░░░ │
+    │ ░░░░░░░░░░░░░░░░░░░░░░░░░░░░░░░░░░░░░░ │
+    │                                        │
+    │ Diaz         Evans        ·            │
+    │ Ana          Tom                       │
+    │                                        │
+    │ Fox          Gray         ·            │
+    │ Li           Ren                       │
+    └────────────────────────────────────────┘
+
+With `keep together`, a class takes the first start that puts all its portraits and panels on one spread, such as pages 2 and 3. Page 1 is a spread by itself. A class that wouldn't fit even on an empty spread is placed as usual, and a warning names it. Like `start`, the line is for one class if it's below `class NAME`, and otherwise for all.
+
+Changing `start page` to `start row` doesn't make the book longer, except in a rare case where a later class already had `start row`. NOTES.md has that case.
 
 ## What's proved and what's tested
 **From the roster's rows to classes.** It's proved that each row that isn't blank becomes exactly one student, with that row's names and id, in the class that the row names, and that every class has a student. The proof starts from strict CSV, in which two stray quotes make one row of all the lines between them. Refusing such a roster is only tested. Choosing the separator and repairing loose CSV are only tested, and so are which headings mean what, tidying the spaces in a cell, and which spellings name the same class.
@@ -74,18 +113,19 @@ If one of a class's panels would land on one of the book's, the class starts on 
 - Each student appears exactly once, in a cell of their own on the grid, and never under a panel.
 - Each class reads in the order of its students' sort keys. Making a key from a name is only tested, and so is leaving ties in the roster's order.
 - A class ends with a lone portrait only if it's marked with a true reason: it has one student, or no free cell was skipped and no row from its last to the end of the pages that it keeps has two free cells. A class keeps its pages up to its last portrait or its last panel.
-- A class skips no free cell, except to give a lone last portrait company. Then it gives up one cell, in the row that NOTES.md says, and the last two portraits take the first pair of cells that they can. From the same first page, no other way to place it would have it keep fewer pages.
-- Each class starts on the first page that its `start` allows, that the book's panels don't fill, and from which its own panels miss the book's. The warning about a later start is only tested.
-- No two classes share a page. The classes that the plan names come first, in its order. That the rest keep the roster's is only tested.
-- Each panel is on its page, counted from the first of its class or of the book, and no two overlap.
+- A class skips no free cell, except to give a lone last portrait company. Then it gives up one cell, in the row that NOTES.md says, and the last two portraits take the first pair of cells that they can. From the same first row, no other way to place it would have it keep fewer pages.
+- Each class starts on the first row, after the class before it, that its `start` and any `keep together` allow. At the top of a page, that takes a page that the book's panels don't fill, and from which its own panels miss the book's. Lower down, it takes the three conditions under "Sharing pages".
+- A class that's kept together is on one spread, unless it wouldn't fit on an empty one. Both warnings, of that and of a later start, are only tested.
+- No row holds anything of two classes, and each class lies wholly after the one before it. The classes that the plan names come first, in its order. That the rest keep the roster's is only tested.
+- Each panel is on its page, counted from the first of its class or of the book. It keeps its rows, except that those of a class's first page count from the class's first row. No two panels overlap.
 - The book has the fewest whole signatures that hold its last portrait and its last panel.
 
-The proofs start from the plan in memory, so reading it is only tested. They also don't say that a good roster or plan is accepted, which is only tested.
+The proofs start from the plan in memory, so reading it is only tested. They also don't say that a good roster or plan is accepted, or that `start row` makes a book no longer, which are only tested.
 
-**From the book to the pages.** It's proved that the pages have each portrait and panel of the book exactly once between them, each on the right page, and that both outputs take every page once and in order. For the CSV, it's proved that the rows given to the CSV writer are just each page's panels and portraits, with the right cells, class, names and id, or one row for a blank page. Panels' labels, the CSV's text in both its forms and all of the preview's drawing are only tested.
+**From the book to the pages.** It's proved that the pages have each portrait and panel of the book exactly once between them, each on the right page, and that both outputs take every page once and in order. For the CSV, it's proved that the rows given to the CSV writer are just each page's panels and portraits, in the order above, with the right cells, class, names and id, or one row for a blank page. Panels' labels, the CSV's text in both its forms and all of the preview's drawing, with its titles and lines, are only tested.
 
 **The command** is only tested: passing the files and the signature to these steps, the messages and the exit code.
 
 The proofs say nothing of a run that doesn't finish. Overflow and indexes are checked as it runs, where they aren't proved safe.
 
-For generated rosters and plans, the tests compare the whole CSV, preview, messages and exit code with a plain model (src/model.tests), check which plans are refused, and check the spec's rules on the CSV apart from the model. Those have up to three classes, on grids of up to four by four. Other tests read generated rosters as spreadsheets write them and as people mistype them, and a script lays out 100,000 students.
+For generated rosters and plans, the tests compare the whole CSV, preview, messages and exit code with a plain model (src/model.tests), check which plans are refused, and check the spec's rules on the CSV apart from the model. Those have up to three classes, on grids of up to four by four. Other tests read generated rosters as spreadsheets write them and as people mistype them, and a script lays out 100,000 students, with and without shared pages.

@@ -34,3 +34,32 @@ for classes in 4000 1; do
   "$PROGRAM" roster.csv plan.txt --signature 16 --preview > preview.txt
   test "$(grep -o 'Núñez' preview.txt | wc -l)" -eq 100000
 done
+
+# Classes that share pages, and are each kept on one spread.
+printf 'rows 6\ncolumns 5\nstart row\nkeep together\nevery class\npanel row 1\n' > plan.txt
+awk 'BEGIN {
+  print "class,surname,given name,id"
+  for (id = 0; id < 100000; id++) print "C" int(id / 15) ",Núñez-" id * 7919 % 100003 ",Ana," id
+}' > roster.csv
+
+"$PROGRAM" roster.csv plan.txt --signature 16 --plain > layout.csv
+test "$(grep ',portrait,' layout.csv | cut -d, -f9 | sort -u | wc -l)" -eq 100000
+test "$(grep ',portrait,' layout.csv | cut -d, -f1,4,5 | sort -u | wc -l)" -eq 100000
+
+# Each class takes four rows, so after page 1 there are three to a spread, on two shared pages.
+awk -F, '
+  $3 == "panel" || $3 == "portrait" {
+    row = $1 * 6 + $4
+    if ($6 != class) { class = $6; above = lowest; spread = int($1 / 2); if ($4 > 1) shared++ }
+    if (row <= above) wrong = "in a row of the class before"
+    if (int($1 / 2) != spread) wrong = "on a second spread"
+    if (wrong) { print wrong ": " $0; exit }
+    if ($3 == "panel") row = $1 * 6 + $10
+    if (row > lowest) lowest = row
+  }
+  END { exit wrong || shared != 4444 }
+' layout.csv
+
+"$PROGRAM" roster.csv plan.txt --signature 16 --preview > preview.txt
+test "$(grep -o 'Núñez' preview.txt | wc -l)" -eq 100000
+test "$(grep -o '├' preview.txt | wc -l)" -eq 4444
