@@ -1,5 +1,5 @@
 // Puts the classes one after another in a book, and pads it for the printer.
-import ./grid { Cell, Grid, Panel, Positive, Row, row_of, top_of }
+import ./grid { Cell, Grid, Panel, Positive, Row, top_of }
 import ./mistake { Mistake }
 import ./names
 import ./plan { ClassStart, Plan }
@@ -65,7 +65,9 @@ pub fn lay_out(plan: Plan, classes: [Class], signature: Positive) -> Book {
     every i in 0..result.sections.size {
       every j in i + 1..result.sections.size {
         every a: Cell, b: Cell {
-          if result.sections[i].holds(a) and result.sections[j].holds(b) { row_of(a) < row_of(b) }
+          if result.sections[i].holds(a) and result.sections[j].holds(b) {
+            (a.page, a.row) < (b.page, b.row)
+          }
         }
       }
     }
