@@ -1,8 +1,7 @@
 # Notes
 
 ## Open questions
-- **Which gives way when starting on the first row that works makes the book longer?** The ticket asks for both that and rule 9, and they can clash if a later class already has `start row`. That class may now start higher but end lower, because its panels move up with it and its lone portrait has to move down past them. Take 5 rows by 2 columns, `start row`, classes A to D of 8, 2, 3 and 2 students, book panels in column 1 of rows 2 and 4 of page 2, and a panel of C's in row 3, column 2. The book has two pages if B has `start page`, and three if B has `start row`. We keep to the first row that works. The alternative is to let a class start later than that, whenever it would end sooner.
-- **Should the two messages that list a plan's lines name the new ones?** A mistyped `start` still gets `expected "start page" or "start spread"`, and the message for an unknown line doesn't list `keep together`. That's because a plan that uses neither new line has to give the same messages as before.
+- **May a `page last` panel share its page?** The ticket doesn't say what happens when everything else already ends on the last page of a signature. By rule 5 we share that page if we can, just as if its number had been typed, and add a signature only if we can't. So portraits may move aside for the panel, and as with any panel, that can leave a class with a lone portrait and exit code 1. The alternative is to add a signature whenever anything is in the panel's way, or always. A `page last` panel that covers its whole page never shares it.
 
 ## Rules that must always hold
 1. If a book is laid out, every student who has a well-formed line in the roster is in it exactly once, in a cell of their own.
@@ -13,8 +12,9 @@
 6. No room is wasted. No class starts later than the rules below require, and it skips a free cell only to keep rule 4.
 7. No two panels overlap.
 8. No row holds anything of two classes, and each class lies wholly after the one before it.
-9. Changing `start page` to `start row` never makes the book longer, unless a later class already had `start row` (see the first open question).
+9. Changing `start page` to `start row` never makes the book longer, unless a later class already had `start row`. That class still starts on the first row that works, so it may start higher but end lower, if its lone portrait has to move down past its own panel.
 10. A class that's kept together is on one spread, unless it can't fit on an empty one.
+11. A `page last` panel is on the book's last page, whatever the roster and the signature.
 
 ## Other rules
 - A lone last portrait and the one before it take the first two free cells of the first row that has two, from the lone one's row to the end of the pages that the class keeps. A class never gains a page for this, even one that would be padding.
@@ -28,8 +28,11 @@
 - With `keep together`, a class takes the first start that its `start` allows from which all its portraits and panels are on one spread. Page 1 is a spread by itself. If it wouldn't fit from the top of a spread with no panel of the book, it's placed as if the line weren't there, and a warning names it.
 - A warning names a class and both pages just when its panels would land on the book's from the top of its usual page, and it starts after that page. No warning changes the exit code.
 - `start` or `keep together` below `class NAME` is for that class alone, and its `start` overrides the plan's. Anywhere else they're the plan's. Giving either twice for the plan, or twice for one class, is refused.
-- A panel is never dropped. A class keeps its pages up to its last panel, and so does the book, even if the pages between are blank.
-- Two panels of the book that overlap are refused, and so are two of one class, a panel that leaves the grid and a plan that names a class with no students.
+- A panel is never dropped. A class keeps its pages up to its last panel, and so does the book up to its last with a page number, even if the pages between are blank.
+- `page last` is the last page of the book as it would be without those panels, if everything still fits with them there. If one would overlap a panel with a page number, or push anything past that page, the book gains a signature, and the rest of it stays as it was. So they never make a book shorter.
+- Apart from padding, a book is just what it would be with its last page's number typed for `last`. The empty pages between everything else and that page are padding, and the summary counts all the others as used.
+- Two panels of the book that overlap are refused if both have a page number, or both `page last`. So are two of one class, a panel that leaves the grid, `page last` for a class's panel and a plan that names a class with no students.
+- The messages for a mistyped `start` and for an unknown line list all that could be written there.
 - Class names match whatever their case, and are shown as the roster first spells them.
 - Invisible characters, such as a zero-width space, don't count in comparing classes, names, ids, headings or the plan's words. Names and labels keep them.
 - A roster is refused if it has no students, repeats an id or its headings, or has a row with no class, no surname or the wrong number of cells. Wholly empty rows below the headings are skipped.
