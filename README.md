@@ -104,7 +104,7 @@ The CSV lists a page's classes in turn, after the book's panels, and gives each 
 
 With `keep together`, a class takes the first start that puts all its portraits and panels on one spread, such as pages 2 and 3. Page 1 is a spread by itself. A class that wouldn't fit even on an empty spread is placed as usual, and a warning names it. Like `start`, the line is for one class if it's below `class NAME`, and otherwise for all.
 
-Changing `start page` to `start row` doesn't make the book longer, except in a rare case where a later class already had `start row`. NOTES.md has that case.
+Changing `start page` to `start row` doesn't make the book longer, except in a rare case where a later class already had `start row`. NOTES.md says why.
 
 ## What's proved and what's tested
 **From the roster's rows to classes.** It's proved that each row that isn't blank becomes exactly one student, with that row's names and id, in the class that the row names, and that every class has a student. The proof starts from strict CSV, in which two stray quotes make one row of all the lines between them. Refusing such a roster is only tested. Choosing the separator and repairing loose CSV are only tested, and so are which headings mean what, tidying the spaces in a cell, and which spellings name the same class.

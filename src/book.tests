@@ -178,7 +178,7 @@ test "a class that starts on a row is warned of only if it starts after its usua
   ]
 }
 
-// This is an open question in NOTES.md.
+// This is the exception to rule 9 in NOTES.md.
 test "a class that starts higher can end lower, if its lone portrait has to move" {
   lines = """
     start row

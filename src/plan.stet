@@ -80,7 +80,7 @@ fn Draft.add_line(edit self, typed: Str, line_number: Int) {
     ("columns", some(count)) => set_once(edit @columns, parse_number(count), keyword)
     ("start", some(word)) => {
       start = ClassStart.from_name(word)
-        else fail BadLine { message: "expected \"start page\" or \"start spread\"" }
+        else fail BadLine { message: "expected \"start page\", \"start spread\" or \"start row\"" }
       if @owner is some(:class(key)) {
         edit class = @classes.get(key) else panic("its heading added the class")
         set_once(edit class.start, start, keyword)
@@ -105,7 +105,7 @@ fn Draft.add_line(edit self, typed: Str, line_number: Int) {
     }
     ("panel" | "panel:", _) => @add_panel(typed, line_number)
     else => fail BadLine {
-      message: "expected rows N, columns N, start, book, every class, class NAME or panel",
+      message: "expected rows N, columns N, start, keep together, book, every class, class NAME or panel",
     }
   }
 }

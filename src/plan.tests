@@ -118,9 +118,10 @@ test "a number has to be in range" {
 test "a line that's unclear is refused, and not guessed at" {
   expect mistake_in("rows 6") == "\"rows\" is given twice"
   expect mistake_in("class A\npanel row 1 row 2") == "\"rows\" is given twice"
-  expect mistake_in("start column").starts_with("expected \"start page\"")
-  expect mistake_in(each("clas A", "class", "book 1", "keep", "keep apart"))
-    .starts_with("expected rows N")
+  expect mistake_in(each("start column", "start below"))
+    == "expected \"start page\", \"start spread\" or \"start row\""
+  expect mistake_in(each("clas A", "class", "book 1", "keep", "keep apart", "keep togther"))
+    == "expected rows N, columns N, start, keep together, book, every class, class NAME or panel"
   expect mistake_in("panel page 1").starts_with("a panel has to be below")
   expect mistake_in("book\npanel row 1").starts_with("a panel of the book needs a page")
   expect mistake_in("class A\npanel row 1 Title").starts_with("expected a panel such as")
