@@ -24,6 +24,9 @@ pub type Book {
   claim every section in @sections { section.keeps_to_its_rows() and section.is_in_page_order() }
   claim ends_on(@last_used_page, @panels, @sections) and 0 <= @last_used_page <= @page_count
 
+// Where the classes went.
+data Placement { sections: List<Section>, warnings: List<Mistake> }
+
 // Fails if the plan doesn't fit the roster, or if two panels of the book, or of one class, overlap.
 pub fn lay_out(plan: Plan, classes: [Class], signature: Positive) -> Book {
   claim if succeeds {
@@ -83,9 +86,29 @@ pub fn lay_out(plan: Plan, classes: [Class], signature: Positive) -> Book {
   }
 
   check_classes_exist(plan, classes)
+
+  Placement { sections, warnings } = place_classes(plan, in_book_order(plan, classes))
+  proof nobody_is_under_a_panel(plan.grid, plan.book_panels, sections)
+
+  last_used_page = last_page_of(plan.book_panels, sections)
+  page_count = last_used_page.round_up(signature)
+  Book { grid: plan.grid, panels: plan.book_panels, sections, last_used_page, page_count, warnings }
+}
+
+// Puts the classes one after another, around the plan's `book_panels`.
+fn place_classes(plan: Plan, ordered: [Class]) -> Placement {
+  claim if succeeds {
+    follows_plan(plan, ordered, result.sections) and are_apart(result.sections)
+  }
+
+  claim if succeeds { start_promptly(plan, ordered, result.sections) }
+  claim if succeeds {
+    are_clear(plan.book_panels, [])
+      and every section in result.sections { are_clear(section.panels, plan.book_panels) }
+  }
+
   check_no_overlap(plan.book_panels)
 
-  ordered = in_book_order(plan, classes)
   var sections = List<Section>(), warnings = List<Mistake>()
   for at, class in ordered {
     invariant follows_plan(plan, ordered[..at], sections) and are_apart(sections)
@@ -107,14 +130,11 @@ pub fn lay_out(plan: Plan, classes: [Class], signature: Positive) -> Book {
     sections.push(section)
   }
 
-  proof nobody_is_under_a_panel(plan.grid, plan.book_panels, sections)
+  Placement { sections, warnings }
+}
 
-  last_used_page = max(
-    plan.book_panels.map(panel => panel.page).max() else 0,
-    sections.last()?.last_row.page else 0,
-  )
-  page_count = last_used_page.round_up(signature)
-  Book { grid: plan.grid, panels: plan.book_panels, sections, last_used_page, page_count, warnings }
+fn last_page_of(panels: [Panel], sections: [Section]) -> Int {
+  max(panels.map(panel => panel.page).max() else 0, sections.last()?.last_row.page else 0)
 }
 
 fn not_together(class: Class) -> Mistake {
