@@ -10,19 +10,28 @@ import ./starts {
   usual_page, would_clash,
 }
 
-// `panels` are the book's own, and each section has its class's.
+// `panels` are the book's own, and each section has its class's. The body is the pages up to the
+// last that has anything but `page last` panels. The padding follows it, and then any page that
+// those have to themselves.
 pub type Book {
   pub readonly grid: Grid,
   pub readonly panels: List<Panel>,
   pub readonly sections: List<Section>,
-  pub readonly last_used_page: Int,
+  pub readonly body_pages: Int,
+  pub readonly padding_pages: Int,
   pub readonly page_count: Int,  // This includes the padding.
   pub readonly warnings: List<Mistake>,
 }
   // Everything is on one of its pages, and in order, so that a page's part can be looked up.
   claim are_apart(@sections)
   claim every section in @sections { section.keeps_to_its_rows() and section.is_in_page_order() }
-  claim ends_on(@last_used_page, @panels, @sections) and 0 <= @last_used_page <= @page_count
+  claim 0 <= @body_pages <= @body_pages + @padding_pages <= @page_count
+
+  // Nothing is on a page of padding, or after the last page.
+  claim every section in @sections { section.last_row.page <= @body_pages }
+  claim every panel in @panels {
+    panel.page <= @body_pages or @body_pages + @padding_pages < panel.page <= @page_count
+  }
 
 // Where the classes went.
 data Placement { sections: List<Section>, warnings: List<Mistake> }
@@ -30,19 +39,21 @@ data Placement { sections: List<Section>, warnings: List<Mistake> }
 // Fails if the plan doesn't fit the roster, or if two panels of the book, or of one class, overlap.
 pub fn lay_out(plan: Plan, classes: [Class], signature: Positive) -> Book {
   claim if succeeds {
-    result.grid == plan.grid and result.panels == plan.book_panels
+    result.grid == plan.grid and result.panels == plan.with_last_page(result.page_count).book_panels
   }
 
   claim if succeeds {
-    follows_plan(plan, in_book_order(plan, classes), result.sections)
+    numbered = plan.with_last_page(result.page_count)
+    follows_plan(numbered, in_book_order(plan, classes), result.sections)
+      and start_promptly(numbered, in_book_order(plan, classes), result.sections)
   }
 
   claim if succeeds {
-    start_promptly(plan, in_book_order(plan, classes), result.sections)
+    ends_on(result.body_pages, plan.book_panels, result.sections)
   }
 
-  claim if succeeds {
-    is_least_padded(result.page_count, result.last_used_page, signature)
+  claim if succeeds and plan.last_page_panels.is_empty() {
+    is_least_padded(result.page_count, result.body_pages, signature)
   }
 
   // No cell is under two panels. Those of different classes are in different rows.
@@ -87,12 +98,42 @@ pub fn lay_out(plan: Plan, classes: [Class], signature: Positive) -> Book {
 
   check_classes_exist(plan, classes)
 
-  Placement { sections, warnings } = place_classes(plan, in_book_order(plan, classes))
-  proof nobody_is_under_a_panel(plan.grid, plan.book_panels, sections)
+  ordered = in_book_order(plan, classes)
+  var placement = place_classes(plan, ordered)
+  var page_count = last_page_of(plan.book_panels, placement.sections).round_up(signature)
+  if not plan.last_page_panels.is_empty() {
+    (placement, page_count) = fit_last_page(plan, ordered, max(page_count, signature), signature)
+  }
 
-  last_used_page = last_page_of(plan.book_panels, sections)
-  page_count = last_used_page.round_up(signature)
-  Book { grid: plan.grid, panels: plan.book_panels, sections, last_used_page, page_count, warnings }
+  Placement { sections, warnings } = take placement
+  panels = plan.with_last_page(page_count).book_panels
+  proof nobody_is_under_a_panel(plan.grid, panels, sections)
+
+  body_pages = last_page_of(plan.book_panels, sections)
+  has_own_last_page = body_pages < page_count and not plan.last_page_panels.is_empty()
+  padding_pages = page_count - body_pages - if has_own_last_page { 1 } else { 0 }
+  Book { grid: plan.grid, panels, sections, body_pages, padding_pages, page_count, warnings }
+}
+
+// Places the classes around the `page last` panels too, and returns the book's length. That's
+// `shortest` if everything fits, and otherwise it grows a signature at a time.
+fn fit_last_page(
+  plan: Plan,
+  ordered: [Class],
+  shortest: Positive,
+  signature: Positive,
+) -> (Placement, Positive) {
+  var page_count = shortest
+  loop {
+    if not would_clash(plan.last_panels_on(page_count), plan.book_panels) {
+      placement = place_classes(plan.with_last_page(page_count), ordered)
+      if last_page_of(plan.book_panels, placement.sections) <= page_count {
+        return (placement, page_count)
+      }
+    }
+
+    page_count += signature
+  }
 }
 
 // Puts the classes one after another, around the plan's `book_panels`.

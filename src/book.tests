@@ -99,7 +99,62 @@ test "the fewest pages that complete a signature are added" {
 
 test "a panel beyond the last class is still in the book" {
   book = book_of("book\npanel page 9\npanel page 1", [("A", 2)])
-  expect (book.last_used_page, book.page_count) == (9, 12)
+  expect (book.body_pages, book.page_count) == (9, 12)
+}
+
+// Gives the pages of the book's panels, and how many pages are its body, its padding and all of it.
+fn Book.ending(self) -> (List<Int>, Int, Int, Int) {
+  (@panels.map(panel => Int(panel.page)), @body_pages, @padding_pages, @page_count)
+}
+
+test "a page last panel follows the roster and the signature" {
+  lines = "book\npanel page last"
+  expect book_of(lines, [("A", 6)]).ending() == ([4], 1, 2, 4)
+  expect book_of(lines, [("A", 18)]).ending() == ([4], 3, 0, 4)
+  expect book_of(lines, [("A", 25)]).ending() == ([8], 5, 2, 8)
+  expect book_of(lines, [("A", 25)], signature: 3).ending() == ([6], 5, 0, 6)
+  expect book_of(lines, [("A", 25)], signature: 1).ending() == ([6], 5, 0, 6)
+  expect book_of(lines, []).ending() == ([4], 0, 3, 4)
+}
+
+test "it shares the last page with a class that fits around it" {
+  book = book_of("book\npanel page last row {each(1, 2)}", [("A", 21)])
+  expect book.ending() == ([4], 4, 0, 4)
+  expect book.sections
+    == book_of("book\npanel page 4 row {book.panels[0].rows.first}", [("A", 21)]).sections
+}
+
+test "as with any panel, that can leave a lone portrait" {
+  book = book_of("book\npanel page last row 2 columns 2-3", [("A", 22)])
+  expect book.ending() == ([4], 4, 0, 4) and book.sections[0].lone == :no_room_for_two
+}
+
+test "the book gains a signature if the panel would push anything off the end, and nothing moves" {
+  (lines, size) = each(
+    ("", 4),
+    ("class B\npanel row 1 column 1", 2),
+    ("class B\nkeep together", 4),
+    ("class B\nstart spread", 4),
+    ("book\npanel page 4 row 1 column 3", 2),
+  )
+  sizes: List<(Str, Size)> = [("A", 18), ("B", size)]
+  without = book_of("class A\n{lines}", sizes)
+  book = book_of("class A\n{lines}\nbook\npanel page last row 1", sizes)
+  expect (without.page_count, book.page_count, book.padding_pages) == (4, 8, 3)
+  expect book.panels.last()?.page == 8
+  expect book.sections == without.sections and book.warnings == []
+}
+
+test "it shares a page with a numbered panel that it misses, in the plan's order" {
+  book = book_of("book\npanel page last row 2\npanel page 4 row 1", [("A", 2)])
+  expect book.ending() == ([4, 4], 4, 0, 4)
+  expect book.panels.map(panel => panel.line) == [4, 5]
+}
+
+test "two page last panels that overlap are refused" {
+  expect book_of("book\npanel page last row 1\npanel page last column 3", [
+    ("A", 2),
+  ]) fails Mistake { line: some(5), message: "on page 4, this panel overlaps the one from line 4" }
 }
 
 // Gives the first and last row of each class, as page.row, when pages have this grid.

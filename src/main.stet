@@ -104,8 +104,8 @@ fn locate(problem: Mistake, file: cli.File) -> Text {
 fn summary(yearbook: Book, signature: Signature) -> Text {
   portraits =
     yearbook.sections.sum(section => section.portraits.size).with_noun("portrait", "portraits")
-  used = yearbook.last_used_page.with_noun("page", "pages")
-  padding = (yearbook.page_count - yearbook.last_used_page).with_noun("blank page", "blank pages")
+  used = (yearbook.page_count - yearbook.padding_pages).with_noun("page", "pages")
+  padding = yearbook.padding_pages.with_noun("blank page", "blank pages")
   signatures = (yearbook.page_count / signature).with_noun("signature", "signatures")
   "{portraits} in {used}, plus {padding} to make {signatures} of {signature}"
 }

@@ -59,7 +59,7 @@ pub spec fn on_page(items: [Item], number: Int) -> [Item] {
 
 // It has all that the book puts on the page with its number, and nothing else.
 pub spec fn Page.is_from(self, book: Book) -> Bool {
-  @is_padding == (@number > book.last_used_page)
+  @is_padding == (book.body_pages < @number <= book.body_pages + book.padding_pages)
     and @items == on_page(all_items(book.panels, book.sections), @number)
 }
 
@@ -97,7 +97,8 @@ pub fn page_of(book: Book, number: Positive) -> Page {
 
   classes =
     sections.map(section => PageClass { name: section.class_name, last_row: section.last_row })
-  Page { number, is_padding: number > book.last_used_page, classes, items }
+  is_padding = book.body_pages < number <= book.body_pages + book.padding_pages
+  Page { number, is_padding, classes, items }
 }
 
 fn panels_on(panels: [Panel], class_name: Text?, number: Int) -> List<Item> {

@@ -22,9 +22,25 @@ pub data Plan {
   start: ClassStart = :page,
   keep_together: Bool = false,
   book_panels: List<Panel> = [],
+  last_page_panels: List<Panel> = [],  // Each has page 1, until the book's length is known.
   every_class_panels: List<Panel> = [],
   classes: Map<Text, ClassPlan> = Map(),  // By the `names.match_key` of their names.
 }
+
+// Returns the plan as it would be with this number typed for each `page last`.
+pub fn Plan.with_last_page(self, page: Int) -> Plan {
+  if @last_page_panels.is_empty() { return self }
+
+  panels = @book_panels + @last_panels_on(page)
+  Plan { ..self, book_panels: panels.sorted_by(panel => panel.line), last_page_panels: [] }
+}
+
+pub fn Plan.last_panels_on(self, page: Positive) -> List<Panel> {
+  @last_page_panels.map(panel => Panel { ..panel, page })
+}
+
+// What follows "page" in a panel's line.
+type GivenPage = number(Positive) | last
 
 // The latest heading, which says whose the next panel, start or "keep together" is.
 type Owner = book | every_class | class(key: Text)
@@ -37,6 +53,7 @@ type Draft {
   keep_together: Bool = false,
   owner: Owner? = none,
   book_panels: List<Panel> = [],
+  last_page_panels: List<Panel> = [],
   every_class_panels: List<Panel> = [],
   classes: Map<Text, ClassPlan> = Map(),
 }
@@ -54,6 +71,7 @@ pub fn parse(text: Str) -> Plan {
     start: draft.start else :page,
     keep_together: draft.keep_together,
     book_panels: draft.book_panels,
+    last_page_panels: draft.last_page_panels,
     every_class_panels: draft.every_class_panels,
     classes: draft.classes,
   }
@@ -119,10 +137,11 @@ fn Draft.add_panel(edit self, text: Str, line: Int) {
 
   (head, label) = text.cut(':')
   place = names.visible(head)
-  var page: Positive? = none, rows: Span? = none, columns: Span? = none
+  var page: GivenPage? = none, rows: Span? = none, columns: Span? = none
   for pair in place.trim_prefix("panel").words().list().chunks(2) {
     match pair {
-      ["page", number] => set_once(edit page, parse_number(number), "page")
+      ["page", "last"] => set_once(edit page, :last, "page")
+      ["page", number] => set_once(edit page, :number(parse_number(number)), "page")
       ["row" | "rows", span] => set_once(edit rows, parse_span(span, grid.rows, "row"), "rows")
       ["column" | "columns", span] =>
         set_once(edit columns, parse_span(span, grid.columns, "column"), "columns")
@@ -136,8 +155,12 @@ fn Draft.add_panel(edit self, text: Str, line: Int) {
     fail BadLine { message: "a panel of the book needs a page, as in \"panel page 1\"" }
   }
 
+  if owner is not :book and page is some(:last) {
+    fail BadLine { message: "a panel with \"page last\" has to be below \"book\"" }
+  }
+
   panel = Panel {
-    page: page else 1,
+    page: if page is some(:number(number)) { number } else { 1 },
     rows: rows else Span { first: 1, last: grid.rows },
     columns: columns else Span { first: 1, last: grid.columns },
     label: names.tidy(label else ""),
@@ -145,6 +168,7 @@ fn Draft.add_panel(edit self, text: Str, line: Int) {
   }
 
   match owner {
+    :book if page is some(:last) => @last_page_panels.push(panel)
     :book => @book_panels.push(panel)
     :every_class => @every_class_panels.push(panel)
     :class(key) => {

@@ -52,6 +52,27 @@ test "each panel belongs to the heading above it, and covers all that it doesn't
   ]
 }
 
+test "a panel of the book may give last for its page" {
+  plan = parse("rows 5\ncolumns 4\nbook\npanel column 1 page last: Autographs\npanel page 2")
+  autographs = Panel {
+    page: 8,
+    rows: span(1, 5),
+    columns: span(1, 1),
+    label: "Autographs",
+    line: 4,
+  }
+
+  expect plan.book_panels.map(panel => panel.line) == [5]
+  expect plan.with_last_page(8)
+    == Plan { grid: plan.grid, book_panels: [autographs, plan.book_panels[0]] }
+}
+
+test "a class's panel may not, and no panel may give two pages" {
+  expect mistake_in("{each("class A", "every class")}\npanel page last row 2")
+    == "a panel with \"page last\" has to be below \"book\""
+  expect mistake_in("book\npanel page last page {each("last", "2")}") == "\"page\" is given twice"
+}
+
 test "a class that's named again keeps its place and its panels" {
   plan = parse("rows 2\ncolumns 2\nclass A\npanel row 1\nclass B\nclass a\npanel row 2")
   expect plan.classes.values().map(class => (class.line, class.panels.size)) == [(3, 2), (5, 0)]
