@@ -1,7 +1,16 @@
 // A slow, plain layout, written from README.md and NOTES.md. It shares no code with the program.
 import ./samples { ClassName, Pupil, Sample, within }
 
-pub data Block { page: Int, rows: (Int, Int), columns: (Int, Int), class: Text, label: Text }
+pub data Block {
+  page: Int,
+  rows: (Int, Int),
+  columns: (Int, Int),
+  class: Text,
+  label: Text,
+  position: Int,  // Among the plan's panels.
+  is_page_last: Bool,
+}
+
 pub data Seat { page: Int, row: Int, column: Int, id: Int, pupil: Pupil }
 
 pub data Layout {
@@ -22,8 +31,26 @@ data Row { page: Int, number: Int, free_columns: List<Int>, portraits: Int }
 
 // Returns none if the plan has to be refused.
 pub fn layout_of(sample: Sample) -> Layout? {
-  var layout = Layout {}
+  without = try layout_around(sample, [])
+  var page_count = without.page_count(sample.signature)
+  loop {
+    var last = Layout {}
+    last.add_blocks(sample, :last_page, "", (page_count, 1))
+    if last.has_overlap(sample) { return none }
+    if layout_around(sample, last.blocks) is some(layout)
+        and layout.last_used_page() <= page_count {
+      return layout
+    }
+
+    page_count += sample.signature
+  }
+}
+
+// Lays the book out with its `page last` panels as these blocks. Returns none if it can't.
+fn layout_around(sample: Sample, last_blocks: [Block]) -> Layout? {
+  var layout = Layout { blocks: last_blocks }
   layout.add_blocks(sample, :book, "", (1, 1))
+  layout.blocks.sort_by(block => block.position)
   book_blocks = copy layout.blocks
 
   var end: (Int, Int) = (0, sample.rows)
@@ -57,15 +84,19 @@ pub fn layout_of(sample: Sample) -> Layout? {
     for page in start.0..=end.0 { layout.class_pages.push((page, class)) }
   }
 
-  for block in layout.blocks {
+  if layout.has_overlap(sample) { none } else { layout }
+}
+
+fn Layout.has_overlap(self, sample: Sample) -> Bool {
+  for block in @blocks {
     for row in 1..=sample.rows {
       for column in 1..=sample.columns {
-        if layout.blocks.count(other => other.hides(block.page, row, column)) > 1 { return none }
+        if @blocks.count(other => other.hides(block.page, row, column)) > 1 { return true }
       }
     }
   }
 
-  layout
+  false
 }
 
 // Takes the sample's panels one at a time, and leaves out each that would have the plan refused.
@@ -81,6 +112,12 @@ pub fn accepted_part(sample: Sample) -> Sample {
 
 pub fn Layout.last_used_page(self) -> Int {
   (@seats.map(seat => seat.page) + @blocks.map(block => block.page)).max() else 0
+}
+
+// The page is empty, and all that comes after it is `page last` panels.
+pub fn Layout.is_padding(self, page: Int) -> Bool {
+  @seats.all(seat => seat.page < page)
+    and @blocks.all(block => block.page < page or (block.page > page and block.is_page_last))
 }
 
 pub fn Layout.classes_on(self, page: Int) -> List<Text> {
@@ -178,7 +215,7 @@ fn Layout.add_blocks(
     if rectangle.owner != owner { continue }
     (top, bottom) = within(rectangle.rows, sample.rows)
     @blocks.push(Block {
-      page: start.0 + rectangle.page - 1,
+      page: if owner is :last_page { start.0 } else { start.0 + rectangle.page - 1 },
       rows: if rectangle.page == 1 {
         (start.1 + top - 1, start.1 + bottom - 1)
       } else {
@@ -187,6 +224,8 @@ fn Layout.add_blocks(
       columns: within(rectangle.columns, sample.columns),
       class,
       label: "No. {at} {class}".trim(),
+      position: at,
+      is_page_last: owner is :last_page,
     })
   }
 }

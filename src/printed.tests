@@ -2,7 +2,7 @@
 import server/scenarios { CommandResult, run_command, write_file }
 import ./main
 import ./model { Block, Layout, accepted_part, layout_of }
-import ./samples { Crowd, Ends, Pupil, Rectangle, Sample }
+import ./samples { Crowd, Ending, Ends, Pupil, Rectangle, Sample }
 
 fn run_on(sample: Sample, options: Str = "") -> CommandResult {
   write_file("roster", sample.roster())
@@ -29,7 +29,7 @@ fn listing_of(layout: Layout, sample: Sample) -> Text {
     }
 
     if rows.is_empty() {
-      rows.push(if page > layout.last_used_page() { "padding,,,,,,,,," } else { "blank,,,,,,,,," })
+      rows.push(if layout.is_padding(page) { "padding,,,,,,,,," } else { "blank,,,,,,,,," })
     }
 
     for row in rows { text.add("{page},{["left", "right"][page % 2]},{row}\n") }
@@ -39,7 +39,8 @@ fn listing_of(layout: Layout, sample: Sample) -> Text {
 }
 
 fn messages_of(layout: Layout, sample: Sample) -> Text {
-  (used, count) = (layout.last_used_page(), layout.page_count(sample.signature))
+  count = layout.page_count(sample.signature)
+  used = List.filled_by(count, at => at + 1).count(page => not layout.is_padding(page))
   portraits = sample.pupils.size.with_noun("portrait", "portraits")
   padding = (count - used).with_noun("blank page", "blank pages")
   signatures = (count / sample.signature).with_noun("signature", "signatures")
@@ -113,7 +114,7 @@ fn picture_of(layout: Layout, sample: Sample, page: Int) -> List<Text> {
 
   blocks = layout.blocks.filter(block => block.page == page)
   seats = layout.seats.filter(seat => seat.page == page)
-  if page > layout.last_used_page() { return canvas.framed("{page} (padding)") }
+  if layout.is_padding(page) { return canvas.framed("{page} (padding)") }
   if blocks.is_empty() and seats.is_empty() { return canvas.framed("{page} (blank)") }
 
   for row in 1..=sample.rows {
@@ -171,6 +172,10 @@ test "the CSV, the preview and the messages are the model's" (generated: Sample)
 
 test "so are they when classes share pages" (crowd: Crowd) with scenarios {
   expect_as_in_model(accepted_part(crowd.to_sample()))
+}
+
+test "so are they when a page last panel may be in the way" (ending: Ending) with scenarios {
+  expect_as_in_model(accepted_part(ending.to_sample()))
 }
 
 // Few generated samples have a lone portrait that only a later page can help.

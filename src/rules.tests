@@ -4,7 +4,7 @@ import csv
 import server/scenarios { run_command, write_file }
 import ./main
 import ./model { accepted_part }
-import ./samples { ClassName, Crowd, GivenName, Pupil, Sample, Settings, Surname }
+import ./samples { ClassName, Crowd, Ending, GivenName, Pupil, Sample, Settings, Surname }
 
 data Listed {
   page: Int,
@@ -17,6 +17,7 @@ data Listed {
   id: Int?,
   last_row: Int?,
   last_column: Int?,
+  label: Text?,
 }
 
 Listed is csv.Csv
@@ -124,6 +125,10 @@ test "and so does one whose classes share pages" (crowd: Crowd) with scenarios {
   check_rules(accepted_part(crowd.to_sample()))
 }
 
+test "and one whose page last panel may be in the way" (ending: Ending) with scenarios {
+  check_rules(accepted_part(ending.to_sample()))
+}
+
 fn check_rules(sample: Sample) {
   Sample { pupils, rectangles, rows, columns, signature, .. } = sample
   class_count = Set.of(pupils.map(pupil => pupil.class)).size
@@ -158,15 +163,35 @@ fn check_rules(sample: Sample) {
 
     check_apart(listed)
 
-    last_used =
-      listed.last_where(entry => entry.row is not none)?.page else panic("there's a portrait")
-    var page_count = last_used
-    while page_count % signature != 0 { page_count += 1 }
-    var pages = listed.map(entry => entry.page)
-    pages.dedup()
-    expect pages == List.filled_by(page_count, at => at + 1)
-    expect listed.count(entry => entry.kind == "padding") == page_count - last_used
+    check_ending(sample, listed)
   })
+}
+
+// The book is whole signatures, and ends with any `page last` panels, after its padding.
+fn check_ending(sample: Sample, listed: [Listed]) {
+  var labels = List<Text?>()
+  for at, rectangle in sample.rectangles {
+    if rectangle.owner is :last_page { labels.push("No. {at}") }
+  }
+
+  last_used = listed.last_where(
+    entry => entry.row is not none and not labels.has(entry.label)
+  )?.page else panic("there's a portrait")
+  var page_count = last_used
+  while page_count % sample.signature != 0 { page_count += 1 }
+
+  // Only a book whose last page is already in use may need another signature for them.
+  last_panels = listed.filter(entry => labels.has(entry.label))
+  if page_count == last_used and last_panels.any(panel => panel.page > last_used) {
+    page_count += sample.signature
+  }
+
+  var pages = listed.map(entry => entry.page)
+  pages.dedup()
+  expect pages == List.filled_by(page_count, at => at + 1)
+  expect last_panels.map(panel => panel.page) == List.filled(labels.size, page_count)
+  expect listed.filter(entry => entry.kind == "padding").map(entry => entry.page)
+    == pages.filter(page => page > last_used and (page < page_count or labels.is_empty()))
 }
 
 fn pages_used(sample: Sample) -> Int {

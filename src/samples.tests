@@ -27,7 +27,8 @@ pub type ClassSize = Int where 1 <= it <= 9
 // A pupil's id is their position in the roster.
 pub data Pupil { class: ClassName, surname: Surname, given_name: GivenName }
 
-pub type Owner = book | every_class | class(ClassName)
+// A panel of the last page is the book's, and gives `page last` in place of its page.
+pub type Owner = book | last_page | every_class | class(ClassName)
 
 // A panel as the plan gives it. Where it has no rows or no columns, it covers them all.
 pub data Rectangle { owner: Owner, page: Small, rows: Ends?, columns: Ends? }
@@ -85,17 +86,21 @@ pub fn Sample.plan(self) -> Text {
   if @keep_together { text.add("keep together\n") }
   for at, rectangle in @rectangles {
     text.add(match rectangle.owner {
-      :book => "book\n"
+      :book | :last_page => "book\n"
       :every_class => "every class\n"
       :class(class) => "class {class.name.upper_ascii()}\n"
     })
 
-    text.add("panel page {rectangle.page}")
+    text.add(
+      if rectangle.owner is :last_page { "panel page last" } else { "panel page {rectangle.page}" }
+    )
     (top, bottom) = within(rectangle.rows, @rows)
     (left, right) = within(rectangle.columns, @columns)
     if rectangle.rows is not none { text.add(" rows {top}-{bottom}") }
     if rectangle.columns is not none { text.add(" columns {left}-{right}") }
-    text.add(if rectangle.owner is :book { ": No. {at}\n" } else { ": No. {at} \{class}\n" })
+    text.add(
+      if rectangle.owner is :book | :last_page { ": No. {at}\n" } else { ": No. {at} \{class}\n" }
+    )
   }
 
   for (class, settings) in @own_settings() {
@@ -128,4 +133,15 @@ pub fn Crowd.to_sample(self) -> Sample {
   })
 
   Sample { ..@sample, pupils, rectangles: strips + @sample.rectangles.first_items(1), start: :row }
+}
+
+// Few generated books end on the last page of a signature, where a `page last` panel may be in the
+// way. These often do.
+pub data Ending { crowd: Crowd, start: Start, signature: Small, row: Small, columns: Ends? }
+
+pub fn Ending.to_sample(self) -> Sample {
+  sample = @crowd.to_sample()
+  rows = Ends { one: @row, other: @row }
+  strip = Rectangle { owner: :last_page, page: 1, rows, columns: @columns }
+  Sample { ..sample, rectangles: [strip] + sample.rectangles, start: @start, signature: @signature }
 }
