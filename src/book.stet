@@ -6,7 +6,7 @@ import ./plan { ClassStart, Plan }
 import ./roster { Class }
 import ./section { Section, are_moved, lay_out_class, moved_to }
 import ./starts {
-  Needs, can_keep_together, fits_empty_spread, is_first_start, on_one_spread, starting_row,
+  Needs, can_keep_together, fits_empty_spread, is_first_start, miss, on_one_spread, starting_row,
   usual_page, would_clash,
 }
 
@@ -56,6 +56,28 @@ pub fn lay_out(plan: Plan, classes: [Class], signature: Positive) -> Book {
     is_least_padded(result.page_count, result.body_pages, signature)
   }
 
+  // Each `page last` panel is on the last page of the last signature.
+  claim if succeeds {
+    result.page_count % signature == 0 and every panel in plan.last_page_panels {
+      any placed in result.panels {
+        placed.page == result.page_count and Panel { ..placed, page: panel.page } == panel
+      }
+    }
+  }
+
+  // They add a signature only if they have to.
+  claim if succeeds and plan.with_last_page(result.page_count - signature) returns _ {
+    is_too_short(plan, in_book_order(plan, classes), result.page_count - signature)
+  }
+
+  // Every page after the body is padding, unless it has a panel.
+  claim if succeeds {
+    every page in result.body_pages + 1..=result.page_count {
+      page <= result.body_pages + result.padding_pages
+        or any panel in result.panels { panel.page == page }
+    }
+  }
+
   // No cell is under two panels. Those of different classes are in different rows.
   claim if succeeds {
     are_clear(result.panels, [])
@@ -98,16 +120,14 @@ pub fn lay_out(plan: Plan, classes: [Class], signature: Positive) -> Book {
 
   check_classes_exist(plan, classes)
 
-  ordered = in_book_order(plan, classes)
-  var placement = place_classes(plan, ordered)
-  var page_count = last_page_of(plan.book_panels, placement.sections).round_up(signature)
-  if not plan.last_page_panels.is_empty() {
-    (placement, page_count) = fit_last_page(plan, ordered, max(page_count, signature), signature)
-  }
-
+  (placement, page_count) = fit_signatures(plan, in_book_order(plan, classes), signature)
   Placement { sections, warnings } = take placement
   panels = plan.with_last_page(page_count).book_panels
   proof nobody_is_under_a_panel(plan.grid, panels, sections)
+
+  prove if plan.last_page_panels.first() is some(panel) {
+    panels.has(Panel { ..panel, page: page_count })
+  }
 
   body_pages = last_page_of(plan.book_panels, sections)
   has_own_last_page = body_pages < page_count and not plan.last_page_panels.is_empty()
@@ -115,21 +135,41 @@ pub fn lay_out(plan: Plan, classes: [Class], signature: Positive) -> Book {
   Book { grid: plan.grid, panels, sections, body_pages, padding_pages, page_count, warnings }
 }
 
-// Places the classes around the `page last` panels too, and returns the book's length. That's
-// `shortest` if everything fits, and otherwise it grows a signature at a time.
-fn fit_last_page(
-  plan: Plan,
-  ordered: [Class],
-  shortest: Positive,
-  signature: Positive,
-) -> (Placement, Positive) {
-  var page_count = shortest
+// Places the classes, and returns the book's length too. That's what it would be without its
+// `page last` panels, if everything fits around them. Otherwise it grows a signature at a time.
+fn fit_signatures(plan: Plan, ordered: [Class], signature: Positive) -> (Placement, Int) {
+  claim if succeeds {
+    (placement, pages) = result
+    used = last_page_of(plan.book_panels, placement.sections)
+    pages % signature == 0
+      and used <= pages
+      and if plan.last_page_panels.is_empty() {
+        pages - signature < used and is_placed(plan, ordered, placement.sections)
+      } else {
+        pages >= 1 and is_placed(plan.with_last_page(pages), ordered, placement.sections)
+      }
+  }
+
+  claim if succeeds { is_too_short(plan, ordered, result.1 - signature) }
+
+  without = place_classes(plan, ordered)
+  var page_count = last_page_of(plan.book_panels, without.sections).round_up(signature)
+  proof shows_overrun(plan, ordered, without, page_count - signature)
+  if plan.last_page_panels.is_empty() { return (without, page_count) }
+
+  // Even a book with nothing else needs a page for them.
+  page_count = max(page_count, signature)
   loop {
+    invariant page_count % signature == 0 and is_too_short(plan, ordered, page_count - signature)
+
     if not would_clash(plan.last_panels_on(page_count), plan.book_panels) {
-      placement = place_classes(plan.with_last_page(page_count), ordered)
+      numbered = plan.with_last_page(page_count)
+      placement = place_classes(numbered, ordered)
       if last_page_of(plan.book_panels, placement.sections) <= page_count {
         return (placement, page_count)
       }
+
+      proof shows_overrun(numbered, ordered, placement, page_count)
     }
 
     page_count += signature
@@ -138,21 +178,15 @@ fn fit_last_page(
 
 // Puts the classes one after another, around the plan's `book_panels`.
 fn place_classes(plan: Plan, ordered: [Class]) -> Placement {
-  claim if succeeds {
-    follows_plan(plan, ordered, result.sections) and are_apart(result.sections)
-  }
-
-  claim if succeeds { start_promptly(plan, ordered, result.sections) }
-  claim if succeeds {
-    are_clear(plan.book_panels, [])
-      and every section in result.sections { are_clear(section.panels, plan.book_panels) }
-  }
+  claim if succeeds { is_placed(plan, ordered, result.sections) }
 
   check_no_overlap(plan.book_panels)
 
   var sections = List<Section>(), warnings = List<Mistake>()
   for at, class in ordered {
     invariant follows_plan(plan, ordered[..at], sections) and are_apart(sections)
+    invariant start_promptly(plan, ordered[..at], sections)
+    invariant every section in sections { are_clear(section.panels, plan.book_panels) }
 
     panels = panels_for(plan, class)
     keep_together = keep_together_for(plan, class)
@@ -175,6 +209,10 @@ fn place_classes(plan: Plan, ordered: [Class]) -> Placement {
 }
 
 fn last_page_of(panels: [Panel], sections: [Section]) -> Int {
+  claim if are_apart(sections) and every section in sections { section.keeps_to_its_rows() } {
+    ends_on(result, panels, sections)
+  }
+
   max(panels.map(panel => panel.page).max() else 0, sections.last()?.last_row.page else 0)
 }
 
@@ -194,6 +232,15 @@ fn late_start(plan: Plan, class: Class, needs: Needs, previous: Row?, first_page
 
   change = "class {class.name} would have started on page {usual}, but starts on page {first_page}"
   Mistake { line: none, message: "{change}, to keep its panels clear of the book's" }
+}
+
+// The sections keep every rule, around the plan's `book_panels`.
+pub spec fn is_placed(plan: Plan, classes: [Class], sections: [Section]) -> Bool {
+  follows_plan(plan, classes, sections)
+    and start_promptly(plan, classes, sections)
+    and are_apart(sections)
+    and are_clear(plan.book_panels, [])
+    and every section in sections { are_clear(section.panels, plan.book_panels) }
 }
 
 // There's one section for each class, which keeps every rule about a class.
@@ -254,6 +301,22 @@ pub spec fn ends_on(page: Int, panels: [Panel], sections: [Section]) -> Bool {
 // The book is whole signatures, and one fewer wouldn't hold its pages.
 pub spec fn is_least_padded(page_count: Int, used: Int, signature: Positive) -> Bool {
   page_count % signature == 0 and page_count - signature < used <= page_count
+}
+
+// This many pages can't hold the book, or can't once its `page last` panels are on the last.
+pub spec fn is_too_short(plan: Plan, classes: [Class], pages: Int) -> Bool {
+  pages < 1
+    or runs_past(plan, classes, pages)
+    or not miss(plan.last_panels_on(pages), plan.book_panels)
+    or runs_past(plan.with_last_page(pages), classes, pages)
+}
+
+// Laid out by the rules, something is after this page.
+pub spec fn runs_past(plan: Plan, classes: [Class], page: Int) -> Bool {
+  any placement: Placement {
+    is_placed(plan, classes, placement.sections)
+      and last_page_of(plan.book_panels, placement.sections) > page
+  }
 }
 
 // The classes that the plan names come first, in its order, and the rest keep the roster's.
@@ -321,6 +384,13 @@ fn check_no_overlap(panels: [Panel]) {
       fail Mistake { line: panel.line, message }
     }
   }
+}
+
+// This placement is the one that `runs_past` asks for.
+proof fn shows_overrun(plan: Plan, classes: [Class], placement: Placement, page: Int) {
+  require is_placed(plan, classes, placement.sections)
+  require last_page_of(plan.book_panels, placement.sections) > page
+  claim runs_past(plan, classes, page)
 }
 
 // A class flows around its own panels and the book's, and any others are outside its rows.

@@ -29,6 +29,13 @@ pub data Plan {
 
 // Returns the plan as it would be with this number typed for each `page last`.
 pub fn Plan.with_last_page(self, page: Int) -> Plan {
+  claim identical(result, Plan { ..self, book_panels: result.book_panels, last_page_panels: [] })
+  claim if @last_page_panels.is_empty() {
+    identical(result, self)
+  } else {
+    is_permutation(result.book_panels, @book_panels + @last_panels_on(page))
+  }
+
   if @last_page_panels.is_empty() { return self }
 
   panels = @book_panels + @last_panels_on(page)
