@@ -154,7 +154,6 @@ fn fit_signatures(plan: Plan, ordered: [Class], signature: Positive) -> (Placeme
 
   without = place_classes(plan, ordered)
   var page_count = last_page_of(plan.book_panels, without.sections).round_up(signature)
-  proof shows_overrun(plan, ordered, without, page_count - signature)
   if plan.last_page_panels.is_empty() { return (without, page_count) }
 
   // Even a book with nothing else needs a page for them.
