@@ -30,7 +30,7 @@
 - `start` or `keep together` below `class NAME` is for that class alone, and its `start` overrides the plan's. Anywhere else they're the plan's. Giving either twice for the plan, or twice for one class, is refused.
 - A panel is never dropped. A class keeps its pages up to its last panel, and so does the book up to its last with a page number, even if the pages between are blank.
 - `page last` is the last page of the book as it would be without those panels, if everything still fits with them there. If one would overlap a panel with a page number, or push anything past that page, the book gains a signature, and the rest of it stays as it was. So they never make a book shorter.
-- Apart from padding, a book is just what it would be with its last page's number typed for `last`. The empty pages between everything else and that page are padding, and the summary counts all the others as used.
+- Apart from its padding, a book is just what it would be with its last page's number typed for `last`. The empty pages between everything else and that page are padding, and the summary counts all the others as used.
 - Two panels of the book that overlap are refused if both have a page number, or both `page last`. So are two of one class, a panel that leaves the grid, `page last` for a class's panel and a plan that names a class with no students.
 - The messages for a mistyped `start` and for an unknown line list all that could be written there.
 - Class names match whatever their case, and are shown as the roster first spells them.

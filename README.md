@@ -16,7 +16,7 @@
     │ ░░░░░░░░░░░░ Abbott       Álvarez      ││ Smithers     Zhang        ·            │
     │ ░░░░░░░░░░░░ Sam          Inés         ││ Joe          Wei                       │
 
-Without it, you get CSV with a row for each `portrait`, `panel`, `blank` page inside the book and `padding` page at its end. A summary and any problems go to standard error.
+Without it, you get CSV with a row for each `portrait`, `panel`, `blank` page inside the book and `padding` page that fills out its last signature. A summary and any problems go to standard error.
 
     page,side,kind,row,column,class,surname,given_name,id,last_row,last_column,label
     2,left,panel,2,1,3A,,,,3,1,Ms Okafor
@@ -51,6 +51,7 @@ Surnames sort without regard to case or accents, so Ødegaard goes under O. Apos
     # These panels stay on the page of the book that they name.
     book
       panel page 1: Hillside School
+      panel page last: Autographs
 
     # These move with their class, and count pages from its first.
     every class
@@ -106,6 +107,20 @@ With `keep together`, a class takes the first start that puts all its portraits 
 
 Changing `start page` to `start row` doesn't make the book longer, except in a rare case where a later class already had `start row`. NOTES.md says why.
 
+### The last page
+    rows 5
+    columns 3
+
+    book
+      panel page last rows 1-4: Autographs
+      panel page last row 5: Printed by Hillside Press
+
+Below `book`, `page last` puts a panel on the final page of the book as it's bound, whatever the roster and the signature. A class's panel can't give it.
+
+The CSV and the preview show it as any other panel of the book, with its real page number. That page counts as used, and the empty pages that lead up to it, after everything else, are still `padding`. So two pages of portraits and these panels, with a signature of 8, make "3 pages, plus 5 blank pages".
+
+If everything else already ends on the last page of a signature, the panels share that page, and portraits flow around them. If there isn't room, or one would overlap a panel that gives that page's number, the book gains a signature. To keep the page for them alone, have them cover all of it, as these do. Two `page last` panels that overlap are refused.
+
 ## What's proved and what's tested
 **From the roster's rows to classes.** It's proved that each row that isn't blank becomes exactly one student, with that row's names and id, in the class that the row names, and that every class has a student. The proof starts from strict CSV, in which two stray quotes make one row of all the lines between them. Refusing such a roster is only tested. Choosing the separator and repairing loose CSV are only tested, and so are which headings mean what, tidying the spaces in a cell, and which spellings name the same class.
 
@@ -118,7 +133,9 @@ Changing `start page` to `start row` doesn't make the book longer, except in a r
 - A class that's kept together is on one spread, unless it wouldn't fit on an empty one. Both warnings, of that and of a later start, are only tested.
 - No row holds anything of two classes, and each class lies wholly after the one before it. The classes that the plan names come first, in its order. That the rest keep the roster's is only tested.
 - Each panel is on its page, counted from the first of its class or of the book. It keeps its rows, except that those of a class's first page count from the class's first row. No two panels overlap.
-- The book has the fewest whole signatures that hold its last portrait and its last panel.
+- Each `page last` panel is on the book's last page, and the rules above count it as one of the book's there.
+- The book is whole signatures, and one fewer wouldn't do. That is, by the rules above, something would be past the shorter book's end, either once the `page last` panels are on its last page or even without them, or one of those would overlap another of the book's there. That they add at most one signature, and that nothing else moves when they do, is only tested.
+- The padding is just the empty pages after everything but the `page last` panels.
 
 The proofs start from the plan in memory, so reading it is only tested. They also don't say that a good roster or plan is accepted, or that `start row` makes a book no longer, which are only tested.
 
@@ -128,4 +145,4 @@ The proofs start from the plan in memory, so reading it is only tested. They als
 
 The proofs say nothing of a run that doesn't finish. Overflow and indexes are checked as it runs, where they aren't proved safe.
 
-For generated rosters and plans, the tests compare the whole CSV, preview, messages and exit code with a plain model (src/model.tests), check which plans are refused, and check the spec's rules on the CSV apart from the model. Those have up to three classes, on grids of up to four by four. Other tests read generated rosters as spreadsheets write them and as people mistype them, and a script lays out 100,000 students, with and without shared pages.
+For generated rosters and plans, the tests compare the whole CSV, preview, messages and exit code with a plain model (src/model.tests), check which plans are refused, and check the spec's rules on the CSV apart from the model. Those have up to three classes, on grids of up to four by four. Other tests read generated rosters as spreadsheets write them and as people mistype them, and a script lays out 100,000 students, with and without shared pages and `page last`.

@@ -63,3 +63,20 @@ awk -F, '
 "$PROGRAM" roster.csv plan.txt --signature 16 --preview > preview.txt
 test "$(grep -o 'Núñez' preview.txt | wc -l)" -eq 100000
 test "$(grep -o '├' preview.txt | wc -l)" -eq 4444
+
+# Each class fills all but the last row of its page, and there are just 250 signatures of them. So a
+# panel of one row shares the last page, and one of two rows needs another signature.
+awk 'BEGIN {
+  print "class,surname,given name,id"
+  for (id = 0; id < 100000; id++) print "C" id % 4000 ",Núñez-" id * 7919 % 100003 ",Ana," id
+}' > roster.csv
+
+for top in 6 5; do
+  printf 'rows 6\ncolumns 5\nbook\npanel page last rows %s-6: Credits\n' "$top" > plan.txt
+  "$PROGRAM" roster.csv plan.txt --signature 16 --plain > layout.csv
+  last=$((top == 6 ? 4000 : 4016))
+  test "$(grep ',panel,' layout.csv)" = "$last,left,panel,$top,1,,,,,6,5,Credits"
+  test "$(tail -n 1 layout.csv | cut -d, -f1)" -eq "$last"
+  test "$(grep ',padding,' layout.csv | wc -l)" -eq $((top == 6 ? 0 : 15))
+  test "$(grep ',portrait,' layout.csv | cut -d, -f1,4,5 | sort -u | wc -l)" -eq 100000
+done
