@@ -122,26 +122,28 @@ The CSV and the preview show it as any other panel of the book, with its real pa
 If everything else already ends on the last page of a signature, the panels share that page, and portraits flow around them. If there isn't room, or one would overlap a panel that gives that page's number, the book gains a signature. To keep the page for them alone, have them cover all of it, as these do. Two `page last` panels that overlap are refused.
 
 ## What's proved and what's tested
-**From the roster's rows to classes.** It's proved that each row that isn't blank becomes exactly one student, with that row's names and id, in the class that the row names, and that every class has a student. The proof starts from strict CSV, in which two stray quotes make one row of all the lines between them. Refusing such a roster is only tested. Choosing the separator and repairing loose CSV are only tested, and so are which headings mean what, tidying the spaces in a cell, and which spellings name the same class.
+**From the roster's rows to classes.** It's proved that each row that isn't blank becomes exactly one student, with that row's names and id, in the class that the row names, and that every class has a student.
+
+That doesn't rule out losing a student between two stray quotes, which make one row of several lines. Refusing such a roster is only tested, and misses the case given under "The roster". These are only tested too: choosing the separator, repairing loose CSV, which headings mean what, tidying the spaces in a cell, and which spellings name the same class, in the roster or the plan.
 
 **From classes to the book.** These are proved for any classes that have students, and any plan that's accepted:
 - Each student appears exactly once, in a cell of their own on the grid, and never under a panel.
-- Each class reads in the order of its students' sort keys. Making a key from a name is only tested, and so is leaving ties in the roster's order.
-- A class ends with a lone portrait only if it's marked with a true reason: it has one student, or no free cell was skipped and no row from its last to the end of the pages that it keeps has two free cells. A class keeps its pages up to its last portrait or its last panel.
-- A class skips no free cell, except to give a lone last portrait company. Then it gives up one cell, in the row that NOTES.md says, and the last two portraits take the first pair of cells that they can. From the same first row, no other way to place it would have it keep fewer pages.
-- Each class starts on the first row, after the class before it, that its `start` and any `keep together` allow. At the top of a page, that takes a page that the book's panels don't fill, and from which its own panels miss the book's. Lower down, it takes the three conditions under "Sharing pages".
-- A class that's kept together is on one spread, unless it wouldn't fit on an empty one. Both warnings, of that and of a later start, are only tested.
-- No row holds anything of two classes, and each class lies wholly after the one before it. The classes that the plan names come first, in its order. That the rest keep the roster's is only tested.
+- Each class is in order of surname and then given name, once the names are simplified for sorting. Simplifying them (case, accents, hyphens and punctuation) is only tested, and so is leaving ties in the roster's order.
+- A class ends with a lone portrait only if it has one student, or if it skipped no free cell and there's no room for a pair. That means that no row has two free cells, from the lone portrait's to the end of the class's last page, which is the last with a portrait or panel of its own. The true reason is always recorded.
+- A class skips no free cell, except to give a lone last portrait company. Then it gives up one cell, in the row that NOTES.md says, and the last two portraits take the first pair of cells that they can. That never costs the class a page, but it may leave the earlier row with one portrait, or none.
+- Each class starts on the first row, after the class before it, that its `start` and any `keep together` allow. To start at the top of a page, the book's panels must leave a cell free there, and its own panels must miss the book's. To start lower down, it must meet the three conditions under "Sharing pages".
+- A class that's kept together is on one spread, unless it wouldn't fit on an empty one.
+- No row holds anything of two classes, and each class lies wholly after the one before it. The classes that the plan names come first, in its order. That the rest keep the roster's order is only tested.
 - Each panel is on its page, counted from the first of its class or of the book. It keeps its rows, except that those of a class's first page count from the class's first row. No two panels overlap.
 - Each `page last` panel is on the book's last page, and the rules above count it as one of the book's there.
-- The book is whole signatures, and one fewer wouldn't do. That is, by the rules above, something would be past the shorter book's end, either once the `page last` panels are on its last page or even without them, or one of those would overlap another of the book's there. That they add at most one signature, and that nothing else moves when they do, is only tested.
+- The book has the fewest whole signatures that hold it, laid out by the rules above. If it has `page last` panels, one signature fewer would be too short for it, with them or without them, or would make one overlap another of the book's. That they add at most one signature, and that nothing else moves when they do, is only tested.
 - The padding is just the empty pages after everything but the `page last` panels.
 
-The proofs start from the plan in memory, so reading it is only tested. They also don't say that a good roster or plan is accepted, or that `start row` makes a book no longer, which are only tested.
+Reading the plan's file is only tested, and that includes refusing a panel that leaves the grid. It's also only tested that a good roster and plan are accepted, and that `start row` makes a book no longer, apart from the rare case under "Sharing pages".
 
-**From the book to the pages.** It's proved that the pages have each portrait and panel of the book exactly once between them, each on the right page, and that both outputs take every page once and in order. For the CSV, it's proved that the rows given to the CSV writer are just each page's panels and portraits, in the order above, with the right cells, class, names and id, or one row for a blank page. Panels' labels, the CSV's text in both its forms and all of the preview's drawing, with its titles and lines, are only tested.
+**From the book to the pages.** It's proved that each portrait and panel is on just one page, the right one, and that the CSV and the preview both take every page once and in order. It's also proved that the CSV's rows, before they're turned into text, are just each page's panels and portraits, with the right cells, class, names and id, or one `blank` or `padding` row for an empty page. Panels' labels, the CSV's text in both its forms and all of the preview's drawing, with its titles and lines, are only tested.
 
-**The command** is only tested: passing the files and the signature to these steps, the messages and the exit code.
+**The command** is only tested: passing the files and the signature to these steps, the summary, the warnings, the other messages, including the one for a lone portrait, and the exit code.
 
 The proofs say nothing of a run that doesn't finish. Overflow and indexes are checked as it runs, where they aren't proved safe.
 
