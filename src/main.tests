@@ -639,6 +639,60 @@ test "a reader that goes away ends the tool with 141" with scenarios {
   })
 }
 
+fn run_roster(roster: Str, options: Str = "--plain") -> CommandResult {
+  write_file("roster.csv", roster)
+  write_file("plan.txt", "rows 3\ncolumns 3\n")
+  run_command("roster.csv plan.txt --signature 1 {options}")
+}
+
+test "a surname sorts without its variation selector, and is printed with it" with scenarios {
+  roster = """
+    class,surname,given name
+    3A,Zhang,Wei
+    3A,\u{fe0f}Abbott,Sam
+    3A,Lee,Zoe
+    3A,Leeson,Bo
+    3A,Lee\u{fe0f},Amy
+    3A,Baker,Jo
+    """
+  rows = """
+    1,right,portrait,1,1,3A,\u{fe0f}Abbott,Sam,,,,
+    1,right,portrait,1,2,3A,Baker,Jo,,,,
+    1,right,portrait,1,3,3A,Lee\u{fe0f},Amy,,,,
+    1,right,portrait,2,1,3A,Lee,Zoe,,,,
+    1,right,portrait,2,2,3A,Leeson,Bo,,,,
+    1,right,portrait,2,3,3A,Zhang,Wei,,,,
+    """
+  with_files(() => {
+    ran = run_roster(roster)
+    expect (ran.exit_code, ran.stdout) == (0, "{header}{rows}\n")
+  })
+}
+
+test "so does a Japanese surname, and a given name with a Hangul filler" with scenarios {
+  roster = """
+    class,surname,given name,id
+    3A,辻本,Ren,1
+    3A,辻,Yui,2
+    3A,辻\u{e0100},Aoi,3
+    3B,Lee,Zoe,4
+    3B,Lee,\u{3164}Amy,5
+    3B,Lee,Amy,6
+    """
+  rows = """
+    1,right,portrait,1,1,3A,辻\u{e0100},Aoi,3,,,
+    1,right,portrait,1,2,3A,辻,Yui,2,,,
+    1,right,portrait,1,3,3A,辻本,Ren,1,,,
+    2,left,portrait,1,1,3B,Lee,\u{3164}Amy,5,,,
+    2,left,portrait,1,2,3B,Lee,Amy,6,,,
+    2,left,portrait,1,3,3B,Lee,Zoe,4,,,
+    """
+  with_files(() => {
+    ran = run_roster(roster)
+    expect (ran.exit_code, ran.stdout) == (0, "{header}{rows}\n")
+  })
+}
+
 // A zero-width space, a soft hyphen, a direction mark, a word joiner and a byte-order mark.
 const invisible: List<Text> = ["\u{200b}", "\u{ad}", "\u{200e}", "\u{2060}", "\u{feff}"]
 
