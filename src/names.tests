@@ -1,3 +1,5 @@
+import ./samples { invisible_ranges, with_inserted }
+
 test "case and accents don't count, however they were typed" {
   expect sort_key(each("Núñez", "NUÑEZ", "Nu\u{301}n\u{303}ez", "nunez")) == "nunez"
   expect sort_key("Nguyễn") == "nguyen"
@@ -51,5 +53,17 @@ test "every letter of a Latin alphabet sorts within A to Z" {
 
     // Glottal stops, clicks and tones have no plain letter, and are skipped as an apostrophe is.
     expect key.is_empty() == "ɁɂꞋꞌƾǀǁǂǃƧƨƼƽƄƅƻ".contains("{letter}")
+  }
+}
+
+test "no invisible character counts, wherever it stands in a name" {
+  // The Arabic marks aren't in Unicode's order, and a character between them could keep them so.
+  name = each("", "O'Ng-e\u{301} Z", "辻本", "김", "م\u{651}\u{64e}")
+  for invisible in invisible_ranges().join([]) {
+    for at in 0..=name.char_count() {
+      marked = with_inserted(name, at, invisible)
+      expect sort_key(marked) == sort_key(name)
+      expect match_key(marked) == match_key(name)
+    }
   }
 }

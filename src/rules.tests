@@ -1,10 +1,14 @@
 // Checks the spec's rules on what the command prints, for generated rosters and plans. The model
 // only helps to pick a plan that's accepted, so a mistake that it shares would still show here.
 import csv
+import random
 import server/scenarios { run_command, write_file }
 import ./main
 import ./model { accepted_part }
-import ./samples { ClassName, Crowd, Ending, GivenName, Pupil, Sample, Settings, Surname }
+import ./samples {
+  ClassName, Crowd, Ending, GivenName, Pupil, Sample, Settings, Surname, invisible_ranges,
+  with_inserted,
+}
 
 data Listed {
   page: Int,
@@ -223,5 +227,45 @@ test "changing start page to start row never makes the book longer" (
     pages = pages_used(before)
     expect pages_used(Sample { ..before, start: :row }) <= pages
     expect pages_used(some_changed) <= pages
+  })
+}
+
+// Gives each pupil's id and cell, as the command prints them.
+fn places_of(roster: Str, sample: Sample) -> List<(Int?, (Int, Int, Int))> {
+  write_file("roster", roster)
+  write_file("plan", sample.plan())
+  ran = run_command("roster plan --signature {sample.signature} --plain")
+  csv.decode<Listed>(ran.stdout, ',')
+    .filter(entry => entry.kind == "portrait")
+    .map(entry => (entry.id, entry.place()))
+}
+
+// Adds up to three. Each range is as likely as any other, since one has nearly all the characters.
+fn with_invisible_characters(name: Str, edit rng: random.Rng) -> Text {
+  ranges = invisible_ranges()
+  var marked: Text = name
+  for _ in 0..rng.below(4) {
+    range = ranges[rng.below(ranges.size)]
+    marked = with_inserted(marked, rng.below(marked.char_count() + 1), range[rng.below(range.size)])
+  }
+
+  marked
+}
+
+test "invisible characters in names never change who goes in which cell" (
+  generated: Sample,
+  seed: u64,
+) with scenarios {
+  if generated.pupils.is_empty() { return }
+  sample = accepted_part(generated)
+  var rng = random.new(seed), marked = "class,surname,given name,id\n"
+  for id, pupil in sample.pupils {
+    surname = with_invisible_characters(pupil.surname.text, edit rng)
+    given_name = with_invisible_characters(pupil.given_name.text, edit rng)
+    marked.add("{pupil.class.name},{surname},{given_name},{id}\n")
+  }
+
+  scenarios.run(main.main, autostart: false, () => {
+    expect places_of(marked, sample) == places_of(sample.roster(), sample)
   })
 }

@@ -1,4 +1,5 @@
 // Small rosters and plans for generated tests, and the files that say them.
+import unicode
 
 // These are in surname order.
 pub table Surname | text: Str {
@@ -144,4 +145,20 @@ pub fn Ending.to_sample(self) -> Sample {
   rows = Ends { one: @row, other: @row }
   strip = Rectangle { owner: :last_page, page: 1, rows, columns: @columns }
   Sample { ..sample, rectangles: [strip] + sample.rectangles, start: @start, signature: @signature }
+}
+
+// All the characters that Unicode says are invisible, with a list for each range of them.
+pub fn invisible_ranges() -> List<List<Char>> {
+  ends =
+    unicode.property_ranges("Default_Ignorable_Code_Point") else panic("Unicode has this property")
+  ends.chunks(2).map(pair => List.filled_by(pair[1] - pair[0] + 1, at => {
+    Char.of(u32(pair[0] + at)) else panic("the ranges have only characters")
+  }))
+}
+
+// `at` counts characters, and not bytes.
+pub fn with_inserted(text: Str, at: Size, added: Char) -> Text {
+  var chars = text.char_list()
+  chars.insert(at, added)
+  chars.map(c => "{c}").join("")
 }
