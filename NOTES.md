@@ -15,6 +15,7 @@
 9. Changing `start page` to `start row` never makes the book longer, unless a later class already had `start row`. That class still starts on the first row that works, so it may start higher but end lower, if its lone portrait has to move down past its own panel.
 10. A class that's kept together is on one spread, unless it can't fit on an empty one.
 11. A `page last` panel is on the book's last page, whatever the roster and the signature.
+12. Adding an invisible character to a name, or removing one, never changes who goes in which cell.
 
 ## Other rules
 - A lone last portrait and the one before it take the first two free cells of the first row that has two, from the lone one's row to the end of the pages that the class keeps. A class never gains a page for this, even one that would be padding.
@@ -34,7 +35,7 @@
 - Two panels of the book that overlap are refused if both have a page number, or both `page last`. So are two of one class, a panel that leaves the grid, `page last` for a class's panel and a plan that names a class with no students.
 - The messages for a mistyped `start` and for an unknown line list all that could be written there.
 - Class names match whatever their case, and are shown as the roster first spells them.
-- Invisible characters, such as a zero-width space, don't count in comparing classes, names, ids, headings or the plan's words. Names and labels keep them.
+- Invisible characters are those that Unicode calls default ignorable. They don't count in comparing classes, names, ids, headings or the plan's words. Names and labels keep them.
 - A roster is refused if it has no students, repeats an id or its headings, or has a row with no class, no surname or the wrong number of cells. Wholly empty rows below the headings are skipped.
 - Two students of a class with the same name both get a cell. There's a warning, with exit code 0, unless both have ids.
 - A roster's cells may be separated by commas, semicolons, tabs or bars. The one that makes sense of its headings is used.

@@ -37,7 +37,7 @@ It's a CSV file in UTF-8, whose first row has the headings `class` and `surname`
 
 Two stray quotes, such as ditto marks, make one row of all the lines between them. So a row that runs over several lines is refused if its cells hold, between them, as many commas (or whatever separates the cells) as a row needs: three, in a roster of four columns. A roster is also refused if every row runs over several lines, the headings too. An honest note can meet this limit. If so, put it on one line, or remove the column of notes. Below the limit, the lines are read as one row, so two lines with stray quotes get through if one of them is also short of cells.
 
-Surnames sort without regard to case or accents, so Ødegaard goes under O. Apostrophes and periods are skipped. A hyphen counts as a space, which comes before any letter: Smith, Smith-Jones, Smithers. Given names settle a tie, and then the roster's order does.
+Surnames sort without regard to case or accents, so Ødegaard goes under O. Apostrophes and periods are skipped. So are invisible characters, such as a zero-width space or a variation selector, though the output keeps them. A hyphen counts as a space, which comes before any letter: Smith, Smith-Jones, Smithers. Given names settle a tie, and then the roster's order does.
 
 ## The plan
     # Every page has this grid.

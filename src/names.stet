@@ -18,12 +18,12 @@ pub fn visible(text: Str) -> Text {
 // It's the same for all spellings of a name that differ only in case, or in what can't be seen.
 pub fn match_key(name: Str) -> Text { unicode.name_key(visible(name)) }
 
-// Returns the text that a name sorts by. It has no case, accents or punctuation, and one space
-// wherever the name has hyphens or spaces. A space sorts before any letter, so Smith-Jones comes
-// between Smith and Smithers.
+// Returns the text that a name sorts by. It has no case, accents, punctuation or invisible
+// characters, and one space wherever the name has hyphens or spaces. A space sorts before any
+// letter, so Smith-Jones comes between Smith and Smithers.
 pub fn sort_key(name: Str) -> Text {
   // People type ´ for an apostrophe, and decomposing it would leave a space.
-  decomposed = unicode.fold_full(unicode.nfkd(name.replace("´", "'")))
+  decomposed = unicode.fold_full(unicode.nfkd(visible(name).replace("´", "'")))
   var letters = ""
   for c in decomposed.chars {
     if c.is_space() or unicode.category(c) is :dash_punctuation {
