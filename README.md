@@ -121,6 +121,11 @@ The CSV and the preview show it as any other panel of the book, with its real pa
 
 If everything else already ends on the last page of a signature, the panels share that page, and portraits flow around them. If there isn't room, or one would overlap a panel that gives that page's number, the book gains a signature. To keep the page for them alone, have them cover all of it, as these do. Two `page last` panels that overlap are refused.
 
+## Warnings of slips
+Some slips look just like what you might have meant, so they get a warning and not a refusal. Like the others, these warnings go to standard error, with the CSV or the preview, and change neither the layout nor the exit code.
+
+**A student may be listed twice.** Two rows with the same name get a warning, unless both have ids that differ by more than case and leading zeros. So `007` and `7` don't tell them apart, and nor do `ab1` and `AB1`. Rows in different classes count too, but only if they have a given name. A row gets at most one such warning, which names the nearest such line above it, and both rows get a cell. An id that's repeated exactly is refused. The rule misses a student whose name is spelled in two ways, even by an accent, or who has two ids, such as `A07` and `A7`. It also warns of true namesakes, until you give each an id.
+
 ## What's proved and what's tested
 **From the roster's rows to classes.** It's proved that each row that isn't blank becomes exactly one student, with that row's names and id, in the class that the row names, and that every class has a student.
 

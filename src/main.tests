@@ -587,6 +587,56 @@ test "warns of a student who may be listed twice" with scenarios {
   })
 }
 
+const small_plan = "rows 3\ncolumns 3\n"
+
+fn run_files(roster: Str, page_plan: Str = small_plan, options: Str = "--plain") -> CommandResult {
+  write_file("roster.csv", roster)
+  write_file("plan.txt", page_plan)
+  run_command("roster.csv plan.txt --signature 1 {options}")
+}
+
+// The CSV has these rows, and both it and the preview come with just this warning.
+fn expect_warning(roster: Str, rows: Str, warning: Str, page_plan: Str = small_plan) {
+  with_files(() => {
+    ran = run_files(roster, page_plan)
+    expect (ran.exit_code, ran.stdout) == (0, "{header}{rows}\n")
+    expect ran.stderr.lines().filter(line => line.contains("warning"))
+      == ["portrait-flow: warning: {warning}"]
+    drawn = run_files(roster, page_plan, "--preview")
+    expect (drawn.exit_code, drawn.stderr) == (0, ran.stderr)
+  })
+}
+
+test "warns of a student whose id has lost its zeros" with scenarios {
+  roster = "class,surname,given name,id\n3A,Abbott,Sam,007\n3A,Abbott,Sam,7\n"
+  rows = """
+    1,right,portrait,1,1,3A,Abbott,Sam,007,,,
+    1,right,portrait,1,2,3A,Abbott,Sam,7,,,
+    """
+  expect_warning(roster, rows, "roster.csv:3: Sam Abbott is also on line 2, and both get a cell")
+}
+
+test "warns of one whose id is in capitals, past a namesake with another id" with scenarios {
+  roster = "class,surname,given name,id\n3A,Abbott,Sam,ab1\n3A,Abbott,Sam,cd2\n3A,Abbott,Sam,AB1\n"
+  rows = """
+    1,right,portrait,1,1,3A,Abbott,Sam,ab1,,,
+    1,right,portrait,1,2,3A,Abbott,Sam,cd2,,,
+    1,right,portrait,1,3,3A,Abbott,Sam,AB1,,,
+    """
+  expect_warning(roster, rows, "roster.csv:4: Sam Abbott is also on line 2, and both get a cell")
+}
+
+test "warns of a student who may have changed class" with scenarios {
+  roster = "class,surname,given name\n3A,Baker,Jo\n3A,Abbott,Sam\n3B,Cole,Mia\n3B,Abbott,Sam\n"
+  rows = """
+    1,right,portrait,1,1,3A,Abbott,Sam,,,,
+    1,right,portrait,1,2,3A,Baker,Jo,,,,
+    2,left,portrait,1,1,3B,Abbott,Sam,,,,
+    2,left,portrait,1,2,3B,Cole,Mia,,,,
+    """
+  expect_warning(roster, rows, "roster.csv:5: Sam Abbott is also on line 3, and both get a cell")
+}
+
 test "ditto marks that would lose a student are refused" with scenarios {
   roster = """
     class,surname,given name,notes
@@ -639,12 +689,6 @@ test "a reader that goes away ends the tool with 141" with scenarios {
   })
 }
 
-fn run_roster(roster: Str, options: Str = "--plain") -> CommandResult {
-  write_file("roster.csv", roster)
-  write_file("plan.txt", "rows 3\ncolumns 3\n")
-  run_command("roster.csv plan.txt --signature 1 {options}")
-}
-
 test "a surname sorts without its variation selector, and is printed with it" with scenarios {
   roster = """
     class,surname,given name
@@ -664,7 +708,7 @@ test "a surname sorts without its variation selector, and is printed with it" wi
     1,right,portrait,2,3,3A,Zhang,Wei,,,,
     """
   with_files(() => {
-    ran = run_roster(roster)
+    ran = run_files(roster)
     expect (ran.exit_code, ran.stdout) == (0, "{header}{rows}\n")
   })
 }
@@ -688,7 +732,7 @@ test "so does a Japanese surname, and a given name with a Hangul filler" with sc
     2,left,portrait,1,3,3B,Lee,Zoe,4,,,
     """
   with_files(() => {
-    ran = run_roster(roster)
+    ran = run_files(roster)
     expect (ran.exit_code, ran.stdout) == (0, "{header}{rows}\n")
   })
 }

@@ -1,6 +1,7 @@
 // Reads the roster, a CSV file with a row for each student.
 import csv
 import unicode
+import ./lookalikes { Namesakes }
 import ./mistake { Mistake }
 import ./names { tidy, visible }
 import ./quotes
@@ -181,7 +182,7 @@ fn read_rows(text: Str, separator: csv.Separator) -> (List<Enrollment>, List<Mis
   spec var sheet = Sheet { header: Row { cells: reader.row }, rows: [] }
 
   var enrollments = List<Enrollment>(), warnings = List<Mistake>()
-  var id_lines = Map<Text, Int>(), namesakes = Map<(Text, Text, Text), (Int, Text)>()
+  var id_lines = Map<Text, Int>(), namesakes = Namesakes()
   while reader.next() {
     invariant reader.separator_byte() == separator and not reader.is_exact()
     invariant sheet.rows.size < whole.size
@@ -203,14 +204,10 @@ fn read_rows(text: Str, separator: csv.Separator) -> (List<Enrollment>, List<Mis
       id_lines[id] = line
     }
 
-    name =
-      (enrollment.class_key, names.match_key(student.surname), names.match_key(student.given_name))
-    if namesakes.get(name) is some((earlier, other_id)) and (other_id.is_empty() or id.is_empty()) {
-      message = "{student.full_name()} is also on line {earlier}, and both get a cell"
-      warnings.push(Mistake { line, message })
+    if namesakes.add(student, enrollment.class_key, line) is some(warning) {
+      warnings.push(warning)
     }
 
-    namesakes[name] = (line, id)
     enrollments.push(enrollment)
   }
 

@@ -42,11 +42,14 @@ test "commas in the names aren't taken for the separator" {
     == [Class { name: "3A", students: List.filled(2, Student("Lee, Jr.", "Lee, Jr.")) }]
 }
 
-test "namesakes in a class are both kept, with a warning unless ids tell them apart" {
+test "namesakes are all kept, with a warning unless ids tell them apart" {
   roster = parse("class,surname,given name,id\nA,Wu,Li,1\nB,Wu,Li,\nA,Wu,Li,2\nA,WU,Li,\n")
   expect roster.classes.map(class => class.students.size) == [3, 1]
-  expect roster.warnings
-    == [Mistake { line: 5, message: "Li WU is also on line 4, and both get a cell" }]
+  expect roster.warnings == [
+    Mistake { line: 3, message: "Li Wu is also on line 2, and both get a cell" },
+    Mistake { line: 4, message: "Li Wu is also on line 3, and both get a cell" },
+    Mistake { line: 5, message: "Li WU is also on line 4, and both get a cell" },
+  ]
 }
 
 test "a student who's listed twice by id is refused" {
