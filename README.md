@@ -126,6 +126,8 @@ Some slips look just like what you might have meant, so they get a warning and n
 
 **A student may be listed twice.** Two rows with the same name get a warning, unless both have ids that differ by more than case and leading zeros. So `007` and `7` don't tell them apart, and nor do `ab1` and `AB1`. Rows in different classes count too, but only if they have a given name. A row gets at most one such warning, which names the nearest such line above it, and both rows get a cell. An id that's repeated exactly is refused. The rule misses a student whose name is spelled in two ways, even by an accent, or who has two ids, such as `A07` and `A7`. It also warns of true namesakes, until you give each an id.
 
+**A heading may not be understood.** If the roster lacks a given name column or an id column, and has columns that are ignored, one warning names their headings, in order, and the heading to write for each column that's lacking. The rule doesn't look at what the columns hold, so a column of notes draws the warning too. A column with an empty heading never does.
+
 ## What's proved and what's tested
 **From the roster's rows to classes.** It's proved that each row that isn't blank becomes exactly one student, with that row's names and id, in the class that the row names, and that every class has a student.
 

@@ -637,6 +637,18 @@ test "warns of a student who may have changed class" with scenarios {
   expect_warning(roster, rows, "roster.csv:5: Sam Abbott is also on line 3, and both get a cell")
 }
 
+test "warns of ignored columns that may hold the given names and ids" with scenarios {
+  roster = "class,surname,forename,pupil id\n3A,Smith,Zoe,1\n3A,Jones,Al,2\n"
+  rows = """
+    1,right,portrait,1,1,3A,Jones,,,,,
+    1,right,portrait,1,2,3A,Smith,,,,,
+    """
+  warning = `roster.csv:1: the columns "forename", "pupil id" are ignored. `
+    + `A column of given names needs the heading "given name". `
+    + `A column of ids needs the heading "id"`
+  expect_warning(roster, rows, warning)
+}
+
 test "ditto marks that would lose a student are refused" with scenarios {
   roster = """
     class,surname,given name,notes

@@ -168,7 +168,7 @@ fn is_blank(row: [Text]) -> Bool {
   row.all(cell => unicode.trim(cell).is_empty())
 }
 
-// Returns the warnings about namesakes too.
+// Returns the warnings too.
 fn read_rows(text: Str, separator: csv.Separator) -> (List<Enrollment>, List<Mistake>) {
   claim if succeeds {
     any sheet: Sheet {
@@ -182,6 +182,8 @@ fn read_rows(text: Str, separator: csv.Separator) -> (List<Enrollment>, List<Mis
   spec var sheet = Sheet { header: Row { cells: reader.row }, rows: [] }
 
   var enrollments = List<Enrollment>(), warnings = List<Mistake>()
+  if missed_headings(reader.row, reader.line) is some(warning) { warnings.push(warning) }
+
   var id_lines = Map<Text, Int>(), namesakes = Namesakes()
   while reader.next() {
     invariant reader.separator_byte() == separator and not reader.is_exact()
@@ -231,6 +233,18 @@ fn read_headings(edit reader: csv.Reader) -> List<Column?> {
   }
 
   headings
+}
+
+// Returns a warning if a column is lacking, and may be one of those that are ignored.
+fn missed_headings(header: [Text], line: Int) -> Mistake? {
+  lacking = Column.all.filter(column => not has_heading(header, column))
+  ignored = header.filter(heading => column_of(heading) is none and visible(heading) != "")
+  if lacking.is_empty() or ignored.is_empty() { return none }
+
+  listed = ignored.map(heading => "\"{tidy(heading)}\"").join(", ")
+  subject = if ignored.size == 1 { "the column {listed} is" } else { "the columns {listed} are" }
+  advice = lacking.map(column => "A column of {column.title}s needs the heading \"{column.title}\"")
+  Mistake { line, message: "{subject} ignored. {advice.join(". ")}" }
 }
 
 fn column_of(heading: Str) -> Column? {

@@ -1,5 +1,8 @@
 import random
 
+const given_name_advice = `A column of given names needs the heading "given name"`
+const id_advice = `A column of ids needs the heading "id"`
+
 fn mistake_in(text: Str) -> (Int?, Text) {
   _ = parse(text) catch e { return (e.line, e.message) }
   panic("the roster was accepted")
@@ -82,11 +85,12 @@ test "so are they when the quotes start in the headings, and widen every row" {
   expect joined_line_in(lines.join("\n")) == 1
 }
 
-test "a note or a heading of several lines is read, with no warning" {
+test "a note or a heading of several lines is read, with no warning about its lines" {
   text = "class,surname,\"photo\nnotes\"\n3A,Wu,\"Absent, so\nretake\"\n3A,Ng,\n"
+  message = "the column \"photo notes\" is ignored. {given_name_advice}. {id_advice}"
   expect parse(text) == Roster {
     classes: [Class { name: "3A", students: [Student("Wu"), Student("Ng")] }],
-    warnings: [],
+    warnings: [Mistake { line: 1, message }],
   }
 }
 
@@ -111,6 +115,26 @@ test "the headings and at least one student are needed" {
   expect mistake_in("class,surname,last name\nA,Wu,Ng\n")
     == (some(1), "two columns give the surname")
   expect mistake_in("class,surname\n") == (none, "there are no students")
+}
+
+fn warnings_under(headings: Str) -> List<Mistake> {
+  parse("{headings}\n{headings.split(',').map(_ => "x").join(",")}").warnings
+}
+
+test "one warning names the ignored headings in order, and just those that are lacking" {
+  (headings, advice) = each(
+    ("Student_ID", "{given_name_advice}"),
+    ("first name", "{id_advice}"),
+    ("", "{given_name_advice}. {id_advice}"),
+  )
+  message = "the columns \"Notes\", \"Fore name\", \"Notes\" are ignored. {advice}"
+  expect warnings_under("\nNotes,class, Fore  name,,surname,Notes,{headings}")
+    == [Mistake { line: 2, message }]
+}
+
+test "there's none if no column is lacking, or none with a heading is ignored" {
+  expect warnings_under("class,surname,given name,id,notes") == []
+  expect warnings_under("class,surname{each("", ",id", ",", ", ,", ",\u{a0}\u{fe0f}")}") == []
 }
 
 // Each spelling's first letter says which class it is.
@@ -214,7 +238,10 @@ test "each typed line is a student, or else the roster is refused" (
   }
 
   expect roster.classes.sum(class => class.students.size) == lines.size - 1
-  expect roster.warnings == []
+
+  // The roster has no ids, and Bo is the only jotting that's read as a heading.
+  message = "the column \"Bo\" is ignored. {id_advice}"
+  expect roster.warnings == if last_heading is none { [] } else { [Mistake { line: 1, message }] }
 }
 
 // A line of the roster is a row that's right in itself, or else any number of jottings.
