@@ -128,6 +128,8 @@ Some slips look just like what you might have meant, so they get a warning and n
 
 **A heading may not be understood.** If the roster lacks a given name column or an id column, and has columns that are ignored, one warning names their headings, in order, and the heading to write for each column that's lacking. The rule doesn't look at what the columns hold, so a column of notes draws the warning too. A column with an empty heading never does.
 
+**A space may have split a class.** `3A` and `3 A` are two classes. Each class whose name would match an earlier one's if spaces didn't count gets one warning, which gives its name, the line where it first appears and the first class that it would match. The rule misses any other slip, such as `3-A` or `03A`.
+
 ## What's proved and what's tested
 **From the roster's rows to classes.** It's proved that each row that isn't blank becomes exactly one student, with that row's names and id, in the class that the row names, and that every class has a student.
 

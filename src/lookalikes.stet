@@ -1,4 +1,5 @@
 // Spots what may be in the roster twice, as its rows are read.
+import unicode
 import ./mistake { Mistake }
 import ./names { match_key }
 import ./roster { Student }
@@ -36,4 +37,23 @@ fn Namesakes.nearest(self, name: Name, id: Text?) -> Int? {
 fn id_key(id: Str) -> Text? {
   if id.is_empty() { return none }
   match_key(id).trim_start_chars("0")
+}
+
+// The keys of the classes so far, and the first class's name for each key that ignores spaces.
+pub type ClassNames { keys: Set<Text>, first_by_unspaced: Map<Text, Text> }
+
+pub fn ClassNames.new() -> ClassNames { ClassNames { keys: Set(), first_by_unspaced: Map() } }
+
+// Returns a warning if the class is new, and only spaces keep it from matching an earlier one.
+pub fn ClassNames.add(edit self, name: Str, key: Str, line: Int) -> Mistake? {
+  if not @keys.add(key) { return none }
+
+  unspaced = match_key(unicode.words(name).join(""))
+  if @first_by_unspaced.get(unspaced) is some(first) {
+    problem = "class {name} differs from class {first} only in its spaces"
+    return Mistake { line, message: "{problem}, and is laid out as a separate class" }
+  }
+
+  @first_by_unspaced[unspaced] = name
+  none
 }

@@ -76,3 +76,35 @@ test "a row's warning names the nearest line above that may be the same student"
 
   expect warnings_for(text) == expected
 }
+
+fn split_from(first: Str, name: Str, line: Int) -> Mistake {
+  problem = "class {name} differs from class {first} only in its spaces"
+  Mistake { line, message: "{problem}, and is laid out as a separate class" }
+}
+
+// Spellings with the same `class` are one class, and those with the same `group` differ in spaces.
+table Spacing | typed: Str      | shown: Str     | class: Int | group: Int {
+  closed      | "Y3É"           | "Y3É"          | 1          | 1
+  lower       | " y3e\u{301}"   | "y3e\u{301}"   | 1          | 1
+  spaced      | "Y3 É"          | "Y3 É"         | 2          | 1
+  no_break    | "y3\u{a0} é"    | "y3 é"         | 2          | 1
+  early       | "Y\t3\u{fe0f}É" | "Y 3\u{fe0f}É" | 3          | 1
+  hyphen      | "Y3-É"          | "Y3-É"         | 4          | 2
+  dash        | "Y3 - É"        | "Y3 - É"       | 5          | 2
+}
+
+test "a class that a space may have split off gets one warning, which names the first like it" (
+  rows: List<Spacing>,
+) {
+  if rows.is_empty() { return }
+  var text = "", expected = List<Mistake>()
+  for at, row in rows {
+    text.add("{row.typed},Wu,Li,{at}\n")
+    if rows[..at].all(above => above.class != row.class)
+        and rows[..at].first_where(above => above.group == row.group) is some(first) {
+      expected.push(split_from(first.shown, row.shown, at + 2))
+    }
+  }
+
+  expect warnings_for(text) == expected
+}

@@ -649,6 +649,18 @@ test "warns of ignored columns that may hold the given names and ids" with scena
   expect_warning(roster, rows, warning)
 }
 
+test "warns of a stray space in a class's name, and keeps two classes" with scenarios {
+  roster = "class,surname\n3A,Abbott\n3 A,Baker\n3A,Cole\n3 A,Diaz\n"
+  rows = """
+    1,right,portrait,1,1,3A,Abbott,,,,,
+    1,right,portrait,1,2,3A,Cole,,,,,
+    2,left,portrait,1,1,3 A,Baker,,,,,
+    2,left,portrait,1,2,3 A,Diaz,,,,,
+    """
+  problem = "class 3 A differs from class 3A only in its spaces"
+  expect_warning(roster, rows, "roster.csv:3: {problem}, and is laid out as a separate class")
+}
+
 test "ditto marks that would lose a student are refused" with scenarios {
   roster = """
     class,surname,given name,notes

@@ -1,7 +1,7 @@
 // Reads the roster, a CSV file with a row for each student.
 import csv
 import unicode
-import ./lookalikes { Namesakes }
+import ./lookalikes { ClassNames, Namesakes }
 import ./mistake { Mistake }
 import ./names { tidy, visible }
 import ./quotes
@@ -184,7 +184,7 @@ fn read_rows(text: Str, separator: csv.Separator) -> (List<Enrollment>, List<Mis
   var enrollments = List<Enrollment>(), warnings = List<Mistake>()
   if missed_headings(reader.row, reader.line) is some(warning) { warnings.push(warning) }
 
-  var id_lines = Map<Text, Int>(), namesakes = Namesakes()
+  var id_lines = Map<Text, Int>(), class_names = ClassNames(), namesakes = Namesakes()
   while reader.next() {
     invariant reader.separator_byte() == separator and not reader.is_exact()
     invariant sheet.rows.size < whole.size
@@ -204,6 +204,10 @@ fn read_rows(text: Str, separator: csv.Separator) -> (List<Enrollment>, List<Mis
       }
 
       id_lines[id] = line
+    }
+
+    if class_names.add(enrollment.class_name, enrollment.class_key, line) is some(warning) {
+      warnings.push(warning)
     }
 
     if namesakes.add(student, enrollment.class_key, line) is some(warning) {
