@@ -130,6 +130,8 @@ Some slips look just like what you might have meant, so they get a warning and n
 
 **A space may have split a class.** `3A` and `3 A` are two classes. Each class whose name would match an earlier one's if spaces didn't count gets one warning, which gives its name, the line where it first appears and the first class that it would match. The rule misses any other slip, such as `3-A` or `03A`.
 
+**Naming a class may have moved it.** The classes that the plan names come first, so giving just 3A a panel puts it before 1A and 2A. If any class that the plan names overtakes one that it doesn't name, one warning gives the book's first such class and its first unnamed class. To set the order, name every class: a line such as `class 1A` needs nothing below it. The rule knows only the roster's order, and says nothing of the order among the named classes. So naming only 1A, or all three in any order, draws no warning.
+
 ## What's proved and what's tested
 **From the roster's rows to classes.** It's proved that each row that isn't blank becomes exactly one student, with that row's names and id, in the class that the row names, and that every class has a student.
 

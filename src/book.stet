@@ -121,7 +121,10 @@ pub fn lay_out(plan: Plan, classes: [Class], signature: Positive) -> Book {
   check_classes_exist(plan, classes)
 
   (placement, page_count) = fit_signatures(plan, in_book_order(plan, classes), signature)
-  Placement { sections, warnings } = take placement
+  Placement { sections, warnings: start_warnings } = take placement
+  var warnings = start_warnings
+  if overtaking(plan, classes) is some(warning) { warnings.push(warning) }
+
   panels = plan.with_last_page(page_count).book_panels
   proof nobody_is_under_a_panel(plan.grid, panels, sections)
 
@@ -231,6 +234,19 @@ fn late_start(plan: Plan, class: Class, needs: Needs, previous: Row?, first_page
 
   change = "class {class.name} would have started on page {usual}, but starts on page {first_page}"
   Mistake { line: none, message: "{change}, to keep its panels clear of the book's" }
+}
+
+// Returns a warning if a class that the plan names moves ahead of one that it doesn't name.
+fn overtaking(plan: Plan, classes: [Class]) -> Mistake? {
+  unnamed = try classes.find_where(class => not plan.classes.has(names.match_key(class.name)))
+  overtakers = classes[unnamed..].filter_map(class => {
+    own = try plan.classes.get(names.match_key(class.name))
+    (own.line, class.name)
+  })
+
+  (_, first) = try overtakers.min()
+  change = "class {first} comes before class {classes[unnamed].name}, which the plan doesn't name"
+  Mistake { line: none, message: "{change}. Naming every class in the plan sets their order" }
 }
 
 // The sections keep every rule, around the plan's `book_panels`.

@@ -32,6 +32,21 @@ test "the plan's classes come first, and the rest in the roster's order" {
   expect book.summary() == "C 1-1, A 2-2, Z 3-3, B 4-4"
 }
 
+fn warnings_on_naming(named: Str) -> List<Text> {
+  lines = named.words().map(name => "class {name}\n").join("")
+  book_of(lines, [("A", 2), ("B", 2), ("C", 2), ("D", 2)]).warnings.map(warning => warning.message)
+}
+
+test "one warning names the book's first class that overtakes, and its first unnamed class" {
+  (named, first, unnamed) = each(("c", "C", "A"), ("D B", "D", "A"), ("A D C", "D", "B"))
+  change = "class {first} comes before class {unnamed}, which the plan doesn't name"
+  expect warnings_on_naming(named) == ["{change}. Naming every class in the plan sets their order"]
+}
+
+test "there's none if the plan names just the roster's first classes, in any order" {
+  expect warnings_on_naming(each("", "A", "B A", "D B C A")) == []
+}
+
 test "a class's panels follow it, and the book's stay where they are" {
   lines =
     "book\npanel page 3 row 2\nevery class\npanel row 1\nclass A\nclass B\npanel page 2 column 1"

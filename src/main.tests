@@ -661,6 +661,22 @@ test "warns of a stray space in a class's name, and keeps two classes" with scen
   expect_warning(roster, rows, "roster.csv:3: {problem}, and is laid out as a separate class")
 }
 
+test "warns that giving a class a panel has moved it to the front" with scenarios {
+  roster = "class,surname\n1A,Abbott\n1A,Baker\n2A,Cole\n2A,Diaz\n3A,Evans\n3A,Fox\n"
+  rows = """
+    1,right,panel,1,1,3A,,,,1,3,Ms Okafor
+    1,right,portrait,2,1,3A,Evans,,,,,
+    1,right,portrait,2,2,3A,Fox,,,,,
+    2,left,portrait,1,1,1A,Abbott,,,,,
+    2,left,portrait,1,2,1A,Baker,,,,,
+    3,right,portrait,1,1,2A,Cole,,,,,
+    3,right,portrait,1,2,2A,Diaz,,,,,
+    """
+  warning = "plan.txt: class 3A comes before class 1A, which the plan doesn't name. "
+    + "Naming every class in the plan sets their order"
+  expect_warning(roster, rows, warning, "{small_plan}class 3A\n  panel row 1: Ms Okafor\n")
+}
+
 test "ditto marks that would lose a student are refused" with scenarios {
   roster = """
     class,surname,given name,notes

@@ -24,7 +24,10 @@ pub data Layout {
 }
 
 // A late class has the page where it would have started, and the one where it does.
-pub type Warning = late(ClassName, Int, Int) | not_together(ClassName)
+pub type Warning =
+  | late(ClassName, Int, Int)
+  | not_together(ClassName)
+  | overtakes(named: ClassName, unnamed: ClassName)
 
 // One row of one page, and how many portraits it gets.
 data Row { page: Int, number: Int, free_columns: List<Int>, portraits: Int }
@@ -84,6 +87,7 @@ fn layout_around(sample: Sample, last_blocks: [Block]) -> Layout? {
     for page in start.0..=end.0 { layout.class_pages.push((page, class)) }
   }
 
+  if overtaking_in(sample) is some(warning) { layout.warnings.push(warning) }
   if layout.has_overlap(sample) { none } else { layout }
 }
 
@@ -134,15 +138,33 @@ fn Block.hides(self, page: Int, row: Int, column: Int) -> Bool {
   @page == page and @rows.0 <= row <= @rows.1 and @columns.0 <= column <= @columns.1
 }
 
-fn class_order(sample: Sample) -> List<ClassName> {
+fn named_classes(sample: Sample) -> List<ClassName> {
   var order = List<ClassName>()
   for rectangle in sample.rectangles {
     if rectangle.owner is :class(class) { _ = order.push_unique(class) }
   }
 
   for (class, _) in sample.own_settings() { _ = order.push_unique(class) }
+  order
+}
+
+fn class_order(sample: Sample) -> List<ClassName> {
+  var order = named_classes(sample)
   for pupil in sample.pupils { _ = order.push_unique(pupil.class) }
   order
+}
+
+fn overtaking_in(sample: Sample) -> Warning? {
+  named = named_classes(sample)
+  unnamed = class_order(sample).filter(class => not named.has(class))
+  for class in named {
+    for pupil in sample.pupils {
+      if pupil.class == class { break }
+      if unnamed.has(pupil.class) { return :overtakes(class, unnamed[0]) }
+    }
+  }
+
+  none
 }
 
 fn rows_of(sample: Sample, blocks: [Block], page: Int) -> List<Row> {

@@ -55,6 +55,10 @@ fn messages_of(layout: Layout, sample: Sample) -> Text {
       :not_together(class) => text.add(
         "{class.name} can't be kept together, since it doesn't fit even on an empty spread\n"
       )
+      :overtakes(named, unnamed) => {
+        text.add("{named.name} comes before class {unnamed.name}, which the plan doesn't name. ")
+        text.add("Naming every class in the plan sets their order\n")
+      }
     }
   }
 
