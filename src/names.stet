@@ -12,7 +12,12 @@ pub fn tidy(text: Str) -> Text {
 // pasted text. It's for comparing and not for printing, since some scripts need their joiners.
 pub fn visible(text: Str) -> Text {
   if text.is_ascii() { return tidy(text) }
-  tidy(unicode.split_where(text, c => unicode.is_default_ignorable(c)).join(""))
+  tidy(without_invisible(text))
+}
+
+fn without_invisible(text: Str) -> Text {
+  if not text.chars.any(c => unicode.is_default_ignorable(c)) { return text }
+  unicode.split_where(text, c => unicode.is_default_ignorable(c)).join("")
 }
 
 // It's the same for all spellings of a name that differ only in case, or in what can't be seen.
@@ -23,7 +28,7 @@ pub fn match_key(name: Str) -> Text { unicode.name_key(visible(name)) }
 // letter, so Smith-Jones comes between Smith and Smithers.
 pub fn sort_key(name: Str) -> Text {
   // People type ´ for an apostrophe, and decomposing it would leave a space.
-  decomposed = unicode.fold_full(unicode.nfkd(visible(name).replace("´", "'")))
+  decomposed = unicode.fold_full(unicode.nfkd(without_invisible(name).replace("´", "'")))
   var letters = ""
   for c in decomposed.chars {
     if c.is_space() or unicode.category(c) is :dash_punctuation {
