@@ -27,7 +27,7 @@ That CSV is for a spreadsheet. It begins with a byte-order mark, so that accents
 
 | Exit code | Meaning |
 |-|-|
-| 0 | The book is laid out. Read any warnings, since a student may be listed twice, or a class may start later than you planned or be too large to keep together. |
+| 0 | The book is laid out. Read any warnings, since the files may have one of the slips below, or a class may start later than you planned or be too large to keep together. |
 | 1 | It's laid out, but a class has to end with a lone portrait. The message says which, and why. |
 | 2 | The command, the roster or the plan has a mistake, and nothing is laid out. |
 | 3 | The output couldn't be written. |
@@ -139,7 +139,7 @@ That doesn't rule out losing a student between two stray quotes, which make one 
 
 **From classes to the book.** These are proved for any classes that have students, and any plan that's accepted:
 - Each student appears exactly once, in a cell of their own on the grid, and never under a panel.
-- Each class is in order of surname and then given name, once the names are simplified for sorting. Simplifying them (case, accents, hyphens and punctuation) is only tested, and so is leaving ties in the roster's order.
+- Each class is in order of surname and then given name, once the names are simplified for sorting. Simplifying them (case, accents, hyphens, punctuation and invisible characters) is only tested, and so is leaving ties in the roster's order.
 - A class ends with a lone portrait only if it has one student, or if it skipped no free cell and there's no room for a pair. That means that no row has two free cells, from the lone portrait's to the end of the class's last page, which is the last with a portrait or panel of its own. The true reason is always recorded.
 - A class skips no free cell, except to give a lone last portrait company. Then it gives up one cell, in the row that NOTES.md says, and the last two portraits take the first pair of cells that they can. That never costs the class a page, but it may leave the earlier row with one portrait, or none.
 - Each class starts on the first row, after the class before it, that its `start` and any `keep together` allow. To start at the top of a page, the book's panels must leave a cell free there, and its own panels must miss the book's. To start lower down, it must meet the three conditions under "Sharing pages".
@@ -158,4 +158,4 @@ Reading the plan's file is only tested, and that includes refusing a panel that 
 
 The proofs say nothing of a run that doesn't finish. Overflow and indexes are checked as it runs, where they aren't proved safe.
 
-For generated rosters and plans, the tests compare the whole CSV, preview, messages and exit code with a plain model (src/model.tests), check which plans are refused, and check the spec's rules on the CSV apart from the model. Those have up to three classes, on grids of up to four by four. Other tests read generated rosters as spreadsheets write them and as people mistype them, and a script lays out 100,000 students, with and without shared pages and `page last`.
+For generated rosters and plans, the tests compare the whole CSV, preview, messages and exit code with a plain model (src/model.tests), check which plans are refused, and check the spec's rules on the CSV apart from the model. Those have up to three classes, on grids of up to four by four. Other tests read generated rosters as spreadsheets write them and as people mistype them, compare the warnings about students and spaces with a plain search of the lines above, and try every invisible character at each place in a few names. A script lays out 100,000 students, with and without shared pages, `page last` and warnings.

@@ -80,3 +80,19 @@ for top in 6 5; do
   test "$(grep ',padding,' layout.csv | wc -l)" -eq $((top == 6 ? 0 : 15))
   test "$(grep ',portrait,' layout.csv | cut -d, -f1,4,5 | sort -u | wc -l)" -eq 100000
 done
+
+# Everyone has the same name, and each id comes again 50,000 lines later with a leading zero, in a
+# class with a stray space. Searching the lines above for each warning would take minutes.
+awk 'BEGIN {
+  print "class,surname,given name,id"
+  for (id = 0; id < 50000; id++) print "C" id % 2000 ",Núñez,Ana," id
+  for (id = 0; id < 50000; id++) print "C " id % 2000 ",Núñez,Ana,0" id
+}' > roster.csv
+
+printf 'rows 6\ncolumns 5\nclass C 1999\n' > plan.txt
+"$PROGRAM" roster.csv plan.txt --signature 16 --plain > layout.csv 2> messages
+test "$(grep ',portrait,' layout.csv | cut -d, -f1,4,5 | sort -u | wc -l)" -eq 100000
+test "$(grep -c 'is also on line' messages)" -eq 50000
+grep -q 'roster.csv:100001: Ana Núñez is also on line 50001,' messages
+test "$(grep -c 'only in its spaces' messages)" -eq 2000
+test "$(grep -c 'class C 1999 comes before class C0,' messages)" -eq 1
