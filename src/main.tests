@@ -804,3 +804,168 @@ test "an invisible character changes nothing, in any cell or any part of the pla
 fn with_mark(text: Str, at: Size) -> Text {
   text[..at] + invisible[at % invisible.size] + text[at..]
 }
+
+test "accents, hyphens and apostrophes don't upset surname order" with scenarios {
+  roster = """
+    class,surname,given name,id
+    3A,Smithers,Joe,1
+    3A,Müller,Zoe,2
+    3A,Ødegaard,Liv,3
+    3A,Smith-Jones,Ava,4
+    3A,Müller,Anna,5
+    3A,Dean,Holly,6
+    3A,O'Brien,Niamh,7
+    3A,Muller,Anna,8
+    3A,Smith,Noah,9
+    3A,de la Cruz,Mateo,10
+    3A,Oakes,Tom,11
+    3A,Álvarez,Inés,12
+    """
+  rows = """
+    1,right,portrait,1,1,3A,Álvarez,Inés,12,,,
+    1,right,portrait,1,2,3A,de la Cruz,Mateo,10,,,
+    1,right,portrait,1,3,3A,Dean,Holly,6,,,
+    1,right,portrait,1,4,3A,Müller,Anna,5,,,
+    1,right,portrait,2,1,3A,Muller,Anna,8,,,
+    1,right,portrait,2,2,3A,Müller,Zoe,2,,,
+    1,right,portrait,2,3,3A,Oakes,Tom,11,,,
+    1,right,portrait,2,4,3A,O'Brien,Niamh,7,,,
+    1,right,portrait,3,1,3A,Ødegaard,Liv,3,,,
+    1,right,portrait,3,2,3A,Smith,Noah,9,,,
+    1,right,portrait,3,3,3A,Smith-Jones,Ava,4,,,
+    1,right,portrait,3,4,3A,Smithers,Joe,1,,,
+    """
+  with_files(() => {
+    ran = run_files(roster, "rows 3\ncolumns 4\n")
+    expect (ran.exit_code, ran.stdout) == (0, "{header}{rows}\n")
+    expect ran.stderr.contains("12 portraits in 1 page")
+  })
+}
+
+test "a spreadsheet's untidy export is read, and its class spelled one way" with scenarios {
+  roster = "\u{feff}Student ID;Last Name;First_Name;Notes;CLASS\r\n"
+    + "1;Wu;Li;;Oak\r\n;;;;\r\n2;King, Jr.; Bo  Jo ;retake;OAK\r\n3;Abbott;Sam;; oak\r\n"
+  page_plan = "rows 2\ncolumns 3\nclass oAK\n  panel row 1: Class \{class}\n"
+  rows = """
+    1,right,panel,1,1,Oak,,,,1,3,Class Oak
+    1,right,portrait,2,1,Oak,Abbott,Sam,3,,,
+    1,right,portrait,2,2,Oak,"King, Jr.",Bo Jo,2,,,
+    1,right,portrait,2,3,Oak,Wu,Li,1,,,
+    2,left,padding,,,,,,,,,
+    """
+  with_files(() => {
+    write_file("roster.csv", roster)
+    write_file("plan.txt", page_plan)
+    ran = run_command("{command} --plain")
+    expect (ran.exit_code, ran.stdout) == (0, "{header}{rows}\n")
+    expect ran.stderr.contains("3 portraits in 1 page")
+  })
+}
+
+test "a repeated id is reported before a mistake on a later line" with scenarios {
+  roster = "class,surname,given name,id\n3A,Abbott,Sam,7\n3B,Baker,Jo,7\n3B,,Mia,8\n"
+  page_plan = "rows 2\ncolumns 3\n"
+  with_files(() => {
+    write_file("roster.csv", roster)
+    write_file("plan.txt", page_plan)
+    expect run_command("{command} --plain") == refusal("roster.csv:3: the id 7 is also on line 2")
+  })
+}
+
+test "two panels of one class that overlap are refused, with their page" with scenarios {
+  page_plan = """
+    rows 3
+    columns 3
+    start spread
+    every class
+      panel row 1: Class \{class}
+    class 3A
+      panel rows 1-2 column 3: Ms Okafor
+    """
+  with_files(() => {
+    expect run_plain(["3A Abbott Baker"], page_plan, 2)
+      == refusal("plan.txt:7: on page 2, this panel overlaps the one from line 5")
+  })
+}
+
+test "one class's last portrait gets company though another's can't" with scenarios {
+  page_plan = "rows 3\ncolumns 3\nclass 3A\n  panel row 2 column 2: Ms Okafor\n"
+  rows = """
+    1,right,panel,2,2,3A,,,,2,2,Ms Okafor
+    1,right,portrait,1,1,3A,Abbott,,,,,
+    1,right,portrait,1,2,3A,Baker,,,,,
+    1,right,portrait,2,1,3A,Cole,,,,,
+    1,right,portrait,2,3,3A,Diaz,,,,,
+    1,right,portrait,3,1,3A,Evans,,,,,
+    1,right,portrait,3,2,3A,Fox,,,,,
+    2,left,portrait,1,1,3B,Gray,,,,,
+    """
+  with_files(() => {
+    ran = run_plain(["3A Abbott Baker Cole Diaz Evans Fox", "3B Gray"], page_plan, 2)
+    expect (ran.exit_code, ran.stdout) == (1, "{header}{rows}\n")
+    expect ran.stderr.contains(
+      "class 3B has to end with a lone portrait, since it has only one student"
+    )
+  })
+}
+
+test "a page last panel shares its page with a class that fits around it" with scenarios {
+  page_plan = "rows 2\ncolumns 2\nbook\n  panel page last row 1: Autographs\n"
+  rows = """
+    1,right,portrait,1,1,3A,Abbott,,,,,
+    1,right,portrait,1,2,3A,Baker,,,,,
+    2,left,panel,1,1,,,,,1,2,Autographs
+    2,left,portrait,2,1,3B,Cole,,,,,
+    2,left,portrait,2,2,3B,Diaz,,,,,
+    """
+  with_files(() => {
+    ran = run_plain(["3A Abbott Baker", "3B Cole Diaz"], page_plan, 2)
+    expect (ran.exit_code, ran.stdout) == (0, "{header}{rows}\n")
+    expect ran.stderr.contains("in 2 pages, plus 0 blank pages")
+  })
+}
+
+test "a page last panel adds a signature if the last page is full" with scenarios {
+  page_plan = "rows 2\ncolumns 2\nbook\n  panel page last row 1: Autographs\n"
+  rows = """
+    1,right,portrait,1,1,3A,Abbott,,,,,
+    1,right,portrait,1,2,3A,Baker,,,,,
+    2,left,portrait,1,1,3B,Cole,,,,,
+    2,left,portrait,1,2,3B,Diaz,,,,,
+    2,left,portrait,2,1,3B,Evans,,,,,
+    2,left,portrait,2,2,3B,Fox,,,,,
+    3,right,padding,,,,,,,,,
+    4,left,panel,1,1,,,,,1,2,Autographs
+    """
+  with_files(() => {
+    ran = run_plain(["3A Abbott Baker", "3B Cole Diaz Evans Fox"], page_plan, 2)
+    expect (ran.exit_code, ran.stdout) == (0, "{header}{rows}\n")
+    expect ran.stderr.contains("in 3 pages, plus 1 blank page")
+  })
+}
+
+test "the preview shortens a name, and parts two classes behind a panel" with scenarios {
+  roster = """
+    class,surname,given name
+    3A,Featherstonehaugh,Jo
+    3A,Abbott,Sam
+    3B,Diaz,Ana
+    3B,Cole,Mia
+    """
+  page_plan = "rows 2\ncolumns 3\nstart row\nbook\n  panel page 1 column 3: Crest\n"
+  drawing = """
+    ┌ 1: 3A, 3B ─────────────────────────────┐
+    │ Abbott       Featherston… ░░░░░░░░░░░░ │
+    │ Sam          Jo           ░░░░░░░░░░░░ │
+    ├───────────────────────────░░ Crest ░░░─┤
+    │ Cole         Diaz         ░░░░░░░░░░░░ │
+    │ Mia          Ana          ░░░░░░░░░░░░ │
+    └────────────────────────────────────────┘
+    """
+  on_the_right = drawing.lines().map(line => "{" ".repeat(42)}{line}\n").join("")
+  with_files(() => {
+    ran = run_files(roster, page_plan, "--preview")
+    expect (ran.exit_code, ran.stdout) == (0, "{on_the_right}\n")
+    expect ran.stderr.contains("4 portraits in 1 page")
+  })
+}
