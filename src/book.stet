@@ -190,12 +190,18 @@ fn place_classes(plan: Plan, ordered: [Class]) -> Placement {
     invariant start_promptly(plan, ordered[..at], sections)
     invariant every section in sections { are_clear(section.panels, plan.book_panels) }
 
-    panels = panels_for(plan, class)
-    keep_together = keep_together_for(plan, class)
+    panels = plan.panels_for(class.name)
+    keep_together = plan.keep_together_for(class.name)
     one_spread = keep_together and can_keep_together(class, plan.grid, panels)
     if keep_together and not one_spread { warnings.push(not_together(class)) }
 
-    needs = Needs { size: class.students.size, panels, start: start_for(plan, class), one_spread }
+    needs = Needs {
+      size: class.students.size,
+      panels,
+      start: plan.start_for(class.name),
+      one_spread,
+    }
+
     previous = sections.last()?.last_row
     first_row = starting_row(plan, needs, previous)
     if late_start(plan, class, needs, previous, first_row.page) is some(warning) {
@@ -238,9 +244,9 @@ fn late_start(plan: Plan, class: Class, needs: Needs, previous: Row?, first_page
 
 // Returns a warning if a class that the plan names moves ahead of one that it doesn't name.
 fn overtaking(plan: Plan, classes: [Class]) -> Mistake? {
-  unnamed = try classes.find_where(class => not plan.classes.has(names.match_key(class.name)))
+  unnamed = try classes.find_where(class => plan.class_named(class.name) is none)
   overtakers = classes[unnamed..].filter_map(class => {
-    own = try plan.classes.get(names.match_key(class.name))
+    own = try plan.class_named(class.name)
     (own.line, class.name)
   })
 
@@ -266,7 +272,7 @@ pub spec fn follows_plan(plan: Plan, classes: [Class], sections: [Section]) -> B
       and sections[i].keeps_to_its_rows()
       and sections[i].is_in_page_order()
       and sections[i].uses_its_last_row()
-      and are_moved(panels_for(plan, classes[i]), sections[i].first_row, sections[i].panels)
+      and are_moved(plan.panels_for(classes[i].name), sections[i].first_row, sections[i].panels)
   }
 }
 
@@ -282,8 +288,8 @@ pub spec fn start_promptly(plan: Plan, classes: [Class], sections: [Section]) ->
   sections.size == classes.size and every i in 0..sections.size {
     needs = Needs {
       size: classes[i].students.size,
-      panels: panels_for(plan, classes[i]),
-      start: start_for(plan, classes[i]),
+      panels: plan.panels_for(classes[i].name),
+      start: plan.start_for(classes[i].name),
       one_spread: needs_one_spread(plan, classes[i]),
     }
 
@@ -292,8 +298,8 @@ pub spec fn start_promptly(plan: Plan, classes: [Class], sections: [Section]) ->
 }
 
 pub spec fn needs_one_spread(plan: Plan, class: Class) -> Bool {
-  keep_together_for(plan, class)
-    and fits_empty_spread(plan.grid, class.students.size, panels_for(plan, class))
+  plan.keep_together_for(class.name)
+    and fits_empty_spread(plan.grid, class.students.size, plan.panels_for(class.name))
 }
 
 // None of `panels` overlaps another of them, or any of `others`.
@@ -339,45 +345,13 @@ pub fn in_book_order(plan: Plan, classes: [Class]) -> List<Class> {
   claim is_permutation(result, classes)
   claim every i in 0..result.size {
     every j in i + 1..result.size {
-      if plan.classes.get(names.match_key(result[j].name)) is some(later)
-          and later.line < Int.max_value() {
-        plan.classes.get(names.match_key(result[i].name)) is some(earlier)
-          and earlier.line <= later.line
+      if plan.class_named(result[j].name) is some(later) and later.line < Int.max_value() {
+        plan.class_named(result[i].name) is some(earlier) and earlier.line <= later.line
       }
     }
   }
 
-  classes.sorted_by(class => {
-    plan.classes.get(names.match_key(class.name))?.line else Int.max_value()
-  })
-}
-
-pub fn panels_for(plan: Plan, class: Class) -> List<Panel> {
-  claim match plan.classes.get(names.match_key(class.name)) {
-    some(own) => result == plan.every_class_panels + own.panels
-    none => result == plan.every_class_panels
-  }
-
-  own = plan.classes.get(names.match_key(class.name)) else return plan.every_class_panels
-  plan.every_class_panels + own.panels
-}
-
-pub fn start_for(plan: Plan, class: Class) -> ClassStart {
-  claim match plan.classes.get(names.match_key(class.name))?.start {
-    some(own) => result == own
-    none => result == plan.start
-  }
-
-  plan.classes.get(names.match_key(class.name))?.start else plan.start
-}
-
-pub fn keep_together_for(plan: Plan, class: Class) -> Bool {
-  claim match plan.classes.get(names.match_key(class.name)) {
-    some(own) => result == (plan.keep_together or own.keep_together)
-    none => result == plan.keep_together
-  }
-
-  plan.keep_together or (plan.classes.get(names.match_key(class.name))?.keep_together else false)
+  classes.sorted_by(class => { plan.class_named(class.name)?.line else Int.max_value() })
 }
 
 // A misspelled class would otherwise lose its panels without a word.

@@ -27,6 +27,41 @@ pub data Plan {
   classes: Map<Text, ClassPlan> = Map(),  // By the `names.match_key` of their names.
 }
 
+// Returns what the plan says of this class alone, even if it spells the name in another case.
+pub fn Plan.class_named(self, name: Str) -> read ClassPlan? {
+  claim result == @classes.get(names.match_key(name))
+
+  @classes.get(names.match_key(name))
+}
+
+pub fn Plan.panels_for(self, class_name: Str) -> List<Panel> {
+  claim match @class_named(class_name) {
+    some(own) => result == @every_class_panels + own.panels
+    none => result == @every_class_panels
+  }
+
+  own = @class_named(class_name) else return @every_class_panels
+  @every_class_panels + own.panels
+}
+
+pub fn Plan.start_for(self, class_name: Str) -> ClassStart {
+  claim match @class_named(class_name)?.start {
+    some(own) => result == own
+    none => result == @start
+  }
+
+  @class_named(class_name)?.start else @start
+}
+
+pub fn Plan.keep_together_for(self, class_name: Str) -> Bool {
+  claim match @class_named(class_name) {
+    some(own) => result == (@keep_together or own.keep_together)
+    none => result == @keep_together
+  }
+
+  @keep_together or (@class_named(class_name)?.keep_together else false)
+}
+
 // Returns the plan as it would be with this number typed for each `page last`.
 pub fn Plan.with_last_page(self, page: Int) -> Plan {
   claim identical(result, Plan { ..self, book_panels: result.book_panels, last_page_panels: [] })
