@@ -1,7 +1,7 @@
 // Puts the classes one after another in a book, and pads it for the printer.
+import ./class_order { check_classes_exist, in_book_order, overtaking }
 import ./grid { Cell, Grid, Panel, Positive, Row, top_of }
 import ./mistake { Mistake }
-import ./names
 import ./plan { ClassStart, Plan }
 import ./roster { Class }
 import ./section { Section, are_moved, lay_out_class, moved_to }
@@ -120,10 +120,11 @@ pub fn lay_out(plan: Plan, classes: [Class], signature: Positive) -> Book {
 
   check_classes_exist(plan, classes)
 
-  (placement, page_count) = fit_signatures(plan, in_book_order(plan, classes), signature)
+  ordered = in_book_order(plan, classes)
+  (placement, page_count) = fit_signatures(plan, ordered, signature)
   Placement { sections, warnings: start_warnings } = take placement
   var warnings = start_warnings
-  if overtaking(plan, classes) is some(warning) { warnings.push(warning) }
+  if overtaking(plan, classes, ordered) is some(warning) { warnings.push(warning) }
 
   panels = plan.with_last_page(page_count).book_panels
   proof nobody_is_under_a_panel(plan.grid, panels, sections)
@@ -242,19 +243,6 @@ fn late_start(plan: Plan, class: Class, needs: Needs, previous: Row?, first_page
   Mistake { line: none, message: "{change}, to keep its panels clear of the book's" }
 }
 
-// Returns a warning if a class that the plan names moves ahead of one that it doesn't name.
-fn overtaking(plan: Plan, classes: [Class]) -> Mistake? {
-  unnamed = try classes.find_where(class => plan.class_named(class.name) is none)
-  overtakers = classes[unnamed..].filter_map(class => {
-    own = try plan.class_named(class.name)
-    (own.line, class.name)
-  })
-
-  (_, first) = try overtakers.min()
-  change = "class {first} comes before class {classes[unnamed].name}, which the plan doesn't name"
-  Mistake { line: none, message: "{change}. Naming every class in the plan sets their order" }
-}
-
 // The sections keep every rule, around the plan's `book_panels`.
 pub spec fn is_placed(plan: Plan, classes: [Class], sections: [Section]) -> Bool {
   follows_plan(plan, classes, sections)
@@ -337,30 +325,6 @@ pub spec fn runs_past(plan: Plan, classes: [Class], page: Int) -> Bool {
   any placement: Placement {
     is_placed(plan, classes, placement.sections)
       and last_page_of(plan.book_panels, placement.sections) > page
-  }
-}
-
-// The classes that the plan names come first, in its order, and the rest keep the roster's.
-pub fn in_book_order(plan: Plan, classes: [Class]) -> List<Class> {
-  claim is_permutation(result, classes)
-  claim every i in 0..result.size {
-    every j in i + 1..result.size {
-      if plan.class_named(result[j].name) is some(later) and later.line < Int.max_value() {
-        plan.class_named(result[i].name) is some(earlier) and earlier.line <= later.line
-      }
-    }
-  }
-
-  classes.sorted_by(class => { plan.class_named(class.name)?.line else Int.max_value() })
-}
-
-// A misspelled class would otherwise lose its panels without a word.
-fn check_classes_exist(plan: Plan, classes: [Class]) {
-  keys = Set.of(classes.map(class => names.match_key(class.name)))
-  for key, class in plan.classes {
-    if not keys.has(key) {
-      fail Mistake { line: class.line, message: "the roster has nobody in class {class.name}" }
-    }
   }
 }
 
