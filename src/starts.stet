@@ -1,6 +1,7 @@
 // Chooses the row that a class starts on.
 import ./flow { LoneReason, ends_alone, keeps_rules, rules_leave_no_choice }
 import ./grid { Cell, Grid, Panel, Positive, Row, is_free, is_left_page, top_of }
+import ./overlaps { miss, would_clash }
 import ./plan { ClassStart, Plan }
 import ./roster { Class }
 import ./section { Section, are_moved, flow_class, kept_page_of, lay_out_class, moved_to }
@@ -51,12 +52,6 @@ pub spec fn fits_empty_spread(grid: Grid, size: Int, panels: [Panel]) -> Bool {
     section.first_row == top_of(2)
       and is_layout(grid, [], size, panels, section)
       and on_one_spread(section.panels, section.cells())
-  }
-}
-
-pub spec fn miss(panels: [Panel], others: [Panel]) -> Bool {
-  every panel in panels {
-    every other in others { not other.overlaps(panel) }
   }
 }
 
@@ -221,12 +216,6 @@ fn is_on_one_spread(panels: [Panel], cells: [Cell]) -> Bool {
 
   spreads = panels.map(panel => panel.page / 2) + cells.map(cell => cell.page / 2)
   spreads.min() == spreads.max()
-}
-
-pub fn would_clash(panels: [Panel], book_panels: [Panel]) -> Bool {
-  claim result == not miss(panels, book_panels)
-
-  panels.any(panel => book_panels.any(other => other.overlaps(panel)))
 }
 
 proof fn one_way_to_move(planned: [Panel], row: Row, panels: [Panel]) {
