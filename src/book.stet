@@ -65,7 +65,9 @@ pub fn lay_out(plan: Plan, classes: [Class], signature: Positive) -> Book {
     }
   }
 
-  // They add a signature only if they have to.
+  // They add a signature only if they have to. The prover can't tell that `with_last_page` returns
+  // for the shorter book, which this code may never try, so `returns _` supposes that it does. That
+  // leaves out a book of one signature, which has no shorter form, and a list too long to build.
   claim if succeeds and plan.with_last_page(result.page_count - signature) returns _ {
     is_too_short(plan, in_book_order(plan, classes), result.page_count - signature)
   }
@@ -129,6 +131,8 @@ pub fn lay_out(plan: Plan, classes: [Class], signature: Positive) -> Book {
   panels = plan.with_last_page(page_count).book_panels
   proof nobody_is_under_a_panel(plan.grid, panels, sections)
 
+  // A last page that's neither body nor padding has to have a panel. Any one `page last` panel
+  // shows that it does, so the prover is given the first.
   prove if plan.last_page_panels.first() is some(panel) {
     panels.has(Panel { ..panel, page: page_count })
   }
