@@ -1,24 +1,14 @@
 // These tests run the real main on a simulated machine.
 import csv
-import server/scenarios { CommandResult, run_command, start_command, write_file }
+import server/scenarios { CommandResult, run_command, start_command }
+import ./command { byte_order_mark, header, roster_of, run_on, small_plan, with_files }
+import ./samples { with_inserted }
 
-const header = "page,side,kind,row,column,class,surname,given_name,id,last_row,last_column,label\n"
-const command = "roster.csv plan.txt --signature 2"
-const byte_order_mark = "\u{feff}"
+const one_class =
+  "class,surname,given name,id\n3A,Wu,Li,1\n3A,Ávila,Jo,2\n3A,Ng,\"Al\",3\n3A,Bo,,4\n"
 
-fn with_files(scene: fn()) {
-  files = [
-    (
-      "roster.csv",
-      "class,surname,given name,id\n3A,Wu,Li,1\n3A,Ávila,Jo,2\n3A,Ng,\"Al\",3\n3A,Bo,,4\n",
-    ),
-    (
-      "plan.txt",
-      "rows 3\ncolumns 3\nstart page\nclass 3A\npanel page 1 row 1 columns 1-3: Title\n",
-    ),
-  ]
-  scenarios.run(main, autostart: false, files: files.map(x => (x.0, x.1.bytes)), scene)
-}
+const title_plan =
+  "rows 3\ncolumns 3\nstart page\nclass 3A\npanel page 1 row 1 columns 1-3: Title\n"
 
 fn refusal(message: Str) -> CommandResult {
   CommandResult { exit_code: 2, stderr: "portrait-flow: {message}\n" }
@@ -33,20 +23,17 @@ test "prints the layout and a summary" with scenarios {
     1,right,portrait,3,2,3A,Wu,Li,1,,,
     2,left,padding,,,,,,,,,
     """
-  with_files(() => {
-    expect run_command(command) == CommandResult {
-      stdout: "{byte_order_mark}{header}{rows}\n",
-      stderr: "portrait-flow: 4 portraits in 1 page, plus 1 blank page to make 1 signature of 2\n",
-    }
-  })
+  expect run_on(one_class, title_plan, "--signature 2") == CommandResult {
+    stdout: "{byte_order_mark}{header}{rows}\n",
+    stderr: "portrait-flow: 4 portraits in 1 page, plus 1 blank page to make 1 signature of 2\n",
+  }
 }
 
 test "--preview draws the same layout" with scenarios {
-  with_files(() => {
-    drawn = run_command("{command} --preview")
-    expect drawn.exit_code == 0 and drawn.stderr == run_command(command).stderr
-    expect drawn.stdout.contains("│ Ávila        Bo           ·            │")
-  })
+  drawn = run_on(one_class, title_plan, "--signature 2 --preview")
+  expect drawn.exit_code == 0
+    and drawn.stderr == run_on(one_class, title_plan, "--signature 2").stderr
+  expect drawn.stdout.contains("│ Ávila        Bo           ·            │")
 }
 
 test "the CSV is for a spreadsheet, or with --plain for the printer's software" with scenarios {
@@ -60,24 +47,18 @@ test "the CSV is for a spreadsheet, or with --plain for the printer's software" 
     1,right,portrait,1,2,3-4,True,Inés,007,,,
     2,left,padding,,,,,,,,,
     """
-  with_files(() => {
-    write_file(
-      "roster.csv",
-      "class,surname,given name,id\n3-4,True,Inés,007\n3-4,\"King, Jr.\",Bo,8\n",
-    )
-    write_file("plan.txt", "rows 2\ncolumns 3\n")
-    ran = run_command(command)
-    expect (ran.exit_code, ran.stdout) == (0, "{byte_order_mark}{header}{for_spreadsheet}\n")
-    expect run_command("{command} --plain") == CommandResult { ..ran, stdout: "{header}{plain}\n" }
-  })
+  roster = "class,surname,given name,id\n3-4,True,Inés,007\n3-4,\"King, Jr.\",Bo,8\n"
+  page_plan = "rows 2\ncolumns 3\n"
+  ran = run_on(roster, page_plan, "--signature 2")
+  expect (ran.exit_code, ran.stdout) == (0, "{byte_order_mark}{header}{for_spreadsheet}\n")
+  expect run_on(roster, page_plan, "--signature 2 --plain")
+    == CommandResult { ..ran, stdout: "{header}{plain}\n" }
 }
 
 test "--plain can't go with --preview" with scenarios {
-  with_files(() => {
-    ran = run_command("{command} --plain --preview")
-    expect ran.exit_code == 2 and ran.stdout == ""
-    expect ran.stderr.contains("--plain is for the CSV, so it can't go with --preview")
-  })
+  ran = run_on(roster_of(["3A Wu Ng"]), small_plan, "--signature 2 --plain --preview")
+  expect ran.exit_code == 2 and ran.stdout == ""
+  expect ran.stderr.contains("--plain is for the CSV, so it can't go with --preview")
 }
 
 test "a note of several lines that can't hide a student is read" with scenarios {
@@ -86,13 +67,11 @@ test "a note of several lines that can't hide a student is read" with scenarios 
     1,right,portrait,1,2,3A,Wu,Li,,,,
     2,left,padding,,,,,,,,,
     """
-  with_files(() => {
-    students = "3A,Wu,Li,\n3A,Abbott,Sam,\"retake\non Monday\"\n"
-    write_file("roster.csv", "class,surname,given name,notes\n{students}")
-    write_file("plan.txt", "rows 2\ncolumns 3\n")
-    ran = run_command("{command} --plain")
-    expect (ran.exit_code, ran.stdout) == (0, "{header}{rows}\n")
-  })
+  students = "3A,Wu,Li,\n3A,Abbott,Sam,\"retake\non Monday\"\n"
+  roster = "class,surname,given name,notes\n{students}"
+  page_plan = "rows 2\ncolumns 3\n"
+  ran = run_on(roster, page_plan, "--signature 2 --plain")
+  expect (ran.exit_code, ran.stdout) == (0, "{header}{rows}\n")
 }
 
 test "names each class whose lone portrait can't be helped, and still lays it out" with scenarios {
@@ -106,15 +85,13 @@ test "names each class whose lone portrait can't be helped, and still lays it ou
     portrait-flow: class A has to end with a lone portrait, since it has only one student
     portrait-flow: class B has to end with a lone portrait, since neither its last row nor any below it on that page has two free cells, and it keeps no later page with such a row
     """
-  with_files(() => {
-    write_file("roster.csv", "class,surname\nA,Wu\nB,Ng\nB,Bo\n")
-    write_file("plan.txt", "rows 2\ncolumns 1\n")
-    expect run_command(command) == CommandResult {
-      exit_code: 1,
-      stdout: "{byte_order_mark}{header}{rows}\n",
-      stderr: "{messages}\n",
-    }
-  })
+  roster = "class,surname\nA,Wu\nB,Ng\nB,Bo\n"
+  page_plan = "rows 2\ncolumns 1\n"
+  expect run_on(roster, page_plan, "--signature 2") == CommandResult {
+    exit_code: 1,
+    stdout: "{byte_order_mark}{header}{rows}\n",
+    stderr: "{messages}\n",
+  }
 }
 
 const four_students = "class,surname\n3A,Diaz\n3A,Abbott\n3A,Cole\n3A,Baker\n"
@@ -129,12 +106,9 @@ test "a lone portrait moves to a later page that its class keeps" with scenarios
     2,left,portrait,2,1,3A,Cole,,,,,
     2,left,portrait,2,2,3A,Diaz,,,,,
     """
-  with_files(() => {
-    write_file("roster.csv", four_students)
-    write_file("plan.txt", "{teacher_plan}  panel page 2 row 1: Our trip\n")
-    ran = run_command("{command} --plain")
-    expect (ran.exit_code, ran.stdout) == (0, "{header}{rows}\n")
-  })
+  page_plan = "{teacher_plan}  panel page 2 row 1: Our trip\n"
+  ran = run_on(four_students, page_plan, "--signature 2 --plain")
+  expect (ran.exit_code, ran.stdout) == (0, "{header}{rows}\n")
 }
 
 test "but not to a page that would be padding" with scenarios {
@@ -146,13 +120,9 @@ test "but not to a page that would be padding" with scenarios {
     1,right,portrait,2,1,3A,Diaz,,,,,
     2,left,padding,,,,,,,,,
     """
-  with_files(() => {
-    write_file("roster.csv", four_students)
-    write_file("plan.txt", teacher_plan)
-    ran = run_command("{command} --plain")
-    expect (ran.exit_code, ran.stdout) == (1, "{header}{rows}\n")
-    expect ran.stderr.contains("class 3A has to end with a lone portrait")
-  })
+  ran = run_on(four_students, teacher_plan, "--signature 2 --plain")
+  expect (ran.exit_code, ran.stdout) == (1, "{header}{rows}\n")
+  expect ran.stderr.contains("class 3A has to end with a lone portrait")
 }
 
 test "one class can start on a spread" with scenarios {
@@ -168,13 +138,11 @@ test "one class can start on a spread" with scenarios {
     5,right,portrait,1,2,3D,Hill,,,,,
     6,left,padding,,,,,,,,,
     """
-  with_files(() => {
-    students = "3A,Abbott\n3A,Baker\n3B,Cole\n3B,Diaz\n3C,Evans\n3C,Fox\n3D,Gray\n3D,Hill\n"
-    write_file("roster.csv", "class,surname\n{students}")
-    write_file("plan.txt", "rows 2\ncolumns 3\nclass 3A\nclass 3B\nclass 3C\n  start spread\n")
-    ran = run_command("{command} --plain")
-    expect (ran.exit_code, ran.stdout) == (0, "{header}{rows}\n")
-  })
+  students = "3A,Abbott\n3A,Baker\n3B,Cole\n3B,Diaz\n3C,Evans\n3C,Fox\n3D,Gray\n3D,Hill\n"
+  roster = "class,surname\n{students}"
+  page_plan = "rows 2\ncolumns 3\nclass 3A\nclass 3B\nclass 3C\n  start spread\n"
+  ran = run_on(roster, page_plan, "--signature 2 --plain")
+  expect (ran.exit_code, ran.stdout) == (0, "{header}{rows}\n")
 }
 
 test "a class starts later, with a warning, to keep its panels off the book's" with scenarios {
@@ -192,26 +160,11 @@ test "a class starts later, with a warning, to keep its panels off the book's" w
     portrait-flow: warning: plan.txt: class 3B would have started on page 2, but starts on page 3, to keep its panels clear of the book's
     portrait-flow: 4 portraits in 3 pages, plus 1 blank page to make 1 signature of 4
     """
-  with_files(() => {
-    panels = "book\n  panel page 2 row 1: Advert\nevery class\n  panel row 1: Class \{class}\n"
-    write_file("roster.csv", "class,surname\n3A,Abbott\n3A,Baker\n3B,Cole\n3B,Diaz\n")
-    write_file("plan.txt", "rows 2\ncolumns 3\n{panels}")
-    expect run_command("roster.csv plan.txt --signature 4 --plain")
-      == CommandResult { stdout: "{header}{rows}\n", stderr: "{messages}\n" }
-  })
-}
-
-// Each of `classes` is a name, followed by its students' surnames.
-fn run_plain(classes: [Str], page_plan: Str, signature: Int) -> CommandResult {
-  var students = "class,surname\n"
-  for class in classes {
-    words = class.words().list()
-    for surname in words[1..] { students.add("{words[0]},{surname}\n") }
-  }
-
-  write_file("roster.csv", students)
-  write_file("plan.txt", page_plan)
-  run_command("roster.csv plan.txt --signature {signature} --plain")
+  panels = "book\n  panel page 2 row 1: Advert\nevery class\n  panel row 1: Class \{class}\n"
+  roster = "class,surname\n3A,Abbott\n3A,Baker\n3B,Cole\n3B,Diaz\n"
+  page_plan = "rows 2\ncolumns 3\n{panels}"
+  expect run_on(roster, page_plan, "--signature 4 --plain")
+    == CommandResult { stdout: "{header}{rows}\n", stderr: "{messages}\n" }
 }
 
 test "classes share a page, and their titles move down with them" with scenarios {
@@ -236,10 +189,9 @@ test "classes share a page, and their titles move down with them" with scenarios
     2,left,portrait,3,1,3C,Hill,,,,,
     2,left,portrait,3,2,3C,Ito,,,,,
     """
-  with_files(() => {
-    ran = run_plain(["3A Abbott Baker Cole", "3B Diaz Evans Fox Gray", "3C Hill Ito"], page_plan, 2)
-    expect (ran.exit_code, ran.stdout) == (0, "{header}{rows}\n")
-  })
+  roster = roster_of(["3A Abbott Baker Cole", "3B Diaz Evans Fox Gray", "3C Hill Ito"])
+  ran = run_on(roster, page_plan, "--signature 2 --plain")
+  expect (ran.exit_code, ran.stdout) == (0, "{header}{rows}\n")
 }
 
 test "a title isn't stranded at the foot of a page" with scenarios {
@@ -258,10 +210,9 @@ test "a title isn't stranded at the foot of a page" with scenarios {
     2,left,portrait,2,1,3B,Cole,,,,,
     2,left,portrait,2,2,3B,Diaz,,,,,
     """
-  with_files(() => {
-    ran = run_plain(["3A Abbott Baker", "3B Cole Diaz"], page_plan, 2)
-    expect (ran.exit_code, ran.stdout) == (0, "{header}{rows}\n")
-  })
+  roster = roster_of(["3A Abbott Baker", "3B Cole Diaz"])
+  ran = run_on(roster, page_plan, "--signature 2 --plain")
+  expect (ran.exit_code, ran.stdout) == (0, "{header}{rows}\n")
 }
 
 test "a class starts below the book's panel, and its later panels keep their rows" with scenarios {
@@ -288,10 +239,9 @@ test "a class starts below the book's panel, and its later panels keep their row
     3,right,padding,,,,,,,,,
     4,left,padding,,,,,,,,,
     """
-  with_files(() => {
-    ran = run_plain(["3A Abbott Baker", "3B Cole Diaz"], page_plan, 4)
-    expect (ran.exit_code, ran.stdout) == (0, "{header}{rows}\n")
-  })
+  roster = roster_of(["3A Abbott Baker", "3B Cole Diaz"])
+  ran = run_on(roster, page_plan, "--signature 4 --plain")
+  expect (ran.exit_code, ran.stdout) == (0, "{header}{rows}\n")
 }
 
 test "a class takes the next page if it would end alone from a lower row" with scenarios {
@@ -312,10 +262,9 @@ test "a class takes the next page if it would end alone from a lower row" with s
     2,left,portrait,3,1,3B,Evans,,,,,
     2,left,portrait,3,2,3B,Fox,,,,,
     """
-  with_files(() => {
-    ran = run_plain(["3A Abbott Baker", "3B Cole Diaz Evans Fox"], page_plan, 2)
-    expect (ran.exit_code, ran.stdout) == (0, "{header}{rows}\n")
-  })
+  roster = roster_of(["3A Abbott Baker", "3B Cole Diaz Evans Fox"])
+  ran = run_on(roster, page_plan, "--signature 2 --plain")
+  expect (ran.exit_code, ran.stdout) == (0, "{header}{rows}\n")
 }
 
 test "one class can start on a row" with scenarios {
@@ -334,10 +283,9 @@ test "one class can start on a row" with scenarios {
     2,left,portrait,1,1,3C,Evans,,,,,
     2,left,portrait,1,2,3C,Fox,,,,,
     """
-  with_files(() => {
-    ran = run_plain(["3A Abbott Baker", "3B Cole Diaz", "3C Evans Fox"], page_plan, 2)
-    expect (ran.exit_code, ran.stdout) == (0, "{header}{rows}\n")
-  })
+  roster = roster_of(["3A Abbott Baker", "3B Cole Diaz", "3C Evans Fox"])
+  ran = run_on(roster, page_plan, "--signature 2 --plain")
+  expect (ran.exit_code, ran.stdout) == (0, "{header}{rows}\n")
 }
 
 test "classes that share pages are each kept on one spread" with scenarios {
@@ -365,14 +313,10 @@ test "classes that share pages are each kept on one spread" with scenarios {
     3,right,portrait,1,2,3C,Lee,,,,,
     4,left,padding,,,,,,,,,
     """
-  with_files(() => {
-    ran = run_plain(
-      ["3A Abbott Baker", "3B Cole Diaz Evans Fox Gray", "3C Hill Ito Jones Khan Lee"],
-      page_plan,
-      4,
-    )
-    expect (ran.exit_code, ran.stdout) == (0, "{header}{rows}\n")
-  })
+  roster =
+    roster_of(["3A Abbott Baker", "3B Cole Diaz Evans Fox Gray", "3C Hill Ito Jones Khan Lee"])
+  ran = run_on(roster, page_plan, "--signature 4 --plain")
+  expect (ran.exit_code, ran.stdout) == (0, "{header}{rows}\n")
 }
 
 test "a class that's too large for a spread is still laid out, with a warning" with scenarios {
@@ -398,24 +342,19 @@ test "a class that's too large for a spread is still laid out, with a warning" w
     5,right,portrait,1,2,3B,Moss,,,,,
     6,left,padding,,,,,,,,,
     """
-  with_files(() => {
-    ran = run_plain(
-      ["3A Abbott Baker Cole Diaz Evans Fox Gray Hill", "3B Ito Jones Khan Lee Moss"],
-      page_plan,
-      2,
-    )
-    expect (ran.exit_code, ran.stdout) == (0, "{header}{rows}\n")
-    expect ran.stderr.lines()[0]
-      == "portrait-flow: warning: plan.txt: class 3A can't be kept together, since it doesn't fit even on an empty spread"
-  })
+  roster =
+    roster_of(["3A Abbott Baker Cole Diaz Evans Fox Gray Hill", "3B Ito Jones Khan Lee Moss"])
+  ran = run_on(roster, page_plan, "--signature 2 --plain")
+  expect (ran.exit_code, ran.stdout) == (0, "{header}{rows}\n")
+  expect ran.stderr.lines()[0]
+    == "portrait-flow: warning: plan.txt: class 3A can't be kept together, since it doesn't fit even on an empty spread"
 }
 
 test "keep together is refused if the plan has it twice" with scenarios {
   page_plan = "rows 2\ncolumns 3\nkeep together\nevery class\n  keep together\n"
-  with_files(() => {
-    expect run_plain(["3A Abbott Baker"], page_plan, 2)
-      == refusal("plan.txt:5: \"keep together\" is given twice")
-  })
+  roster = roster_of(["3A Abbott Baker"])
+  expect run_on(roster, page_plan, "--signature 2 --plain")
+    == refusal("plan.txt:5: \"keep together\" is given twice")
 }
 
 test "a page last panel ends the signature, after the padding" with scenarios {
@@ -437,11 +376,10 @@ test "a page last panel ends the signature, after the padding" with scenarios {
     7,right,padding,,,,,,,,,
     8,left,panel,1,1,,,,,2,2,Autographs
     """
-  with_files(() => {
-    ran = run_plain(["3A Abbott Baker", "3B Cole Diaz"], page_plan, 8)
-    expect (ran.exit_code, ran.stdout) == (0, "{header}{rows}\n")
-    expect ran.stderr.contains(" in 3 pages, plus 5 blank pages to ")
-  })
+  roster = roster_of(["3A Abbott Baker", "3B Cole Diaz"])
+  ran = run_on(roster, page_plan, "--signature 8 --plain")
+  expect (ran.exit_code, ran.stdout) == (0, "{header}{rows}\n")
+  expect ran.stderr.contains(" in 3 pages, plus 5 blank pages to ")
 }
 
 test "two page last panels are listed in the plan's order" with scenarios {
@@ -476,15 +414,11 @@ test "two page last panels are listed in the plan's order" with scenarios {
     8,left,panel,2,2,,,,,2,2,Printed by Hillside Press
     8,left,panel,1,1,,,,,1,2,Autographs
     """
-  with_files(() => {
-    ran = run_plain(
-      ["3A Abbott Baker Cole Diaz Evans Fox", "3B Gray Hill Ito Jones", "3C Khan Lee"],
-      page_plan,
-      4,
-    )
-    expect (ran.exit_code, ran.stdout) == (0, "{header}{rows}\n")
-    expect ran.stderr.contains(" in 6 pages, plus 2 blank pages to ")
-  })
+  roster =
+    roster_of(["3A Abbott Baker Cole Diaz Evans Fox", "3B Gray Hill Ito Jones", "3C Khan Lee"])
+  ran = run_on(roster, page_plan, "--signature 4 --plain")
+  expect (ran.exit_code, ran.stdout) == (0, "{header}{rows}\n")
+  expect ran.stderr.contains(" in 6 pages, plus 2 blank pages to ")
 }
 
 test "only the empty pages after everything else are padding" with scenarios {
@@ -503,11 +437,10 @@ test "only the empty pages after everything else are padding" with scenarios {
     4,left,padding,,,,,,,,,
     5,right,panel,2,1,,,,,2,2,Credits
     """
-  with_files(() => {
-    ran = run_plain(["3A Abbott Baker"], page_plan, 5)
-    expect (ran.exit_code, ran.stdout) == (0, "{header}{rows}\n")
-    expect ran.stderr.contains(" in 4 pages, plus 1 blank page to ")
-  })
+  roster = roster_of(["3A Abbott Baker"])
+  ran = run_on(roster, page_plan, "--signature 5 --plain")
+  expect (ran.exit_code, ran.stdout) == (0, "{header}{rows}\n")
+  expect ran.stderr.contains(" in 4 pages, plus 1 blank page to ")
 }
 
 test "a page last panel may leave no padding" with scenarios {
@@ -526,12 +459,11 @@ test "a page last panel may leave no padding" with scenarios {
     3,right,portrait,1,2,3B,Diaz,,,,,
     4,left,panel,1,1,,,,,2,1,Autographs
     """
-  with_files(() => {
-    ran = run_plain(["3A Abbott Baker", "3B Cole Diaz"], page_plan, 4)
-    expect (ran.exit_code, ran.stdout) == (0, "{header}{rows}\n")
-    expect ran.stderr.contains(" in 4 pages, plus 0 blank pages to ")
-    expect run_command("roster.csv plan.txt --signature 4").stdout == byte_order_mark + ran.stdout
-  })
+  roster = roster_of(["3A Abbott Baker", "3B Cole Diaz"])
+  ran = run_on(roster, page_plan, "--signature 4 --plain")
+  expect (ran.exit_code, ran.stdout) == (0, "{header}{rows}\n")
+  expect ran.stderr.contains(" in 4 pages, plus 0 blank pages to ")
+  expect run_on(roster, page_plan, "--signature 4").stdout == byte_order_mark + ran.stdout
 }
 
 test "the preview draws a page last panel like any other" with scenarios {
@@ -560,51 +492,36 @@ test "the preview draws a page last panel like any other" with scenarios {
     │ ░░░░░░░░░░░░░░░░░░░░░░░░░ │
     └───────────────────────────┘
     """
-  with_files(() => {
-    write_file("roster.csv", "class,surname\n3A,Abbott\n3A,Baker\n")
-    write_file("plan.txt", "rows 2\ncolumns 2\nbook\n  panel page last row 2: Autographs\n")
-    ran = run_command("roster.csv plan.txt --signature 4 --preview")
-    expect (ran.exit_code, ran.stdout) == (0, "{drawing}\n\n")
-    expect ran.stderr.contains(" in 2 pages, plus 2 blank pages to ")
-  })
+  roster = "class,surname\n3A,Abbott\n3A,Baker\n"
+  page_plan = "rows 2\ncolumns 2\nbook\n  panel page last row 2: Autographs\n"
+  ran = run_on(roster, page_plan, "--signature 4 --preview")
+  expect (ran.exit_code, ran.stdout) == (0, "{drawing}\n\n")
+  expect ran.stderr.contains(" in 2 pages, plus 2 blank pages to ")
 }
 
 test "page last is refused below a class" with scenarios {
   page_plan = "rows 2\ncolumns 2\nclass 3A\n  panel page last row 2: Our trip\n"
-  with_files(() => {
-    expect run_plain(["3A Abbott Baker"], page_plan, 4)
-      == refusal("plan.txt:4: a panel with \"page last\" has to be below \"book\"")
-  })
+  roster = roster_of(["3A Abbott Baker"])
+  expect run_on(roster, page_plan, "--signature 4 --plain")
+    == refusal("plan.txt:4: a panel with \"page last\" has to be below \"book\"")
 }
 
 test "warns of a student who may be listed twice" with scenarios {
-  with_files(() => {
-    write_file("roster.csv", "class,surname\n3A,Wu\n3A,Wu\n")
-    ran = run_command(command)
-    expect ran.exit_code == 0 and ran.stdout.count(",Wu,") == 2
-    expect ran.stderr.lines()[0]
-      == "portrait-flow: warning: roster.csv:3: Wu is also on line 2, and both get a cell"
-  })
-}
-
-const small_plan = "rows 3\ncolumns 3\n"
-
-fn run_files(roster: Str, page_plan: Str = small_plan, options: Str = "--plain") -> CommandResult {
-  write_file("roster.csv", roster)
-  write_file("plan.txt", page_plan)
-  run_command("roster.csv plan.txt --signature 1 {options}")
+  roster = "class,surname\n3A,Wu\n3A,Wu\n"
+  ran = run_on(roster, title_plan, "--signature 2")
+  expect ran.exit_code == 0 and ran.stdout.count(",Wu,") == 2
+  expect ran.stderr.lines()[0]
+    == "portrait-flow: warning: roster.csv:3: Wu is also on line 2, and both get a cell"
 }
 
 // The CSV has these rows, and both it and the preview come with just this warning.
 fn expect_warning(roster: Str, rows: Str, warning: Str, page_plan: Str = small_plan) {
-  with_files(() => {
-    ran = run_files(roster, page_plan)
-    expect (ran.exit_code, ran.stdout) == (0, "{header}{rows}\n")
-    expect ran.stderr.lines().filter(line => line.contains("warning"))
-      == ["portrait-flow: warning: {warning}"]
-    drawn = run_files(roster, page_plan, "--preview")
-    expect (drawn.exit_code, drawn.stderr) == (0, ran.stderr)
-  })
+  ran = run_on(roster, page_plan, "--signature 1 --plain")
+  expect (ran.exit_code, ran.stdout) == (0, "{header}{rows}\n")
+  expect ran.stderr.lines().filter(line => line.contains("warning"))
+    == ["portrait-flow: warning: {warning}"]
+  drawn = run_on(roster, page_plan, "--signature 1 --preview")
+  expect (drawn.exit_code, drawn.stderr) == (0, ran.stderr)
 }
 
 test "warns of a student whose id has lost its zeros" with scenarios {
@@ -687,43 +604,37 @@ test "ditto marks that would lose a student are refused" with scenarios {
     """
   problem = "quotes join this line to the next, so a student could be lost between them"
   advice = "Remove any stray quote, such as a ditto mark, or put the cell's text on one line"
-  with_files(() => {
-    write_file("roster.csv", roster)
-    expect run_command(command) == refusal("roster.csv:3: {problem}. {advice}")
-  })
+  expect run_on(roster, title_plan, "--signature 2") == refusal("roster.csv:3: {problem}. {advice}")
 }
 
 test "a mistake is reported with its file and line, and nothing is laid out" with scenarios {
-  with_files(() => {
-    write_file("plan.txt", "rows 3\ncolumns 3\nclass 3B")
-    expect run_command(command) == refusal("plan.txt:3: the roster has nobody in class 3B")
-    write_file("roster.csv", "class,surname\n3A,\n")
-    expect run_command(command) == refusal("roster.csv:2: the surname is empty")
-    write_file("roster.csv", "class,surname\n")
-    expect run_command(command) == refusal("roster.csv: there are no students")
-  })
+  (rows, message) = each(
+    ("3A,Wu\n3A,Ng\n", "plan.txt:3: the roster has nobody in class 3B"),
+    ("3A,\n", "roster.csv:2: the surname is empty"),
+    ("", "roster.csv: there are no students"),
+  )
+  expect run_on("class,surname\n{rows}", "{small_plan}class 3B", "--signature 2")
+    == refusal(message)
 }
 
 test "a file that can't be read is named" with scenarios {
-  with_files(() => {
+  with_files(roster_of(["3A Wu Ng"]), small_plan, () => {
     expect run_command("roster.csv x -s 4") == refusal("x: no such file or folder")
-    write_file("roster.csv", concat(["class,surname\n3A,Pe", [0xf1], "a\n"]))
-    expect run_command(command)
-      == refusal("roster.csv: it isn't UTF-8 text. Save it as UTF-8, so that its accents are kept")
   })
+
+  expect run_on(concat(["class,surname\n3A,Pe", [0xf1], "a\n"]), small_plan, "--signature 2")
+    == refusal("roster.csv: it isn't UTF-8 text. Save it as UTF-8, so that its accents are kept")
 }
 
 test "the signature has to be given, and be at least 1" with scenarios {
-  option = each("", "--signature 0", "--signature -4", "--signature x")
-  with_files(() => {
-    ran = run_command("roster.csv plan.txt {option}")
-    expect ran.exit_code == 2 and ran.stdout == "" and ran.stderr.contains("--signature")
-  })
+  options = each("", "--signature 0", "--signature -4", "--signature x")
+  ran = run_on(roster_of(["3A Wu Ng"]), small_plan, options)
+  expect ran.exit_code == 2 and ran.stdout == "" and ran.stderr.contains("--signature")
 }
 
 test "a reader that goes away ends the tool with 141" with scenarios {
-  with_files(() => {
-    process = start_command(command)
+  with_files(one_class, title_plan, () => {
+    process = start_command("roster.csv plan.txt --signature 2")
     process.close_output()
     expect process.wait_for_exit(1m) == 141
   })
@@ -747,10 +658,8 @@ test "a surname sorts without its variation selector, and is printed with it" wi
     1,right,portrait,2,2,3A,Leeson,Bo,,,,
     1,right,portrait,2,3,3A,Zhang,Wei,,,,
     """
-  with_files(() => {
-    ran = run_files(roster)
-    expect (ran.exit_code, ran.stdout) == (0, "{header}{rows}\n")
-  })
+  ran = run_on(roster, small_plan, "--signature 1 --plain")
+  expect (ran.exit_code, ran.stdout) == (0, "{header}{rows}\n")
 }
 
 test "so does a Japanese surname, and a given name with a Hangul filler" with scenarios {
@@ -771,38 +680,36 @@ test "so does a Japanese surname, and a given name with a Hangul filler" with sc
     2,left,portrait,1,2,3B,Lee,Amy,6,,,
     2,left,portrait,1,3,3B,Lee,Zoe,4,,,
     """
-  with_files(() => {
-    ran = run_files(roster)
-    expect (ran.exit_code, ran.stdout) == (0, "{header}{rows}\n")
-  })
+  ran = run_on(roster, small_plan, "--signature 1 --plain")
+  expect (ran.exit_code, ran.stdout) == (0, "{header}{rows}\n")
 }
 
-// A zero-width space, a soft hyphen, a direction mark, a word joiner and a byte-order mark.
-const invisible: List<Text> = ["\u{200b}", "\u{ad}", "\u{200e}", "\u{2060}", "\u{feff}"]
+// A zero-width space, a soft hyphen, a direction mark, a word joiner and a byte-order mark, which
+// are the invisible characters that pasted text tends to have. names.tests tries all the others.
+const pasted_marks: List<Char> = ['\u{200b}', '\u{ad}', '\u{200e}', '\u{2060}', '\u{feff}']
 
 // The exit code, the cells of the CSV as a person sees them, and the number of messages.
-fn outcome_of(roster: Str, plan: Str) -> (Int, List<List<Text>>, Int) {
-  write_file("roster.csv", roster)
-  write_file("plan.txt", plan)
-  ran = run_command(command)
+fn as_seen(ran: CommandResult) -> (Int, List<List<Text>>, Int) {
   var seen = copy ran.stdout
-  for mark in invisible { seen = seen.replace(mark, "") }
+  for mark in pasted_marks { seen = seen.replace("{mark}", "") }
   (ran.exit_code, csv.rows(seen, ','), ran.stderr.lines().size)
 }
 
 test "an invisible character changes nothing, in any cell or any part of the plan" with scenarios {
   roster = "class,surname,first name,id\n3A,Wu,Li,1\n4B,Ng,Al,2\n3A,Wu,Al,\n"
     + each("4B,Roy,,", "3A,Wu,Li,", "4B,Roy,,1", "4B,,Jo,", ",Roy,Jo,")
-  plan = "rows 3\ncolumns 2\nclass 4B\npanel row 1: Hi\nclass 3A\nclass 4B\npanel page 2"
-  with_files(() => {
-    expected = outcome_of(roster, plan)
-    for at in 0..=roster.size { expect outcome_of(with_mark(roster, at), plan) == expected }
-    for at in 0..=plan.size { expect outcome_of(roster, with_mark(plan, at)) == expected }
-  })
-}
+  page_plan = "rows 3\ncolumns 2\nclass 4B\npanel row 1: Hi\nclass 3A\nclass 4B\npanel page 2"
+  options = "--signature 2"
+  expected = as_seen(run_on(roster, page_plan, options))
+  for at in 0..=roster.char_count() {
+    marked = with_inserted(roster, at, pasted_marks[at % pasted_marks.size])
+    expect as_seen(run_on(marked, page_plan, options)) == expected
+  }
 
-fn with_mark(text: Str, at: Size) -> Text {
-  text[..at] + invisible[at % invisible.size] + text[at..]
+  for at in 0..=page_plan.char_count() {
+    marked = with_inserted(page_plan, at, pasted_marks[at % pasted_marks.size])
+    expect as_seen(run_on(roster, marked, options)) == expected
+  }
 }
 
 test "accents, hyphens and apostrophes don't upset surname order" with scenarios {
@@ -835,11 +742,9 @@ test "accents, hyphens and apostrophes don't upset surname order" with scenarios
     1,right,portrait,3,3,3A,Smith-Jones,Ava,4,,,
     1,right,portrait,3,4,3A,Smithers,Joe,1,,,
     """
-  with_files(() => {
-    ran = run_files(roster, "rows 3\ncolumns 4\n")
-    expect (ran.exit_code, ran.stdout) == (0, "{header}{rows}\n")
-    expect ran.stderr.contains("12 portraits in 1 page")
-  })
+  ran = run_on(roster, "rows 3\ncolumns 4\n", "--signature 1 --plain")
+  expect (ran.exit_code, ran.stdout) == (0, "{header}{rows}\n")
+  expect ran.stderr.contains("12 portraits in 1 page")
 }
 
 test "a spreadsheet's untidy export is read, and its class spelled one way" with scenarios {
@@ -853,23 +758,16 @@ test "a spreadsheet's untidy export is read, and its class spelled one way" with
     1,right,portrait,2,3,Oak,Wu,Li,1,,,
     2,left,padding,,,,,,,,,
     """
-  with_files(() => {
-    write_file("roster.csv", roster)
-    write_file("plan.txt", page_plan)
-    ran = run_command("{command} --plain")
-    expect (ran.exit_code, ran.stdout) == (0, "{header}{rows}\n")
-    expect ran.stderr.contains("3 portraits in 1 page")
-  })
+  ran = run_on(roster, page_plan, "--signature 2 --plain")
+  expect (ran.exit_code, ran.stdout) == (0, "{header}{rows}\n")
+  expect ran.stderr.contains("3 portraits in 1 page")
 }
 
 test "a repeated id is reported before a mistake on a later line" with scenarios {
   roster = "class,surname,given name,id\n3A,Abbott,Sam,7\n3B,Baker,Jo,7\n3B,,Mia,8\n"
   page_plan = "rows 2\ncolumns 3\n"
-  with_files(() => {
-    write_file("roster.csv", roster)
-    write_file("plan.txt", page_plan)
-    expect run_command("{command} --plain") == refusal("roster.csv:3: the id 7 is also on line 2")
-  })
+  expect run_on(roster, page_plan, "--signature 2 --plain")
+    == refusal("roster.csv:3: the id 7 is also on line 2")
 }
 
 test "two panels of one class that overlap are refused, with their page" with scenarios {
@@ -882,10 +780,9 @@ test "two panels of one class that overlap are refused, with their page" with sc
     class 3A
       panel rows 1-2 column 3: Ms Okafor
     """
-  with_files(() => {
-    expect run_plain(["3A Abbott Baker"], page_plan, 2)
-      == refusal("plan.txt:7: on page 2, this panel overlaps the one from line 5")
-  })
+  roster = roster_of(["3A Abbott Baker"])
+  expect run_on(roster, page_plan, "--signature 2 --plain")
+    == refusal("plan.txt:7: on page 2, this panel overlaps the one from line 5")
 }
 
 test "one class's last portrait gets company though another's can't" with scenarios {
@@ -900,13 +797,12 @@ test "one class's last portrait gets company though another's can't" with scenar
     1,right,portrait,3,2,3A,Fox,,,,,
     2,left,portrait,1,1,3B,Gray,,,,,
     """
-  with_files(() => {
-    ran = run_plain(["3A Abbott Baker Cole Diaz Evans Fox", "3B Gray"], page_plan, 2)
-    expect (ran.exit_code, ran.stdout) == (1, "{header}{rows}\n")
-    expect ran.stderr.contains(
-      "class 3B has to end with a lone portrait, since it has only one student"
-    )
-  })
+  roster = roster_of(["3A Abbott Baker Cole Diaz Evans Fox", "3B Gray"])
+  ran = run_on(roster, page_plan, "--signature 2 --plain")
+  expect (ran.exit_code, ran.stdout) == (1, "{header}{rows}\n")
+  expect ran.stderr.contains(
+    "class 3B has to end with a lone portrait, since it has only one student"
+  )
 }
 
 test "a page last panel shares its page with a class that fits around it" with scenarios {
@@ -918,11 +814,10 @@ test "a page last panel shares its page with a class that fits around it" with s
     2,left,portrait,2,1,3B,Cole,,,,,
     2,left,portrait,2,2,3B,Diaz,,,,,
     """
-  with_files(() => {
-    ran = run_plain(["3A Abbott Baker", "3B Cole Diaz"], page_plan, 2)
-    expect (ran.exit_code, ran.stdout) == (0, "{header}{rows}\n")
-    expect ran.stderr.contains("in 2 pages, plus 0 blank pages")
-  })
+  roster = roster_of(["3A Abbott Baker", "3B Cole Diaz"])
+  ran = run_on(roster, page_plan, "--signature 2 --plain")
+  expect (ran.exit_code, ran.stdout) == (0, "{header}{rows}\n")
+  expect ran.stderr.contains("in 2 pages, plus 0 blank pages")
 }
 
 test "a page last panel adds a signature if the last page is full" with scenarios {
@@ -937,11 +832,10 @@ test "a page last panel adds a signature if the last page is full" with scenario
     3,right,padding,,,,,,,,,
     4,left,panel,1,1,,,,,1,2,Autographs
     """
-  with_files(() => {
-    ran = run_plain(["3A Abbott Baker", "3B Cole Diaz Evans Fox"], page_plan, 2)
-    expect (ran.exit_code, ran.stdout) == (0, "{header}{rows}\n")
-    expect ran.stderr.contains("in 3 pages, plus 1 blank page")
-  })
+  roster = roster_of(["3A Abbott Baker", "3B Cole Diaz Evans Fox"])
+  ran = run_on(roster, page_plan, "--signature 2 --plain")
+  expect (ran.exit_code, ran.stdout) == (0, "{header}{rows}\n")
+  expect ran.stderr.contains("in 3 pages, plus 1 blank page")
 }
 
 test "the preview shortens a name, and parts two classes behind a panel" with scenarios {
@@ -963,9 +857,7 @@ test "the preview shortens a name, and parts two classes behind a panel" with sc
     └────────────────────────────────────────┘
     """
   on_the_right = drawing.lines().map(line => "{" ".repeat(42)}{line}\n").join("")
-  with_files(() => {
-    ran = run_files(roster, page_plan, "--preview")
-    expect (ran.exit_code, ran.stdout) == (0, "{on_the_right}\n")
-    expect ran.stderr.contains("4 portraits in 1 page")
-  })
+  ran = run_on(roster, page_plan, "--signature 1 --preview")
+  expect (ran.exit_code, ran.stdout) == (0, "{on_the_right}\n")
+  expect ran.stderr.contains("4 portraits in 1 page")
 }
