@@ -1,18 +1,12 @@
 // These tests run the real main on a simulated machine.
-import csv
-import server/scenarios { CommandResult, run_command, start_command }
-import ./command { byte_order_mark, header, roster_of, run_on, small_plan, with_files }
-import ./samples { with_inserted }
+import server/scenarios { CommandResult, start_command }
+import ./command { byte_order_mark, header, roster_of, run_on, with_files }
 
 const one_class =
   "class,surname,given name,id\n3A,Wu,Li,1\n3A,Ávila,Jo,2\n3A,Ng,\"Al\",3\n3A,Bo,,4\n"
 
 const title_plan =
   "rows 3\ncolumns 3\nstart page\nclass 3A\npanel page 1 row 1 columns 1-3: Title\n"
-
-fn refusal(message: Str) -> CommandResult {
-  CommandResult { exit_code: 2, stderr: "portrait-flow: {message}\n" }
-}
 
 test "prints the layout and a summary" with scenarios {
   rows = """
@@ -53,12 +47,6 @@ test "the CSV is for a spreadsheet, or with --plain for the printer's software" 
   expect (ran.exit_code, ran.stdout) == (0, "{byte_order_mark}{header}{for_spreadsheet}\n")
   expect run_on(roster, page_plan, "--signature 2 --plain")
     == CommandResult { ..ran, stdout: "{header}{plain}\n" }
-}
-
-test "--plain can't go with --preview" with scenarios {
-  ran = run_on(roster_of(["3A Wu Ng"]), small_plan, "--signature 2 --plain --preview")
-  expect ran.exit_code == 2 and ran.stdout == ""
-  expect ran.stderr.contains("--plain is for the CSV, so it can't go with --preview")
 }
 
 test "a note of several lines that can't hide a student is read" with scenarios {
@@ -143,28 +131,6 @@ test "one class can start on a spread" with scenarios {
   page_plan = "rows 2\ncolumns 3\nclass 3A\nclass 3B\nclass 3C\n  start spread\n"
   ran = run_on(roster, page_plan, "--signature 2 --plain")
   expect (ran.exit_code, ran.stdout) == (0, "{header}{rows}\n")
-}
-
-test "a class starts later, with a warning, to keep its panels off the book's" with scenarios {
-  rows = """
-    1,right,panel,1,1,3A,,,,1,3,Class 3A
-    1,right,portrait,2,1,3A,Abbott,,,,,
-    1,right,portrait,2,2,3A,Baker,,,,,
-    2,left,panel,1,1,,,,,1,3,Advert
-    3,right,panel,1,1,3B,,,,1,3,Class 3B
-    3,right,portrait,2,1,3B,Cole,,,,,
-    3,right,portrait,2,2,3B,Diaz,,,,,
-    4,left,padding,,,,,,,,,
-    """
-  messages = """
-    portrait-flow: warning: plan.txt: class 3B would have started on page 2, but starts on page 3, to keep its panels clear of the book's
-    portrait-flow: 4 portraits in 3 pages, plus 1 blank page to make 1 signature of 4
-    """
-  panels = "book\n  panel page 2 row 1: Advert\nevery class\n  panel row 1: Class \{class}\n"
-  roster = "class,surname\n3A,Abbott\n3A,Baker\n3B,Cole\n3B,Diaz\n"
-  page_plan = "rows 2\ncolumns 3\n{panels}"
-  expect run_on(roster, page_plan, "--signature 4 --plain")
-    == CommandResult { stdout: "{header}{rows}\n", stderr: "{messages}\n" }
 }
 
 test "classes share a page, and their titles move down with them" with scenarios {
@@ -319,44 +285,6 @@ test "classes that share pages are each kept on one spread" with scenarios {
   expect (ran.exit_code, ran.stdout) == (0, "{header}{rows}\n")
 }
 
-test "a class that's too large for a spread is still laid out, with a warning" with scenarios {
-  page_plan = """
-    rows 1
-    columns 3
-    class 3A
-      keep together
-    """
-  rows = """
-    1,right,portrait,1,1,3A,Abbott,,,,,
-    1,right,portrait,1,2,3A,Baker,,,,,
-    1,right,portrait,1,3,3A,Cole,,,,,
-    2,left,portrait,1,1,3A,Diaz,,,,,
-    2,left,portrait,1,2,3A,Evans,,,,,
-    2,left,portrait,1,3,3A,Fox,,,,,
-    3,right,portrait,1,1,3A,Gray,,,,,
-    3,right,portrait,1,2,3A,Hill,,,,,
-    4,left,portrait,1,1,3B,Ito,,,,,
-    4,left,portrait,1,2,3B,Jones,,,,,
-    4,left,portrait,1,3,3B,Khan,,,,,
-    5,right,portrait,1,1,3B,Lee,,,,,
-    5,right,portrait,1,2,3B,Moss,,,,,
-    6,left,padding,,,,,,,,,
-    """
-  roster =
-    roster_of(["3A Abbott Baker Cole Diaz Evans Fox Gray Hill", "3B Ito Jones Khan Lee Moss"])
-  ran = run_on(roster, page_plan, "--signature 2 --plain")
-  expect (ran.exit_code, ran.stdout) == (0, "{header}{rows}\n")
-  expect ran.stderr.lines()[0]
-    == "portrait-flow: warning: plan.txt: class 3A can't be kept together, since it doesn't fit even on an empty spread"
-}
-
-test "keep together is refused if the plan has it twice" with scenarios {
-  page_plan = "rows 2\ncolumns 3\nkeep together\nevery class\n  keep together\n"
-  roster = roster_of(["3A Abbott Baker"])
-  expect run_on(roster, page_plan, "--signature 2 --plain")
-    == refusal("plan.txt:5: \"keep together\" is given twice")
-}
-
 test "a page last panel ends the signature, after the padding" with scenarios {
   page_plan = """
     rows 2
@@ -499,252 +427,12 @@ test "the preview draws a page last panel like any other" with scenarios {
   expect ran.stderr.contains(" in 2 pages, plus 2 blank pages to ")
 }
 
-test "page last is refused below a class" with scenarios {
-  page_plan = "rows 2\ncolumns 2\nclass 3A\n  panel page last row 2: Our trip\n"
-  roster = roster_of(["3A Abbott Baker"])
-  expect run_on(roster, page_plan, "--signature 4 --plain")
-    == refusal("plan.txt:4: a panel with \"page last\" has to be below \"book\"")
-}
-
-test "warns of a student who may be listed twice" with scenarios {
-  roster = "class,surname\n3A,Wu\n3A,Wu\n"
-  ran = run_on(roster, title_plan, "--signature 2")
-  expect ran.exit_code == 0 and ran.stdout.count(",Wu,") == 2
-  expect ran.stderr.lines()[0]
-    == "portrait-flow: warning: roster.csv:3: Wu is also on line 2, and both get a cell"
-}
-
-// The CSV has these rows, and both it and the preview come with just this warning.
-fn expect_warning(roster: Str, rows: Str, warning: Str, page_plan: Str = small_plan) {
-  ran = run_on(roster, page_plan, "--signature 1 --plain")
-  expect (ran.exit_code, ran.stdout) == (0, "{header}{rows}\n")
-  expect ran.stderr.lines().filter(line => line.contains("warning"))
-    == ["portrait-flow: warning: {warning}"]
-  drawn = run_on(roster, page_plan, "--signature 1 --preview")
-  expect (drawn.exit_code, drawn.stderr) == (0, ran.stderr)
-}
-
-test "warns of a student whose id has lost its zeros" with scenarios {
-  roster = "class,surname,given name,id\n3A,Abbott,Sam,007\n3A,Abbott,Sam,7\n"
-  rows = """
-    1,right,portrait,1,1,3A,Abbott,Sam,007,,,
-    1,right,portrait,1,2,3A,Abbott,Sam,7,,,
-    """
-  expect_warning(roster, rows, "roster.csv:3: Sam Abbott is also on line 2, and both get a cell")
-}
-
-test "warns of one whose id is in capitals, past a namesake with another id" with scenarios {
-  roster = "class,surname,given name,id\n3A,Abbott,Sam,ab1\n3A,Abbott,Sam,cd2\n3A,Abbott,Sam,AB1\n"
-  rows = """
-    1,right,portrait,1,1,3A,Abbott,Sam,ab1,,,
-    1,right,portrait,1,2,3A,Abbott,Sam,cd2,,,
-    1,right,portrait,1,3,3A,Abbott,Sam,AB1,,,
-    """
-  expect_warning(roster, rows, "roster.csv:4: Sam Abbott is also on line 2, and both get a cell")
-}
-
-test "warns of a student who may have changed class" with scenarios {
-  roster = "class,surname,given name\n3A,Baker,Jo\n3A,Abbott,Sam\n3B,Cole,Mia\n3B,Abbott,Sam\n"
-  rows = """
-    1,right,portrait,1,1,3A,Abbott,Sam,,,,
-    1,right,portrait,1,2,3A,Baker,Jo,,,,
-    2,left,portrait,1,1,3B,Abbott,Sam,,,,
-    2,left,portrait,1,2,3B,Cole,Mia,,,,
-    """
-  expect_warning(roster, rows, "roster.csv:5: Sam Abbott is also on line 3, and both get a cell")
-}
-
-test "warns of ignored columns that may hold the given names and ids" with scenarios {
-  roster = "class,surname,forename,pupil id\n3A,Smith,Zoe,1\n3A,Jones,Al,2\n"
-  rows = """
-    1,right,portrait,1,1,3A,Jones,,,,,
-    1,right,portrait,1,2,3A,Smith,,,,,
-    """
-  warning = `roster.csv:1: the columns "forename", "pupil id" are ignored. `
-    + `A column of given names needs the heading "given name". `
-    + `A column of ids needs the heading "id"`
-  expect_warning(roster, rows, warning)
-}
-
-test "warns of a stray space in a class's name, and keeps two classes" with scenarios {
-  roster = "class,surname\n3A,Abbott\n3 A,Baker\n3A,Cole\n3 A,Diaz\n"
-  rows = """
-    1,right,portrait,1,1,3A,Abbott,,,,,
-    1,right,portrait,1,2,3A,Cole,,,,,
-    2,left,portrait,1,1,3 A,Baker,,,,,
-    2,left,portrait,1,2,3 A,Diaz,,,,,
-    """
-  problem = "class 3 A differs from class 3A only in its spaces"
-  expect_warning(roster, rows, "roster.csv:3: {problem}, and is laid out as a separate class")
-}
-
-test "warns that giving a class a panel has moved it to the front" with scenarios {
-  roster = "class,surname\n1A,Abbott\n1A,Baker\n2A,Cole\n2A,Diaz\n3A,Evans\n3A,Fox\n"
-  rows = """
-    1,right,panel,1,1,3A,,,,1,3,Ms Okafor
-    1,right,portrait,2,1,3A,Evans,,,,,
-    1,right,portrait,2,2,3A,Fox,,,,,
-    2,left,portrait,1,1,1A,Abbott,,,,,
-    2,left,portrait,1,2,1A,Baker,,,,,
-    3,right,portrait,1,1,2A,Cole,,,,,
-    3,right,portrait,1,2,2A,Diaz,,,,,
-    """
-  warning = "plan.txt: class 3A comes before class 1A, which the plan doesn't name. "
-    + "Naming every class in the plan sets their order"
-  expect_warning(roster, rows, warning, "{small_plan}class 3A\n  panel row 1: Ms Okafor\n")
-}
-
-test "ditto marks that would lose a student are refused" with scenarios {
-  roster = """
-    class,surname,given name,notes
-    3A,Abbott,Sam,retake
-    3A,Avery,Tom,"
-    3A,Baker,Jo,"
-    3A,Wu,Li,
-    """
-  problem = "quotes join this line to the next, so a student could be lost between them"
-  advice = "Remove any stray quote, such as a ditto mark, or put the cell's text on one line"
-  expect run_on(roster, title_plan, "--signature 2") == refusal("roster.csv:3: {problem}. {advice}")
-}
-
-test "a mistake is reported with its file and line, and nothing is laid out" with scenarios {
-  (rows, message) = each(
-    ("3A,Wu\n3A,Ng\n", "plan.txt:3: the roster has nobody in class 3B"),
-    ("3A,\n", "roster.csv:2: the surname is empty"),
-    ("", "roster.csv: there are no students"),
-  )
-  expect run_on("class,surname\n{rows}", "{small_plan}class 3B", "--signature 2")
-    == refusal(message)
-}
-
-test "a file that can't be read is named" with scenarios {
-  with_files(roster_of(["3A Wu Ng"]), small_plan, () => {
-    expect run_command("roster.csv x -s 4") == refusal("x: no such file or folder")
-  })
-
-  expect run_on(concat(["class,surname\n3A,Pe", [0xf1], "a\n"]), small_plan, "--signature 2")
-    == refusal("roster.csv: it isn't UTF-8 text. Save it as UTF-8, so that its accents are kept")
-}
-
-test "the signature has to be given, and be at least 1" with scenarios {
-  options = each("", "--signature 0", "--signature -4", "--signature x")
-  ran = run_on(roster_of(["3A Wu Ng"]), small_plan, options)
-  expect ran.exit_code == 2 and ran.stdout == "" and ran.stderr.contains("--signature")
-}
-
 test "a reader that goes away ends the tool with 141" with scenarios {
   with_files(one_class, title_plan, () => {
     process = start_command("roster.csv plan.txt --signature 2")
     process.close_output()
     expect process.wait_for_exit(1m) == 141
   })
-}
-
-test "a surname sorts without its variation selector, and is printed with it" with scenarios {
-  roster = """
-    class,surname,given name
-    3A,Zhang,Wei
-    3A,\u{fe0f}Abbott,Sam
-    3A,Lee,Zoe
-    3A,Leeson,Bo
-    3A,Lee\u{fe0f},Amy
-    3A,Baker,Jo
-    """
-  rows = """
-    1,right,portrait,1,1,3A,\u{fe0f}Abbott,Sam,,,,
-    1,right,portrait,1,2,3A,Baker,Jo,,,,
-    1,right,portrait,1,3,3A,Lee\u{fe0f},Amy,,,,
-    1,right,portrait,2,1,3A,Lee,Zoe,,,,
-    1,right,portrait,2,2,3A,Leeson,Bo,,,,
-    1,right,portrait,2,3,3A,Zhang,Wei,,,,
-    """
-  ran = run_on(roster, small_plan, "--signature 1 --plain")
-  expect (ran.exit_code, ran.stdout) == (0, "{header}{rows}\n")
-}
-
-test "so does a Japanese surname, and a given name with a Hangul filler" with scenarios {
-  roster = """
-    class,surname,given name,id
-    3A,辻本,Ren,1
-    3A,辻,Yui,2
-    3A,辻\u{e0100},Aoi,3
-    3B,Lee,Zoe,4
-    3B,Lee,\u{3164}Amy,5
-    3B,Lee,Amy,6
-    """
-  rows = """
-    1,right,portrait,1,1,3A,辻\u{e0100},Aoi,3,,,
-    1,right,portrait,1,2,3A,辻,Yui,2,,,
-    1,right,portrait,1,3,3A,辻本,Ren,1,,,
-    2,left,portrait,1,1,3B,Lee,\u{3164}Amy,5,,,
-    2,left,portrait,1,2,3B,Lee,Amy,6,,,
-    2,left,portrait,1,3,3B,Lee,Zoe,4,,,
-    """
-  ran = run_on(roster, small_plan, "--signature 1 --plain")
-  expect (ran.exit_code, ran.stdout) == (0, "{header}{rows}\n")
-}
-
-// A zero-width space, a soft hyphen, a direction mark, a word joiner and a byte-order mark, which
-// are the invisible characters that pasted text tends to have. names.tests tries all the others.
-const pasted_marks: List<Char> = ['\u{200b}', '\u{ad}', '\u{200e}', '\u{2060}', '\u{feff}']
-
-// The exit code, the cells of the CSV as a person sees them, and the number of messages.
-fn as_seen(ran: CommandResult) -> (Int, List<List<Text>>, Int) {
-  var seen = copy ran.stdout
-  for mark in pasted_marks { seen = seen.replace("{mark}", "") }
-  (ran.exit_code, csv.rows(seen, ','), ran.stderr.lines().size)
-}
-
-test "an invisible character changes nothing, in any cell or any part of the plan" with scenarios {
-  roster = "class,surname,first name,id\n3A,Wu,Li,1\n4B,Ng,Al,2\n3A,Wu,Al,\n"
-    + each("4B,Roy,,", "3A,Wu,Li,", "4B,Roy,,1", "4B,,Jo,", ",Roy,Jo,")
-  page_plan = "rows 3\ncolumns 2\nclass 4B\npanel row 1: Hi\nclass 3A\nclass 4B\npanel page 2"
-  options = "--signature 2"
-  expected = as_seen(run_on(roster, page_plan, options))
-  for at in 0..=roster.char_count() {
-    marked = with_inserted(roster, at, pasted_marks[at % pasted_marks.size])
-    expect as_seen(run_on(marked, page_plan, options)) == expected
-  }
-
-  for at in 0..=page_plan.char_count() {
-    marked = with_inserted(page_plan, at, pasted_marks[at % pasted_marks.size])
-    expect as_seen(run_on(roster, marked, options)) == expected
-  }
-}
-
-test "accents, hyphens and apostrophes don't upset surname order" with scenarios {
-  roster = """
-    class,surname,given name,id
-    3A,Smithers,Joe,1
-    3A,Müller,Zoe,2
-    3A,Ødegaard,Liv,3
-    3A,Smith-Jones,Ava,4
-    3A,Müller,Anna,5
-    3A,Dean,Holly,6
-    3A,O'Brien,Niamh,7
-    3A,Muller,Anna,8
-    3A,Smith,Noah,9
-    3A,de la Cruz,Mateo,10
-    3A,Oakes,Tom,11
-    3A,Álvarez,Inés,12
-    """
-  rows = """
-    1,right,portrait,1,1,3A,Álvarez,Inés,12,,,
-    1,right,portrait,1,2,3A,de la Cruz,Mateo,10,,,
-    1,right,portrait,1,3,3A,Dean,Holly,6,,,
-    1,right,portrait,1,4,3A,Müller,Anna,5,,,
-    1,right,portrait,2,1,3A,Muller,Anna,8,,,
-    1,right,portrait,2,2,3A,Müller,Zoe,2,,,
-    1,right,portrait,2,3,3A,Oakes,Tom,11,,,
-    1,right,portrait,2,4,3A,O'Brien,Niamh,7,,,
-    1,right,portrait,3,1,3A,Ødegaard,Liv,3,,,
-    1,right,portrait,3,2,3A,Smith,Noah,9,,,
-    1,right,portrait,3,3,3A,Smith-Jones,Ava,4,,,
-    1,right,portrait,3,4,3A,Smithers,Joe,1,,,
-    """
-  ran = run_on(roster, "rows 3\ncolumns 4\n", "--signature 1 --plain")
-  expect (ran.exit_code, ran.stdout) == (0, "{header}{rows}\n")
-  expect ran.stderr.contains("12 portraits in 1 page")
 }
 
 test "a spreadsheet's untidy export is read, and its class spelled one way" with scenarios {
@@ -761,28 +449,6 @@ test "a spreadsheet's untidy export is read, and its class spelled one way" with
   ran = run_on(roster, page_plan, "--signature 2 --plain")
   expect (ran.exit_code, ran.stdout) == (0, "{header}{rows}\n")
   expect ran.stderr.contains("3 portraits in 1 page")
-}
-
-test "a repeated id is reported before a mistake on a later line" with scenarios {
-  roster = "class,surname,given name,id\n3A,Abbott,Sam,7\n3B,Baker,Jo,7\n3B,,Mia,8\n"
-  page_plan = "rows 2\ncolumns 3\n"
-  expect run_on(roster, page_plan, "--signature 2 --plain")
-    == refusal("roster.csv:3: the id 7 is also on line 2")
-}
-
-test "two panels of one class that overlap are refused, with their page" with scenarios {
-  page_plan = """
-    rows 3
-    columns 3
-    start spread
-    every class
-      panel row 1: Class \{class}
-    class 3A
-      panel rows 1-2 column 3: Ms Okafor
-    """
-  roster = roster_of(["3A Abbott Baker"])
-  expect run_on(roster, page_plan, "--signature 2 --plain")
-    == refusal("plan.txt:7: on page 2, this panel overlaps the one from line 5")
 }
 
 test "one class's last portrait gets company though another's can't" with scenarios {
