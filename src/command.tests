@@ -1,6 +1,7 @@
 // Runs the real main on a simulated machine, for the tests of the whole command.
 import server/scenarios { CommandResult, run_command }
 import ./main
+import ./samples { Sample }
 
 pub const header =
   "page,side,kind,row,column,class,surname,given_name,id,last_row,last_column,label\n"
@@ -13,6 +14,10 @@ pub fn run_on(roster: [u8], page_plan: Str, options: Str) -> CommandResult {
   var ran = CommandResult {}
   with_files(roster, page_plan, () => { ran = run_command("roster.csv plan.txt {options}") })
   ran
+}
+
+pub fn run_sample(sample: Sample, options: Str = "") -> CommandResult {
+  run_on(sample.roster(), sample.plan(), "--signature {sample.signature} {options}")
 }
 
 // Plays the scene on a machine that has these as roster.csv and plan.txt.

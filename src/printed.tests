@@ -1,14 +1,8 @@
 // Compares all that the command prints with the plain model's layout, for generated files.
-import server/scenarios { CommandResult, run_command, write_file }
-import ./main
+import server/scenarios { CommandResult }
+import ./command { run_sample }
 import ./model { Block, Layout, accepted_part, layout_of }
 import ./samples { Crowd, Ending, Ends, Pupil, Rectangle, Sample }
-
-fn run_on(sample: Sample, options: Str = "") -> CommandResult {
-  write_file("roster", sample.roster())
-  write_file("plan", sample.plan())
-  run_command("roster plan --signature {sample.signature} {options}")
-}
 
 fn listing_of(layout: Layout, sample: Sample) -> Text {
   var text = "page,side,kind,row,column,class,surname,given_name,id,last_row,last_column,label\n"
@@ -46,7 +40,7 @@ fn messages_of(layout: Layout, sample: Sample) -> Text {
   signatures = (count / sample.signature).with_noun("signature", "signatures")
   var text = ""
   for warning in layout.warnings {
-    text.add("portrait-flow: warning: plan: class ")
+    text.add("portrait-flow: warning: plan.txt: class ")
     match warning {
       :late(class, usual, first) => {
         text.add("{class.name} would have started on page {usual}, ")
@@ -161,12 +155,10 @@ fn expect_as_in_model(sample: Sample) {
     stderr: messages_of(layout, sample),
   }
 
-  scenarios.run(main.main, autostart: false, () => {
-    expect run_on(sample, "--plain") == listed
-    expect run_on(sample) == CommandResult { ..listed, stdout: "\u{feff}{listed.stdout}" }
-    expect run_on(sample, "--preview")
-      == CommandResult { ..listed, stdout: preview_of(layout, sample) }
-  })
+  expect run_sample(sample, "--plain") == listed
+  expect run_sample(sample) == CommandResult { ..listed, stdout: "\u{feff}{listed.stdout}" }
+  expect run_sample(sample, "--preview")
+    == CommandResult { ..listed, stdout: preview_of(layout, sample) }
 }
 
 test "the CSV, the preview and the messages are the model's" (generated: Sample) with scenarios {
@@ -216,14 +208,12 @@ test "a plan is refused just when the model refuses it" (generated: Sample) with
 
   // Most long plans have several mistakes, and one would hide the others.
   var sample = Sample { ..generated, rectangles: [] }
-  scenarios.run(main.main, autostart: false, () => {
-    for rectangle in generated.rectangles {
-      sample.rectangles.push(rectangle)
-      ran = run_on(sample)
-      is_refused = layout_of(sample) is none
-      expect (ran.exit_code == 2) == is_refused
-      expect ran.stdout.is_empty() == is_refused
-      if is_refused { _ = sample.rectangles.pop() }
-    }
-  })
+  for rectangle in generated.rectangles {
+    sample.rectangles.push(rectangle)
+    ran = run_sample(sample)
+    is_refused = layout_of(sample) is none
+    expect (ran.exit_code == 2) == is_refused
+    expect ran.stdout.is_empty() == is_refused
+    if is_refused { _ = sample.rectangles.pop() }
+  }
 }

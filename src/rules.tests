@@ -2,8 +2,8 @@
 // only helps to pick a plan that's accepted, so a mistake that it shares would still show here.
 import csv
 import random
-import server/scenarios { run_command, write_file }
-import ./main
+import server/scenarios
+import ./command { run_on, run_sample }
 import ./model { accepted_part }
 import ./samples {
   ClassName, Crowd, Ending, GivenName, Pupil, Sample, Settings, Surname, invisible_ranges,
@@ -134,41 +134,37 @@ test "and one whose page last panel may be in the way" (ending: Ending) with sce
 }
 
 fn check_rules(sample: Sample) {
-  Sample { pupils, rectangles, rows, columns, signature, .. } = sample
+  Sample { pupils, rectangles, rows, columns, .. } = sample
   class_count = Set.of(pupils.map(pupil => pupil.class)).size
-  scenarios.run(main.main, autostart: false, () => {
-    write_file("roster", sample.roster())
-    write_file("plan", sample.plan())
-    ran = run_command("roster plan --signature {signature}")
-    expect ran.exit_code == if ran.stderr.contains("lone portrait") { 1 } else { 0 }
+  ran = run_sample(sample)
+  expect ran.exit_code == if ran.stderr.contains("lone portrait") { 1 } else { 0 }
 
-    listed = csv.decode<Listed>(ran.stdout, ',')
-    panels = listed.filter(entry => entry.kind == "panel")
-    places = listed.filter(entry => entry.kind == "portrait").map(entry => entry.place())
-    expect panels.size == rectangles.sum(r => if r.owner is :every_class { class_count } else { 1 })
-    expect places.size == pupils.size and Set.of(places).size == pupils.size
-    for (page, row, column) in places {
-      expect 1 <= row <= rows and 1 <= column <= columns
-      expect not panels.any(panel => is_under(panel, page, row, column))
-    }
+  listed = csv.decode<Listed>(ran.stdout, ',')
+  panels = listed.filter(entry => entry.kind == "panel")
+  places = listed.filter(entry => entry.kind == "portrait").map(entry => entry.place())
+  expect panels.size == rectangles.sum(r => if r.owner is :every_class { class_count } else { 1 })
+  expect places.size == pupils.size and Set.of(places).size == pupils.size
+  for (page, row, column) in places {
+    expect 1 <= row <= rows and 1 <= column <= columns
+    expect not panels.any(panel => is_under(panel, page, row, column))
+  }
 
-    for page in Set.of(panels.map(panel => panel.page)) {
-      for row in 1..=rows {
-        for column in 1..=columns {
-          expect panels.count(panel => is_under(panel, page, row, column)) <= 1
-        }
+  for page in Set.of(panels.map(panel => panel.page)) {
+    for row in 1..=rows {
+      for column in 1..=columns {
+        expect panels.count(panel => is_under(panel, page, row, column)) <= 1
       }
     }
+  }
 
-    for class in ClassName.all {
-      check_class(class, pupils, listed, (rows, columns), ran.stderr)
-      check_together(class, sample, listed, ran.stderr)
-    }
+  for class in ClassName.all {
+    check_class(class, pupils, listed, (rows, columns), ran.stderr)
+    check_together(class, sample, listed, ran.stderr)
+  }
 
-    check_apart(listed)
+  check_apart(listed)
 
-    check_ending(sample, listed)
-  })
+  check_ending(sample, listed)
 }
 
 // The book is whole signatures, and ends with any `page last` panels, after its padding.
@@ -199,9 +195,7 @@ fn check_ending(sample: Sample, listed: [Listed]) {
 }
 
 fn pages_used(sample: Sample) -> Int {
-  write_file("roster", sample.roster())
-  write_file("plan", sample.plan())
-  listed = csv.decode<Listed>(run_command("roster plan --signature 1").stdout, ',')
+  listed = csv.decode<Listed>(run_sample(Sample { ..sample, signature: 1 }).stdout, ',')
   listed.last()?.page else panic("the book is laid out")
 }
 
@@ -223,18 +217,14 @@ test "changing start page to start row never makes the book longer" (
     if settings.start is not some(:spread) { settings.start = :row }
   }
 
-  scenarios.run(main.main, autostart: false, () => {
-    pages = pages_used(before)
-    expect pages_used(Sample { ..before, start: :row }) <= pages
-    expect pages_used(some_changed) <= pages
-  })
+  pages = pages_used(before)
+  expect pages_used(Sample { ..before, start: :row }) <= pages
+  expect pages_used(some_changed) <= pages
 }
 
 // Gives each pupil's id and cell, as the command prints them.
 fn places_of(roster: Str, sample: Sample) -> List<(Int?, (Int, Int, Int))> {
-  write_file("roster", roster)
-  write_file("plan", sample.plan())
-  ran = run_command("roster plan --signature {sample.signature} --plain")
+  ran = run_on(roster, sample.plan(), "--signature {sample.signature} --plain")
   csv.decode<Listed>(ran.stdout, ',')
     .filter(entry => entry.kind == "portrait")
     .map(entry => (entry.id, entry.place()))
@@ -265,7 +255,5 @@ test "invisible characters in names never change who goes in which cell" (
     marked.add("{pupil.class.name},{surname},{given_name},{id}\n")
   }
 
-  scenarios.run(main.main, autostart: false, () => {
-    expect places_of(marked, sample) == places_of(sample.roster(), sample)
-  })
+  expect places_of(marked, sample) == places_of(sample.roster(), sample)
 }
