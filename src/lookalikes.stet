@@ -1,19 +1,48 @@
-// Spots what may be in the roster twice, as its rows are read.
+// Spots what may be in the roster twice.
 import unicode
 import ./mistake { Mistake }
-import ./names { match_key }
-import ./roster { Student }
+import ./names { match_key, visible }
+import ./roster { Enrollment }
+
+// The line that has each id so far.
+pub type Ids { lines: Map<Text, Int> }
+
+pub fn Ids.new() -> Ids { Ids { lines: Map() } }
+
+// Fails if an earlier line has the same id.
+pub fn Ids.add(edit self, enrollment: Enrollment) {
+  id = visible(enrollment.student.id)
+  if id.is_empty() { return }
+  if @lines.get(id) is some(earlier) {
+    fail Mistake { line: enrollment.line, message: "the id {id} is also on line {earlier}" }
+  }
+
+  @lines[id] = enrollment.line
+}
+
+// Warns of each class and student that looks like an earlier one, in the order of their lines.
+pub fn warnings_about(enrollments: [Enrollment]) -> List<Mistake> {
+  var class_names = ClassNames(), namesakes = Namesakes(), warnings = List<Mistake>()
+  for enrollment in enrollments {
+    if class_names.add(enrollment) is some(warning) { warnings.push(warning) }
+    if namesakes.add(enrollment) is some(warning) { warnings.push(warning) }
+  }
+
+  warnings
+}
 
 // The keys of a surname, a given name and, where it has to match too, a class.
 type Name = (Text, Text, Text?)
 
 // The latest line that has each name, and the latest that has it with each id, or with none.
-pub type Namesakes { latest: Map<Name, Int>, latest_by_id: Map<(Name, Text?), Int> }
+type Namesakes { latest: Map<Name, Int>, latest_by_id: Map<(Name, Text?), Int> }
 
-pub fn Namesakes.new() -> Namesakes { Namesakes { latest: Map(), latest_by_id: Map() } }
+fn Namesakes.new() -> Namesakes { Namesakes { latest: Map(), latest_by_id: Map() } }
 
 // Returns a warning if an earlier line may be the same student. It names the nearest.
-pub fn Namesakes.add(edit self, student: Student, class_key: Text, line: Int) -> Mistake? {
+fn Namesakes.add(edit self, enrollment: Enrollment) -> Mistake? {
+  Enrollment { line, class_key, student, .. } = enrollment
+
   // A surname alone is too common to compare across classes.
   class: Text? = if student.given_name.is_empty() { class_key } else { none }
   name: Name = (match_key(student.surname), match_key(student.given_name), class)
@@ -40,12 +69,13 @@ fn id_key(id: Str) -> Text? {
 }
 
 // The keys of the classes so far, and the first class's name for each key that ignores spaces.
-pub type ClassNames { keys: Set<Text>, first_by_unspaced: Map<Text, Text> }
+type ClassNames { keys: Set<Text>, first_by_unspaced: Map<Text, Text> }
 
-pub fn ClassNames.new() -> ClassNames { ClassNames { keys: Set(), first_by_unspaced: Map() } }
+fn ClassNames.new() -> ClassNames { ClassNames { keys: Set(), first_by_unspaced: Map() } }
 
 // Returns a warning if the class is new, and only spaces keep it from matching an earlier one.
-pub fn ClassNames.add(edit self, name: Str, key: Str, line: Int) -> Mistake? {
+fn ClassNames.add(edit self, enrollment: Enrollment) -> Mistake? {
+  Enrollment { line, class_name: name, class_key: key, .. } = enrollment
   if not @keys.add(key) { return none }
 
   unspaced = match_key(unicode.words(name).join(""))

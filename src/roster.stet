@@ -1,7 +1,7 @@
 // Reads the roster, a CSV file with a row for each student.
 import csv
 import unicode
-import ./lookalikes { ClassNames, Namesakes }
+import ./lookalikes { Ids }
 import ./mistake { Mistake }
 import ./names { tidy, visible }
 import ./quotes
@@ -36,7 +36,14 @@ pub data Class { name: Text, students: List<Student> }
 pub data Roster { classes: List<Class>, warnings: List<Mistake> }
 
 // What one row of the file says. `class_key` is the same for all spellings of a class's name.
-data Enrollment { class_name: Text, class_key: Text, student: Student }
+pub data Enrollment { line: Int, class_name: Text, class_key: Text, student: Student }
+
+// What the first row says.
+data Headings {
+  line: Int,
+  columns: List<Column?>,  // What each column holds, or none if it's of no use here.
+  ignored: List<Text>,     // The headings of those that are of no use, unless they're empty.
+}
 
 table Column | title: Str   | is_required: Bool {
   class      | "class"      | true
@@ -78,11 +85,14 @@ fn parse_strict(text: Str, separator: csv.Separator) -> Roster {
   }
 
   {
-    (enrollments, warnings) = read_rows(text, separator)
+    (headings, enrollments) = read_rows(text, separator)
     quotes.check_no_joined_rows(text, separator)
     if enrollments.is_empty() {
       fail Mistake { line: none, message: "there are no students" }
     }
+
+    var warnings = lookalikes.warnings_about(enrollments)
+    if missed_headings(headings) is some(warning) { warnings.insert(0, warning) }
 
     Roster { classes: gather(enrollments).values(), warnings }
   } catch csv.ParseError(e) {
@@ -113,7 +123,7 @@ fn gather(take enrollments: List<Enrollment>) -> Map<Text, Class> {
     invariant are_gathered((old enrollments)[..done], classes)
     invariant classes.values().sum(class => class.students.size) == done
 
-    Enrollment { class_name, class_key, student } = take enrollment
+    Enrollment { class_name, class_key, student, .. } = take enrollment
     edit class = classes.get_or_insert(class_key, Class { name: class_name, students: [] })
     class.students.push(student)
   }
@@ -157,9 +167,9 @@ spec fn is_under(header: Row, row: Row, column: Column, value: Text) -> Bool {
   }
 }
 
-spec fn are_headings(header: Row, headings: [Column?]) -> Bool {
-  headings.size == header.cells.size
-    and every at in 0..headings.size { headings[at] == column_of(header.cells[at]) }
+spec fn are_headings(header: Row, columns: [Column?]) -> Bool {
+  columns.size == header.cells.size
+    and every at in 0..columns.size { columns[at] == column_of(header.cells[at]) }
 }
 
 fn is_blank(row: [Text]) -> Bool {
@@ -168,11 +178,11 @@ fn is_blank(row: [Text]) -> Bool {
   row.all(cell => unicode.trim(cell).is_empty())
 }
 
-// Returns the warnings too.
-fn read_rows(text: Str, separator: csv.Separator) -> (List<Enrollment>, List<Mistake>) {
+// Fails at the first line that has a mistake. A repeated id is one, so ids are checked on the way.
+fn read_rows(text: Str, separator: csv.Separator) -> (Headings, List<Enrollment>) {
   claim if succeeds {
     any sheet: Sheet {
-      sheet.is_all_of(text, separator) and sheet.is_read_as(result.0)
+      sheet.is_all_of(text, separator) and sheet.is_read_as(result.1)
     }
   }
 
@@ -181,52 +191,31 @@ fn read_rows(text: Str, separator: csv.Separator) -> (List<Enrollment>, List<Mis
   headings = read_headings(edit reader)
   spec var sheet = Sheet { header: Row { cells: reader.row }, rows: [] }
 
-  var enrollments = List<Enrollment>(), warnings = List<Mistake>()
-  if missed_headings(reader.row, reader.line) is some(warning) { warnings.push(warning) }
-
-  var id_lines = Map<Text, Int>(), class_names = ClassNames(), namesakes = Namesakes()
+  var enrollments = List<Enrollment>(), ids = Ids()
   while reader.next() {
+    // The sheet has the rows so far, and the reader has the rest.
     invariant reader.separator_byte() == separator and not reader.is_exact()
     invariant sheet.rows.size < whole.size
       and csv.has_same_cells(sheet.cells(), whole[..sheet.rows.size + 1])
     invariant whole[sheet.rows.size + 1..] == csv.table_of(reader.remaining(), separator)
-    invariant are_headings(sheet.header, headings) and sheet.is_read_as(enrollments)
+    invariant are_headings(sheet.header, headings.columns) and sheet.is_read_as(enrollments)
 
     spec sheet = Sheet { ..sheet, rows: sheet.rows + [Row { cells: reader.row }] }
     if is_blank(reader.row) { continue }
-    line = reader.line
-    enrollment = read_enrollment(headings, reader.row, line)
-    student = enrollment.student
-    id = visible(student.id)
-    if not id.is_empty() {
-      if id_lines.get(id) is some(earlier) {
-        fail Mistake { line, message: "the id {id} is also on line {earlier}" }
-      }
-
-      id_lines[id] = line
-    }
-
-    if class_names.add(enrollment.class_name, enrollment.class_key, line) is some(warning) {
-      warnings.push(warning)
-    }
-
-    if namesakes.add(student, enrollment.class_key, line) is some(warning) {
-      warnings.push(warning)
-    }
-
+    enrollment = read_enrollment(headings.columns, reader.row, reader.line)
+    ids.add(enrollment)
     enrollments.push(enrollment)
   }
 
-  (enrollments, warnings)
+  (headings, enrollments)
 }
 
-// Returns what each column of the file holds, or none if it's of no use here.
-fn read_headings(edit reader: csv.Reader) -> List<Column?> {
+fn read_headings(edit reader: csv.Reader) -> Headings {
   if not reader.next() { fail Mistake { line: none, message: "the file is empty" } }
   line = reader.line
-  headings = reader.row.map(heading => column_of(heading))
+  columns = reader.row.map(heading => column_of(heading))
   for column in Column.all {
-    count = headings.count(heading => heading == column)
+    count = columns.count(found => found == column)
     if count > 1 {
       fail Mistake { line, message: "two columns give the {column.title}" }
     }
@@ -236,16 +225,21 @@ fn read_headings(edit reader: csv.Reader) -> List<Column?> {
     }
   }
 
-  headings
+  var ignored = List<Text>()
+  for at, heading in reader.row {
+    if columns[at] is none and visible(heading) != "" { ignored.push(tidy(heading)) }
+  }
+
+  Headings { line, columns, ignored }
 }
 
 // Returns a warning if a column is lacking, and may be one of those that are ignored.
-fn missed_headings(header: [Text], line: Int) -> Mistake? {
-  lacking = Column.all.filter(column => not has_heading(header, column))
-  ignored = header.filter(heading => column_of(heading) is none and visible(heading) != "")
+fn missed_headings(headings: Headings) -> Mistake? {
+  Headings { line, columns, ignored } = headings
+  lacking = Column.all.filter(column => not columns.has(column))
   if lacking.is_empty() or ignored.is_empty() { return none }
 
-  listed = ignored.map(heading => "\"{tidy(heading)}\"").join(", ")
+  listed = ignored.map(heading => "\"{heading}\"").join(", ")
   subject = if ignored.size == 1 { "the column {listed} is" } else { "the columns {listed} are" }
   advice = lacking.map(column => "A column of {column.title}s needs the heading \"{column.title}\"")
   Mistake { line, message: "{subject} ignored. {advice.join(". ")}" }
@@ -263,10 +257,10 @@ table column_for(heading: Str) -> Column? {
   else                                      => none
 }
 
-fn read_enrollment(headings: [Column?], row: [Text], line: Int) -> Enrollment {
+fn read_enrollment(columns: [Column?], row: [Text], line: Int) -> Enrollment {
   claim if succeeds {
     every header: Row {
-      if are_headings(header, headings) { result.is_read_from(header, Row { cells: row }) }
+      if are_headings(header, columns) { result.is_read_from(header, Row { cells: row }) }
     }
   }
 
@@ -276,29 +270,26 @@ fn read_enrollment(headings: [Column?], row: [Text], line: Int) -> Enrollment {
   }
 
   // A stray comma would otherwise shift a name into the wrong column.
-  if row.size != headings.size {
-    message = "expected {headings.size} cells, one for each heading, but found {row.size}"
+  if row.size != columns.size {
+    message = "expected {columns.size} cells, one for each heading, but found {row.size}"
     fail Mistake { line, message }
   }
 
   for column in Column.all {
-    if column.is_required and cell(headings, row, column).is_empty() {
+    if column.is_required and cell(columns, row, column).is_empty() {
       fail Mistake { line, message: "the {column.title} is empty" }
     }
   }
 
-  student = Student(
-    cell(headings, row, :surname),
-    cell(headings, row, :given_name),
-    cell(headings, row, :id),
-  )
-  class_name = cell(headings, row, :class)
-  Enrollment { class_name, class_key: names.match_key(class_name), student }
+  student =
+    Student(cell(columns, row, :surname), cell(columns, row, :given_name), cell(columns, row, :id))
+  class_name = cell(columns, row, :class)
+  Enrollment { line, class_name, class_key: names.match_key(class_name), student }
 }
 
 fn has_heading(row: [Text], column: Column) -> Bool { row.any(text => column_of(text) == column) }
 
 // It's empty if the file has no such column.
-fn cell(headings: [Column?], row: [Text], column: Column) -> Text {
-  if headings.find(column) is some(at) { tidy(row[at]) } else { "" }
+fn cell(columns: [Column?], row: [Text], column: Column) -> Text {
+  if columns.find(column) is some(at) { tidy(row[at]) } else { "" }
 }
