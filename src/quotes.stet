@@ -2,15 +2,19 @@
 // lines between them into one row. A long note may look the same, and is refused too.
 import csv
 import ./mistake { Mistake }
+import ./roster
 
 // Fails at the first row that may be several. `text` is strict CSV.
+//
+// This reads the file again once its rows have been accepted. Which row is at fault depends on all
+// of them, the headings too, and any other mistake in a row is reported first.
 pub fn check_no_joined_rows(text: Str, separator: csv.Separator) {
   var reader = csv.reader(text, separator)
   var joined = List<Int>()
   var suspect = List<Int>()
   var row_count = 0
   while reader.next() {
-    if reader.row.all(cell => cell.is_blank()) { continue }
+    if roster.is_blank(reader.row) { continue }
     row_count += 1
     if not reader.row.any(cell => cell.has('\n') or cell.has('\r')) { continue }
     joined.push(reader.line)

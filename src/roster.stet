@@ -172,7 +172,7 @@ spec fn are_headings(header: Row, columns: [Column?]) -> Bool {
     and every at in 0..columns.size { columns[at] == column_of(header.cells[at]) }
 }
 
-fn is_blank(row: [Text]) -> Bool {
+pub fn is_blank(row: [Text]) -> Bool {
   claim result == every cell in row { unicode.trim(cell) == "" }
 
   row.all(cell => unicode.trim(cell).is_empty())

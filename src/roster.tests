@@ -85,6 +85,16 @@ test "so are they when the quotes start in the headings, and widen every row" {
   expect joined_line_in(lines.join("\n")) == 1
 }
 
+test "a blank row doesn't hide that every other runs over several lines" {
+  blank = each("", " , ", "\u{a0}", "\u{3000},")
+  expect joined_line_in("class,surname,\"a\nb\"\n{blank}\n3A,Wu,\"c\nd\"\n") == 1
+}
+
+test "a mistake in a later row is reported before quotes that join lines" {
+  expect mistake_in("class,surname,notes\n3A,Ng,\"\n3A,Abe,\"\n3A,,\n")
+    == (some(4), "the surname is empty")
+}
+
 test "a note or a heading of several lines is read, with no warning about its lines" {
   text = "class,surname,\"photo\nnotes\"\n3A,Wu,\"Absent, so\nretake\"\n3A,Ng,\n"
   message = "the column \"photo notes\" is ignored. {given_name_advice}. {id_advice}"
