@@ -7,23 +7,22 @@ import ./names
 // A class starts on a new page, on the left page of a new spread, or on the first row that works.
 pub type ClassStart = page | spread | row
 
-// A class's panels count their pages from its first page, so they move along with it. Its
-// `start` overrides the plan's.
-pub data ClassPlan {
-  name: Text,
-  line: Int,
+// What the plan says of every class, or of one. The panels count their pages from a class's first
+// page, so they move along with it.
+pub data Settings {
   start: ClassStart? = none,
   keep_together: Bool = false,
   panels: List<Panel> = [],
 }
 
+// A class that the plan names, first at `line`.
+pub data ClassPlan { name: Text, line: Int, settings: Settings = Settings {} }
+
 pub data Plan {
   grid: Grid,
-  start: ClassStart = :page,
-  keep_together: Bool = false,
   book_panels: List<Panel> = [],
   last_page_panels: List<Panel> = [],  // Each has page 1, until the book's length is known.
-  every_class_panels: List<Panel> = [],
+  every_class: Settings = Settings {},
   classes: Map<Text, ClassPlan> = Map(),  // By the `names.match_key` of their names.
 }
 
@@ -36,30 +35,31 @@ pub fn Plan.class_named(self, name: Str) -> read ClassPlan? {
 
 pub fn Plan.panels_for(self, class_name: Str) -> List<Panel> {
   claim match @class_named(class_name) {
-    some(own) => result == @every_class_panels + own.panels
-    none => result == @every_class_panels
+    some(own) => result == @every_class.panels + own.settings.panels
+    none => result == @every_class.panels
   }
 
-  own = @class_named(class_name) else return @every_class_panels
-  @every_class_panels + own.panels
+  own = @class_named(class_name) else return @every_class.panels
+  @every_class.panels + own.settings.panels
 }
 
+// A class's own `start` overrides the one for every class.
 pub fn Plan.start_for(self, class_name: Str) -> ClassStart {
-  claim match @class_named(class_name)?.start {
+  claim match @class_named(class_name)?.settings.start {
     some(own) => result == own
-    none => result == @start
+    none => result == (@every_class.start else :page)
   }
 
-  @class_named(class_name)?.start else @start
+  @class_named(class_name)?.settings.start else @every_class.start else :page
 }
 
 pub fn Plan.keep_together_for(self, class_name: Str) -> Bool {
   claim match @class_named(class_name) {
-    some(own) => result == (@keep_together or own.keep_together)
-    none => result == @keep_together
+    some(own) => result == (@every_class.keep_together or own.settings.keep_together)
+    none => result == @every_class.keep_together
   }
 
-  @keep_together or (@class_named(class_name)?.keep_together else false)
+  @every_class.keep_together or (@class_named(class_name)?.settings.keep_together else false)
 }
 
 // Returns the plan as it would be with this number typed for each `page last`.
@@ -91,12 +91,10 @@ type Owner = book | every_class | class(key: Text)
 type Draft {
   rows: Positive? = none,
   columns: Positive? = none,
-  start: ClassStart? = none,
-  keep_together: Bool = false,
   owner: Owner? = none,
   book_panels: List<Panel> = [],
   last_page_panels: List<Panel> = [],
-  every_class_panels: List<Panel> = [],
+  every_class: Settings = Settings {},
   classes: Map<Text, ClassPlan> = Map(),
 }
 
@@ -110,11 +108,9 @@ pub fn parse(text: Str) -> Plan {
 
   Plan {
     grid: draft.grid() catch e { fail Mistake { line: none, message: e.message } },
-    start: draft.start else :page,
-    keep_together: draft.keep_together,
     book_panels: draft.book_panels,
     last_page_panels: draft.last_page_panels,
-    every_class_panels: draft.every_class_panels,
+    every_class: draft.every_class,
     classes: draft.classes,
   }
 }
@@ -130,6 +126,12 @@ fn Draft.grid(self) -> Grid {
   Grid { rows, columns }
 }
 
+// Below "class NAME" these are that class's, and anywhere else they're every class's.
+fn Draft.current_settings(self) -> edit Settings {
+  some(:class(key)) = @owner else return @every_class
+  (@classes.get(key) else panic("its heading added the class")).settings
+}
+
 fn Draft.add_line(edit self, typed: Str, line_number: Int) {
   line = names.visible(typed)
   if line.is_empty() or line.starts_with("#") { return }
@@ -141,20 +143,12 @@ fn Draft.add_line(edit self, typed: Str, line_number: Int) {
     ("start", some(word)) => {
       start = ClassStart.from_name(word)
         else fail BadLine { message: "expected \"start page\", \"start spread\" or \"start row\"" }
-      if @owner is some(:class(key)) {
-        edit class = @classes.get(key) else panic("its heading added the class")
-        set_once(edit class.start, start, keyword)
-      } else {
-        set_once(edit @start, start, keyword)
-      }
+      edit settings = @current_settings()
+      set_once(edit settings.start, start, keyword)
     }
     ("keep", some("together")) => {
-      if @owner is some(:class(key)) {
-        edit class = @classes.get(key) else panic("its heading added the class")
-        turn_on(edit class.keep_together, line)
-      } else {
-        turn_on(edit @keep_together, line)
-      }
+      edit settings = @current_settings()
+      turn_on(edit settings.keep_together, line)
     }
     ("book", none) => @owner = :book
     ("every", some("class")) => @owner = :every_class
@@ -212,11 +206,7 @@ fn Draft.add_panel(edit self, text: Str, line: Int) {
   match owner {
     :book if page is some(:last) => @last_page_panels.push(panel)
     :book => @book_panels.push(panel)
-    :every_class => @every_class_panels.push(panel)
-    :class(key) => {
-      edit class = @classes.get(key) else panic("its heading added the class")
-      class.panels.push(panel)
-    }
+    :every_class | :class(_) => @current_settings().panels.push(panel)
   }
 }
 

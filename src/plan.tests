@@ -15,8 +15,9 @@ fn mistake_in(lines: Str) -> Text {
 }
 
 test "a grid is enough" {
-  expect parse(each("rows 5\ncolumns 4", "\u{feff}columns\t4\r\n\r\n # Note\r\nrows 5 \r\n"))
-    == Plan { grid: Grid { rows: 5, columns: 4 }, start: :page }
+  plan = parse(each("rows 5\ncolumns 4", "\u{feff}columns\t4\r\n\r\n # Note\r\nrows 5 \r\n"))
+  expect plan == Plan { grid: Grid { rows: 5, columns: 4 } }
+  expect plan.start_for("3A") == :page
 }
 
 test "each panel belongs to the heading above it, and covers all that it doesn't narrow" {
@@ -33,10 +34,10 @@ test "each panel belongs to the heading above it, and covers all that it doesn't
       panel columns 1-2 page 2 rows 2-3: Teacher: Ms Okafor
     """)
 
-  expect plan.start == :spread
+  expect plan.every_class.start == :spread
   expect plan.book_panels
     == [Panel { page: 9, rows: span(1, 5), columns: span(1, 4), label: "", line: 5 }]
-  expect plan.every_class_panels
+  expect plan.every_class.panels
     == [Panel { page: 1, rows: span(1, 1), columns: span(1, 4), label: "Welcome", line: 7 }]
   teacher = Panel {
     page: 2,
@@ -48,7 +49,7 @@ test "each panel belongs to the heading above it, and covers all that it doesn't
 
   expect plan.classes.values() == [
     ClassPlan { name: "Room #2", line: 8 },
-    ClassPlan { name: "3A", line: 9, panels: [teacher] },
+    ClassPlan { name: "3A", line: 9, settings: Settings { panels: [teacher] } },
   ]
 }
 
@@ -75,14 +76,15 @@ test "a class's panel may not, and no panel may give two pages" {
 
 test "a class that's named again keeps its place and its panels" {
   plan = parse("rows 2\ncolumns 2\nclass A\npanel row 1\nclass B\nclass a\npanel row 2")
-  expect plan.classes.values().map(class => (class.line, class.panels.size)) == [(3, 2), (5, 0)]
+  expect plan.classes.values().map(class => (class.line, class.settings.panels.size))
+    == [(3, 2), (5, 0)]
 }
 
 test "a start below a class is that class's, and any other is the plan's" {
   heading = each("", "book\n", "every class\n", "class B\nbook\n", "class B\nevery class\n")
   plan = parse("rows 2\ncolumns 2\n{heading}start spread\nclass B\nclass A\nstart page")
-  expect plan.start == :spread
-  expect plan.classes.values().map(class => class.start) == [none, some(:page)]
+  expect plan.every_class.start == :spread
+  expect plan.classes.values().map(class => class.settings.start) == [none, some(:page)]
 }
 
 test "a start can't be given twice for the plan, or for one class" {
@@ -100,9 +102,9 @@ test "a start can't be given twice for the plan, or for one class" {
 test "keep together below a class is that class's, and any other is the plan's" {
   heading = each("", "book\n", "every class\n", "class B\nbook\n", "class B\nevery class\n")
   plan = parse("rows 2\ncolumns 2\n{heading}keep together\nclass B\nclass A\nkeep  together")
-  expect plan.keep_together
-  expect plan.classes.values().map(class => class.keep_together) == [false, true]
-  expect not parse("rows 2\ncolumns 2\nclass A\nkeep together").keep_together
+  expect plan.every_class.keep_together
+  expect plan.classes.values().map(class => class.settings.keep_together) == [false, true]
+  expect not parse("rows 2\ncolumns 2\nclass A\nkeep together").every_class.keep_together
 }
 
 test "keep together can't be given twice for the plan, or for one class" {
@@ -116,7 +118,7 @@ test "keep together can't be given twice for the plan, or for one class" {
 test "a panel isn't lost after a line that ends in CR, or in a line separator" {
   above = each("panel row 1: Title\r", "panel row 1\n# The teacher\u{2028}")
   plan = parse("rows 3\ncolumns 2\nevery class\n{above}panel row 2: Ms Okafor")
-  expect plan.every_class_panels.size == 2
+  expect plan.every_class.panels.size == 2
 }
 
 test "the grid comes first" {
