@@ -60,7 +60,9 @@ pub fn lay_out(plan: Plan, classes: [Class], signature: Positive) -> Book {
   claim if succeeds {
     result.page_count % signature == 0 and every panel in plan.last_page_panels {
       any placed in result.panels {
-        placed.page == result.page_count and Panel { ..placed, page: panel.page } == panel
+        placed.page == result.page_count
+          and (placed.rows, placed.columns) == (panel.rows, panel.columns)
+          and (placed.label, placed.line) == (panel.label, panel.line)
       }
     }
   }
@@ -133,9 +135,7 @@ pub fn lay_out(plan: Plan, classes: [Class], signature: Positive) -> Book {
 
   // A last page that's neither body nor padding has to have a panel. Any one `page last` panel
   // shows that it does, so the prover is given the first.
-  prove if plan.last_page_panels.first() is some(panel) {
-    panels.has(Panel { ..panel, page: page_count })
-  }
+  prove if plan.last_page_panels.first() is some(panel) { panels.has(panel.on_page(page_count)) }
 
   body_pages = last_page_of(plan.book_panels, sections)
   has_own_last_page = body_pages < page_count and not plan.last_page_panels.is_empty()

@@ -18,10 +18,17 @@ pub data Settings {
 // A class that the plan names, first at `line`.
 pub data ClassPlan { name: Text, line: Int, settings: Settings = Settings {} }
 
+// A panel whose page isn't known yet. For `page last`, that takes the length of the book.
+pub data PagelessPanel { rows: Span, columns: Span, label: Text, line: Int }
+
+pub fn PagelessPanel.on_page(self, page: Positive) -> Panel {
+  Panel { page, rows: @rows, columns: @columns, label: @label, line: @line }
+}
+
 pub data Plan {
   grid: Grid,
   book_panels: List<Panel> = [],
-  last_page_panels: List<Panel> = [],  // Each has page 1, until the book's length is known.
+  last_page_panels: List<PagelessPanel> = [],
   every_class: Settings = Settings {},
   classes: Map<Text, ClassPlan> = Map(),  // By the `names.match_key` of their names.
 }
@@ -78,7 +85,7 @@ pub fn Plan.with_last_page(self, page: Int) -> Plan {
 }
 
 pub fn Plan.last_panels_on(self, page: Positive) -> List<Panel> {
-  @last_page_panels.map(panel => Panel { ..panel, page })
+  @last_page_panels.map(panel => panel.on_page(page))
 }
 
 // What follows "page" in a panel's line.
@@ -93,7 +100,7 @@ type Draft {
   columns: Positive? = none,
   owner: Owner? = none,
   book_panels: List<Panel> = [],
-  last_page_panels: List<Panel> = [],
+  last_page_panels: List<PagelessPanel> = [],
   every_class: Settings = Settings {},
   classes: Map<Text, ClassPlan> = Map(),
 }
@@ -187,26 +194,24 @@ fn Draft.add_panel(edit self, text: Str, line: Int) {
     }
   }
 
-  if owner is :book and page is none {
-    fail BadLine { message: "a panel of the book needs a page, as in \"panel page 1\"" }
-  }
-
-  if owner is not :book and page is some(:last) {
-    fail BadLine { message: "a panel with \"page last\" has to be below \"book\"" }
-  }
-
-  panel = Panel {
-    page: if page is some(:number(number)) { number } else { 1 },
+  panel = PagelessPanel {
     rows: rows else Span { first: 1, last: grid.rows },
     columns: columns else Span { first: 1, last: grid.columns },
     label: names.tidy(label else ""),
     line,
   }
 
-  match owner {
-    :book if page is some(:last) => @last_page_panels.push(panel)
-    :book => @book_panels.push(panel)
-    :every_class | :class(_) => @current_settings().panels.push(panel)
+  match (owner, page) {
+    (:book, some(:number(number))) => @book_panels.push(panel.on_page(number))
+    (:book, some(:last)) => @last_page_panels.push(panel)
+    (:book, none) => fail BadLine {
+      message: "a panel of the book needs a page, as in \"panel page 1\"",
+    }
+    (_, some(:number(number))) => @current_settings().panels.push(panel.on_page(number))
+    (_, some(:last)) => fail BadLine {
+      message: "a panel with \"page last\" has to be below \"book\"",
+    }
+    (_, none) => @current_settings().panels.push(panel.on_page(1))
   }
 }
 
