@@ -16,13 +16,11 @@ const has_lone_portrait: u8 = 1
 const bad_input: u8 = 2
 const lost_output: u8 = 3
 
-type Signature = Int where 1 <= it <= 4_294_967_295  // The same range as a plan's numbers.
-
 // Lays out yearbook portraits in surname order, and lists who goes in which cell on which page.
 data Options {
   roster: cli.File,  // a CSV file with the columns class, surname, and optionally given name and id
   plan: cli.File,  // the grid and the reserved panels
-  signature: Signature,  // how many pages one folded sheet holds
+  signature: plan.Number,  // how many pages one folded sheet holds
   preview: Bool,  // draw the spreads, in place of the CSV list
   plain: Bool,  // write the CSV for the printer's software, and not for a spreadsheet
 } where not (plain and preview), "--plain is for the CSV, so it can't go with --preview"
@@ -101,7 +99,7 @@ fn locate(problem: Mistake, file: cli.File) -> Text {
   "{place}: {problem.message}"
 }
 
-fn summary(yearbook: Book, signature: Signature) -> Text {
+fn summary(yearbook: Book, signature: plan.Number) -> Text {
   portraits =
     yearbook.sections.sum(section => section.portraits.size).with_noun("portrait", "portraits")
   used = (yearbook.page_count - yearbook.padding_pages).with_noun("page", "pages")

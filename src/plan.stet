@@ -4,6 +4,11 @@ import ./grid { Grid, Panel, Positive, Span }
 import ./mistake { Mistake }
 import ./names
 
+const max_number = 4_294_967_295  // This fits in 32 bits, so that adding up pages can't overflow.
+
+// A number in the plan, or a signature.
+pub type Number = Int where 1 <= it <= max_number
+
 // A class starts on a new page, on the left page of a new spread, or on the first row that works.
 pub type ClassStart = page | spread | row
 
@@ -240,10 +245,7 @@ fn parse_span(text: Str, size: Positive, noun: Str) -> Span {
   Span { first, last }
 }
 
-// A number has to fit in 32 bits, so that adding up pages can't overflow.
-fn parse_number(text: Str) -> Positive {
-  if text.to_int() is some(number) and 1 <= number <= u32.max_value() { return number }
-  fail BadLine {
-    message: "expected a whole number from 1 to {u32.max_value()}, but found \"{text}\"",
-  }
+fn parse_number(text: Str) -> Number {
+  if text.to_int() is some(whole) and Number.of(whole) is some(number) { return number }
+  fail BadLine { message: "expected a whole number from 1 to {max_number}, but found \"{text}\"" }
 }
