@@ -1,13 +1,13 @@
 // Lays out the whole book, and claims the rules that it keeps.
 import ./class_order { check_classes_exist, in_book_order, overtaking }
 import ./grid { Cell, Grid, Panel, Positive }
-import ./mistake { Mistake }
 import ./overlaps { are_clear }
 import ./placement {
   Placement, are_apart, ends_on, follows_plan, last_page_of, needs_one_spread,
   nobody_is_under_a_panel, start_promptly,
 }
 import ./plan { Plan }
+import ./problems { Warning }
 import ./roster { Class }
 import ./section { Section }
 import ./signatures { fit_signatures, is_least_padded, is_too_short }
@@ -23,7 +23,7 @@ pub type Book {
   pub readonly body_pages: Int,
   pub readonly padding_pages: Int,
   pub readonly page_count: Int,  // This includes the padding.
-  pub readonly warnings: List<Mistake>,
+  pub readonly warnings: List<Warning>,
 }
   // Everything is on one of its pages, and in order, so that a page's part can be looked up.
   claim are_apart(@sections)

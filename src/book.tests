@@ -1,4 +1,5 @@
 import ./grid { Cell }
+import ./problems { Mistake }
 import ./roster { Student }
 
 // Lays out classes of these sizes on pages of six cells.

@@ -1,7 +1,7 @@
 // Matches the classes that the plan names with the roster's, and puts them in the book's order.
-import ./mistake { Mistake }
 import ./names
 import ./plan { Plan }
+import ./problems { Mistake, Warning }
 import ./roster { Class }
 
 // A misspelled class would otherwise lose its panels without a word.
@@ -40,7 +40,7 @@ fn rank_of(plan: Plan, class: Class) -> Rank {
 
 // Returns a warning if a class that the plan names has moved ahead of one that it doesn't name.
 // `ordered` is `classes`, in the book's order.
-pub fn overtaking(plan: Plan, classes: [Class], ordered: [Class]) -> Mistake? {
+pub fn overtaking(plan: Plan, classes: [Class], ordered: [Class]) -> Warning? {
   at = try classes.find_where(class => plan.class_named(class.name) is none)
   unnamed = classes[at].name
   already_ahead = Set.of(classes[..at].map(class => class.name))
@@ -48,5 +48,5 @@ pub fn overtaking(plan: Plan, classes: [Class], ordered: [Class]) -> Mistake? {
   if first.name == unnamed { return none }
 
   change = "class {first.name} comes before class {unnamed}, which the plan doesn't name"
-  Mistake { line: none, message: "{change}. Naming every class in the plan sets their order" }
+  Warning { line: none, message: "{change}. Naming every class in the plan sets their order" }
 }

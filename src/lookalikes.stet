@@ -1,7 +1,7 @@
 // Spots what may be in the roster twice.
 import unicode
-import ./mistake { Mistake }
 import ./names { match_key, visible }
+import ./problems { Mistake, Warning }
 import ./roster { Enrollment }
 
 // The line that has each id so far.
@@ -21,8 +21,8 @@ pub fn Ids.add(edit self, enrollment: Enrollment) {
 }
 
 // Warns of each class and student that looks like an earlier one, in the order of their lines.
-pub fn warnings_about(enrollments: [Enrollment]) -> List<Mistake> {
-  var class_names = ClassNames(), namesakes = Namesakes(), warnings = List<Mistake>()
+pub fn warnings_about(enrollments: [Enrollment]) -> List<Warning> {
+  var class_names = ClassNames(), namesakes = Namesakes(), warnings = List<Warning>()
   for enrollment in enrollments {
     if class_names.add(enrollment) is some(warning) { warnings.push(warning) }
     if namesakes.add(enrollment) is some(warning) { warnings.push(warning) }
@@ -40,7 +40,7 @@ type Namesakes { latest: Map<Name, Int>, latest_by_id: Map<(Name, Text?), Int> }
 fn Namesakes.new() -> Namesakes { Namesakes { latest: Map(), latest_by_id: Map() } }
 
 // Returns a warning if an earlier line may be the same student. It names the nearest.
-fn Namesakes.add(edit self, enrollment: Enrollment) -> Mistake? {
+fn Namesakes.add(edit self, enrollment: Enrollment) -> Warning? {
   Enrollment { line, class_key, student, .. } = enrollment
 
   // A surname alone is too common to compare across classes.
@@ -52,7 +52,7 @@ fn Namesakes.add(edit self, enrollment: Enrollment) -> Mistake? {
   @latest_by_id[(name, id)] = line
 
   earlier = try nearest
-  Mistake { line, message: "{student.full_name()} is also on line {earlier}, and both get a cell" }
+  Warning { line, message: "{student.full_name()} is also on line {earlier}, and both get a cell" }
 }
 
 // Only two different ids tell namesakes apart.
@@ -74,14 +74,14 @@ type ClassNames { keys: Set<Text>, first_by_unspaced: Map<Text, Text> }
 fn ClassNames.new() -> ClassNames { ClassNames { keys: Set(), first_by_unspaced: Map() } }
 
 // Returns a warning if the class is new, and only spaces keep it from matching an earlier one.
-fn ClassNames.add(edit self, enrollment: Enrollment) -> Mistake? {
+fn ClassNames.add(edit self, enrollment: Enrollment) -> Warning? {
   Enrollment { line, class_name: name, class_key: key, .. } = enrollment
   if not @keys.add(key) { return none }
 
   unspaced = match_key(unicode.words(name).join(""))
   if @first_by_unspaced.get(unspaced) is some(first) {
     problem = "class {name} differs from class {first} only in its spaces"
-    return Mistake { line, message: "{problem}, and is laid out as a separate class" }
+    return Warning { line, message: "{problem}, and is laid out as a separate class" }
   }
 
   @first_by_unspaced[unspaced] = name

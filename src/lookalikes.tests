@@ -1,11 +1,11 @@
 import ./roster
 
-fn warnings_for(rows: Str) -> List<Mistake> {
+fn warnings_for(rows: Str) -> List<Warning> {
   roster.parse("class,surname,given name,id\n{rows}").warnings
 }
 
-fn repeat_of(name: Str, line: Int, earlier: Int) -> Mistake {
-  Mistake { line, message: "{name} is also on line {earlier}, and both get a cell" }
+fn repeat_of(name: Str, line: Int, earlier: Int) -> Warning {
+  Warning { line, message: "{name} is also on line {earlier}, and both get a cell" }
 }
 
 test "ids that differ only in case and leading zeros don't tell namesakes apart" {
@@ -61,7 +61,7 @@ test "a row's warning names the nearest line above that may be the same student"
   generated: List<Row>,
 ) {
   if generated.is_empty() { return }
-  var rows = List<Row>(), text = "", expected = List<Mistake>()
+  var rows = List<Row>(), text = "", expected = List<Warning>()
   for at, drawn in generated {
     // An id that's repeated exactly would be refused.
     row = Row { ..drawn, id: if rows.any(above => above.id == drawn.id) { none } else { drawn.id } }
@@ -77,9 +77,9 @@ test "a row's warning names the nearest line above that may be the same student"
   expect warnings_for(text) == expected
 }
 
-fn split_from(first: Str, name: Str, line: Int) -> Mistake {
+fn split_from(first: Str, name: Str, line: Int) -> Warning {
   problem = "class {name} differs from class {first} only in its spaces"
-  Mistake { line, message: "{problem}, and is laid out as a separate class" }
+  Warning { line, message: "{problem}, and is laid out as a separate class" }
 }
 
 // Spellings with the same `class` are one class, and those with the same `group` differ in spaces.
@@ -97,7 +97,7 @@ test "a class that a space may have split off gets one warning, which names the 
   rows: List<Spacing>,
 ) {
   if rows.is_empty() { return }
-  var text = "", expected = List<Mistake>()
+  var text = "", expected = List<Warning>()
   for at, row in rows {
     text.add("{row.typed},Wu,Li,{at}\n")
     if rows[..at].all(above => above.class != row.class)

@@ -7,9 +7,9 @@ import system
 import ./book { Book }
 import ./flow { LoneReason }
 import ./listing
-import ./mistake { Mistake }
 import ./plan
 import ./preview
+import ./problems { Mistake, Warning }
 import ./roster
 
 const has_lone_portrait: u8 = 1
@@ -64,20 +64,20 @@ fn main() -> u8 {
 
 fn make_book(options: Options) -> Book {
   students = roster.parse(read_text(options.roster)) catch Mistake(e) {
-    fail InputError { message: locate(e, options.roster) }
+    fail refusal(options.roster, e)
   }
 
-  for warning in students.warnings { tell("warning: {locate(warning, options.roster)}") }
+  for warning in students.warnings { warn(options.roster, warning) }
 
   yearbook = book.lay_out(
     plan.parse(read_text(options.plan)),
     students.classes,
     options.signature,
   ) catch Mistake(e) {
-    fail InputError { message: locate(e, options.plan) }
+    fail refusal(options.plan, e)
   }
 
-  for warning in yearbook.warnings { tell("warning: {locate(warning, options.plan)}") }
+  for warning in yearbook.warnings { warn(options.plan, warning) }
 
   yearbook
 }
@@ -94,9 +94,16 @@ fn read_text(file: cli.File) -> Text {
   }
 }
 
-fn locate(problem: Mistake, file: cli.File) -> Text {
-  place = if problem.line is some(line) { "{file.text()}:{line}" } else { "{file.text()}" }
-  "{place}: {problem.message}"
+fn warn(file: cli.File, warning: Warning) {
+  tell("warning: {place(file, warning.line)}: {warning.message}")
+}
+
+fn refusal(file: cli.File, mistake: Mistake) -> InputError {
+  InputError { message: "{place(file, mistake.line)}: {mistake.message}" }
+}
+
+fn place(file: cli.File, line: Int?) -> Text {
+  if line is some(number) { "{file.text()}:{number}" } else { "{file.text()}" }
 }
 
 fn summary(yearbook: Book, signature: plan.Number) -> Text {

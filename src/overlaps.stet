@@ -1,6 +1,6 @@
 // Finds panels that would land on the same cell.
 import ./grid { Panel }
-import ./mistake { Mistake }
+import ./problems { Mistake }
 
 pub spec fn miss(panels: [Panel], others: [Panel]) -> Bool {
   every panel in panels {

@@ -1,8 +1,8 @@
 // Puts the classes one after another, and warns of any that isn't where the plan would suggest.
 import ./grid { Grid, Panel, Row, top_of }
-import ./mistake { Mistake }
 import ./overlaps { are_clear, check_no_overlap, would_clash }
 import ./plan { Plan }
+import ./problems { Warning }
 import ./roster { Class }
 import ./section { Section, are_moved, lay_out_class, moved_to }
 import ./starts {
@@ -10,7 +10,7 @@ import ./starts {
 }
 
 // Where the classes went.
-pub data Placement { sections: List<Section>, warnings: List<Mistake> }
+pub data Placement { sections: List<Section>, warnings: List<Warning> }
 
 // The sections keep every rule, around the plan's `book_panels`.
 pub spec fn is_placed(plan: Plan, classes: [Class], sections: [Section]) -> Bool {
@@ -74,7 +74,7 @@ pub fn place_classes(plan: Plan, ordered: [Class]) -> Placement {
 
   check_no_overlap(plan.book_panels)
 
-  var sections = List<Section>(), warnings = List<Mistake>()
+  var sections = List<Section>(), warnings = List<Warning>()
   for at, class in ordered {
     invariant follows_plan(plan, ordered[..at], sections) and are_apart(sections)
     invariant start_promptly(plan, ordered[..at], sections)
@@ -106,14 +106,14 @@ pub fn place_classes(plan: Plan, ordered: [Class]) -> Placement {
   Placement { sections, warnings }
 }
 
-fn not_together(class: Class) -> Mistake {
+fn not_together(class: Class) -> Warning {
   message =
     "class {class.name} can't be kept together, since it doesn't fit even on an empty spread"
-  Mistake { line: none, message }
+  Warning { line: none, message }
 }
 
 // Returns a warning if the class starts after its usual page, where its panels would have clashed.
-fn late_start(plan: Plan, class: Class, needs: Needs, previous: Row?, first_page: Int) -> Mistake? {
+fn late_start(plan: Plan, class: Class, needs: Needs, previous: Row?, first_page: Int) -> Warning? {
   usual = usual_page(plan, needs.start, previous)
   if first_page <= usual
       or not would_clash(moved_to(top_of(usual), needs.panels), plan.book_panels) {
@@ -121,7 +121,7 @@ fn late_start(plan: Plan, class: Class, needs: Needs, previous: Row?, first_page
   }
 
   change = "class {class.name} would have started on page {usual}, but starts on page {first_page}"
-  Mistake { line: none, message: "{change}, to keep its panels clear of the book's" }
+  Warning { line: none, message: "{change}, to keep its panels clear of the book's" }
 }
 
 pub fn last_page_of(panels: [Panel], sections: [Section]) -> Int {

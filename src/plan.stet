@@ -1,8 +1,8 @@
 // Reads the page plan. README.md describes its format.
 import unicode
 import ./grid { Grid, Panel, Positive, Span }
-import ./mistake { Mistake }
 import ./names
+import ./problems { Mistake }
 
 const max_number = 4_294_967_295  // This fits in 32 bits, so that adding up pages can't overflow.
 

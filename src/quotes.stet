@@ -1,7 +1,7 @@
 // Looks for students who are lost between two stray quotes, such as ditto marks. CSV joins the
 // lines between them into one row. A long note may look the same, and is refused too.
 import csv
-import ./mistake { Mistake }
+import ./problems { Mistake }
 import ./roster
 
 // Fails at the first row that may be several. `text` is strict CSV.

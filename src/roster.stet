@@ -2,8 +2,8 @@
 import csv
 import unicode
 import ./lookalikes { Ids }
-import ./mistake { Mistake }
 import ./names { tidy, visible }
+import ./problems { Mistake, Warning }
 import ./quotes
 
 // `given_name` and `id` may be empty.
@@ -33,7 +33,7 @@ pub fn Student.full_name(self) -> Text { "{@given_name} {@surname}".trim() }
 pub data Class { name: Text, students: List<Student> }
 
 // The classes are in the order in which the file first names them.
-pub data Roster { classes: List<Class>, warnings: List<Mistake> }
+pub data Roster { classes: List<Class>, warnings: List<Warning> }
 
 // What one row of the file says. `class_key` is the same for all spellings of a class's name.
 pub data Enrollment { line: Int, class_name: Text, class_key: Text, student: Student }
@@ -234,7 +234,7 @@ fn read_headings(edit reader: csv.Reader) -> Headings {
 }
 
 // Returns a warning if a column is lacking, and may be one of those that are ignored.
-fn missed_headings(headings: Headings) -> Mistake? {
+fn missed_headings(headings: Headings) -> Warning? {
   Headings { line, columns, ignored } = headings
   lacking = Column.all.filter(column => not columns.has(column))
   if lacking.is_empty() or ignored.is_empty() { return none }
@@ -242,7 +242,7 @@ fn missed_headings(headings: Headings) -> Mistake? {
   listed = ignored.map(heading => "\"{heading}\"").join(", ")
   subject = if ignored.size == 1 { "the column {listed} is" } else { "the columns {listed} are" }
   advice = lacking.map(column => "A column of {column.title}s needs the heading \"{column.title}\"")
-  Mistake { line, message: "{subject} ignored. {advice.join(". ")}" }
+  Warning { line, message: "{subject} ignored. {advice.join(". ")}" }
 }
 
 fn column_of(heading: Str) -> Column? {

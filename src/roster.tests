@@ -49,9 +49,9 @@ test "namesakes are all kept, with a warning unless ids tell them apart" {
   roster = parse("class,surname,given name,id\nA,Wu,Li,1\nB,Wu,Li,\nA,Wu,Li,2\nA,WU,Li,\n")
   expect roster.classes.map(class => class.students.size) == [3, 1]
   expect roster.warnings == [
-    Mistake { line: 3, message: "Li Wu is also on line 2, and both get a cell" },
-    Mistake { line: 4, message: "Li Wu is also on line 3, and both get a cell" },
-    Mistake { line: 5, message: "Li WU is also on line 4, and both get a cell" },
+    Warning { line: 3, message: "Li Wu is also on line 2, and both get a cell" },
+    Warning { line: 4, message: "Li Wu is also on line 3, and both get a cell" },
+    Warning { line: 5, message: "Li WU is also on line 4, and both get a cell" },
   ]
 }
 
@@ -100,7 +100,7 @@ test "a note or a heading of several lines is read, with no warning about its li
   message = "the column \"photo notes\" is ignored. {given_name_advice}. {id_advice}"
   expect parse(text) == Roster {
     classes: [Class { name: "3A", students: [Student("Wu"), Student("Ng")] }],
-    warnings: [Mistake { line: 1, message }],
+    warnings: [Warning { line: 1, message }],
   }
 }
 
@@ -127,7 +127,7 @@ test "the headings and at least one student are needed" {
   expect mistake_in("class,surname\n") == (none, "there are no students")
 }
 
-fn warnings_under(headings: Str) -> List<Mistake> {
+fn warnings_under(headings: Str) -> List<Warning> {
   parse("{headings}\n{headings.split(',').map(_ => "x").join(",")}").warnings
 }
 
@@ -139,7 +139,7 @@ test "one warning names the ignored headings in order, and just those that are l
   )
   message = "the columns \"Notes\", \"Fore name\", \"Notes\" are ignored. {advice}"
   expect warnings_under("\nNotes,class, Fore  name,,surname,Notes,{headings}")
-    == [Mistake { line: 2, message }]
+    == [Warning { line: 2, message }]
 }
 
 test "there's none if no column is lacking, or none with a heading is ignored" {
@@ -251,7 +251,7 @@ test "each typed line is a student, or else the roster is refused" (
 
   // The roster has no ids, and Bo is the only jotting that's read as a heading.
   message = "the column \"Bo\" is ignored. {id_advice}"
-  expect roster.warnings == if last_heading is none { [] } else { [Mistake { line: 1, message }] }
+  expect roster.warnings == if last_heading is none { [] } else { [Warning { line: 1, message }] }
 }
 
 // A line of the roster is a row that's right in itself, or else any number of jottings.
