@@ -50,21 +50,25 @@ table Id  | text: Str | number: Int {
   both    | "0Ab1"    | 4
 }
 
-data Row { class: ClassName, name: FullName, id: Id? }
+data RosterRow { class: ClassName, name: FullName, id: Id? }
 
-fn may_be_one_student(a: Row, b: Row) -> Bool {
+fn may_be_one_student(a: RosterRow, b: RosterRow) -> Bool {
   if (a.id, b.id) is (some(one), some(other)) and one.number != other.number { return false }
   a.name.number == b.name.number and (a.class.number == b.class.number or a.name.given_name != "")
 }
 
 test "a row's warning names the nearest line above that may be the same student" (
-  generated: List<Row>,
+  generated: List<RosterRow>,
 ) {
   if generated.is_empty() { return }
-  var rows = List<Row>(), text = "", expected = List<Warning>()
+  var rows = List<RosterRow>(), text = "", expected = List<Warning>()
   for at, drawn in generated {
     // An id that's repeated exactly would be refused.
-    row = Row { ..drawn, id: if rows.any(above => above.id == drawn.id) { none } else { drawn.id } }
+    row = RosterRow {
+      ..drawn,
+      id: if rows.any(above => above.id == drawn.id) { none } else { drawn.id },
+    }
+
     if rows.find_last_where(above => may_be_one_student(above, row)) is some(nearest) {
       name = "{row.name.given_name} {row.name.surname}"
       expected.push(repeat_of(name.trim(), at + 2, nearest + 2))

@@ -2,7 +2,7 @@
 import ./grid { Panel }
 import ./problems { Mistake }
 
-pub spec fn miss(panels: [Panel], others: [Panel]) -> Bool {
+pub spec fn overlap_none_of(panels: [Panel], others: [Panel]) -> Bool {
   every panel in panels {
     every other in others { not other.overlaps(panel) }
   }
@@ -17,7 +17,7 @@ pub spec fn are_clear(panels: [Panel], others: [Panel]) -> Bool {
 }
 
 pub fn would_clash(panels: [Panel], book_panels: [Panel]) -> Bool {
-  claim result == not miss(panels, book_panels)
+  claim result == not overlap_none_of(panels, book_panels)
 
   panels.any(panel => book_panels.any(other => other.overlaps(panel)))
 }

@@ -132,8 +132,8 @@ fn gather(take enrollments: List<Enrollment>) -> Map<Text, Class> {
 }
 
 // A file's rows, for the claims alone.
-data Row { cells: List<Text> }
-spec data Sheet { header: Row, rows: List<Row> }
+data FileRow { cells: List<Text> }
+spec data Sheet { header: FileRow, rows: List<FileRow> }
 
 spec fn Sheet.cells(self) -> [List<Text>] { [@header.cells] + @rows.map(row => row.cells) }
 
@@ -149,7 +149,7 @@ spec fn Sheet.is_read_as(self, enrollments: [Enrollment]) -> Bool {
     and every i in 0..filled.size { enrollments[i].is_read_from(@header, filled[i]) }
 }
 
-spec fn Enrollment.is_read_from(self, header: Row, row: Row) -> Bool {
+spec fn Enrollment.is_read_from(self, header: FileRow, row: FileRow) -> Bool {
   opaque
   is_under(header, row, :class, @class_name)
     and is_under(header, row, :surname, @student.surname)
@@ -159,7 +159,7 @@ spec fn Enrollment.is_read_from(self, header: Row, row: Row) -> Bool {
 }
 
 // `value` is what the row has under that column's heading, or empty if there's no such heading.
-spec fn is_under(header: Row, row: Row, column: Column, value: Text) -> Bool {
+spec fn is_under(header: FileRow, row: FileRow, column: Column, value: Text) -> Bool {
   if row.cells.size != header.cells.size { return false }
   if every heading in header.cells { column_of(heading) != column } { return value == "" }
   any at in 0..header.cells.size {
@@ -167,7 +167,7 @@ spec fn is_under(header: Row, row: Row, column: Column, value: Text) -> Bool {
   }
 }
 
-spec fn are_headings(header: Row, columns: [Column?]) -> Bool {
+spec fn are_headings(header: FileRow, columns: [Column?]) -> Bool {
   columns.size == header.cells.size
     and every at in 0..columns.size { columns[at] == column_of(header.cells[at]) }
 }
@@ -189,7 +189,7 @@ fn read_rows(text: Str, separator: csv.Separator) -> (Headings, List<Enrollment>
   var reader = csv.reader(text, separator)
   spec whole = csv.table_of(reader.remaining(), separator)
   headings = read_headings(edit reader)
-  spec var sheet = Sheet { header: Row { cells: reader.row }, rows: [] }
+  spec var sheet = Sheet { header: FileRow { cells: reader.row }, rows: [] }
 
   var enrollments = List<Enrollment>(), ids = Ids()
   while reader.next() {
@@ -200,7 +200,7 @@ fn read_rows(text: Str, separator: csv.Separator) -> (Headings, List<Enrollment>
     invariant whole[sheet.rows.size + 1..] == csv.table_of(reader.remaining(), separator)
     invariant are_headings(sheet.header, headings.columns) and sheet.is_read_as(enrollments)
 
-    spec sheet = Sheet { ..sheet, rows: sheet.rows + [Row { cells: reader.row }] }
+    spec sheet = Sheet { ..sheet, rows: sheet.rows + [FileRow { cells: reader.row }] }
     if is_blank(reader.row) { continue }
     enrollment = read_enrollment(headings.columns, reader.row, reader.line)
     ids.add(enrollment)
@@ -259,8 +259,8 @@ table column_for(heading: Str) -> Column? {
 
 fn read_enrollment(columns: [Column?], row: [Text], line: Int) -> Enrollment {
   claim if succeeds {
-    every header: Row {
-      if are_headings(header, columns) { result.is_read_from(header, Row { cells: row }) }
+    every header: FileRow {
+      if are_headings(header, columns) { result.is_read_from(header, FileRow { cells: row }) }
     }
   }
 

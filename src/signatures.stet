@@ -1,6 +1,6 @@
 // Finds the fewest whole signatures that hold the classes and the book's panels.
 import ./grid { Positive }
-import ./overlaps { miss, would_clash }
+import ./overlaps { overlap_none_of, would_clash }
 import ./placement { Placement, is_placed, last_page_of, place_classes }
 import ./plan { Plan }
 import ./roster { Class }
@@ -14,7 +14,7 @@ pub spec fn is_least_padded(page_count: Int, used: Int, signature: Positive) -> 
 pub spec fn is_too_short(plan: Plan, classes: [Class], pages: Int) -> Bool {
   pages < 1
     or runs_past(plan, classes, pages)
-    or not miss(plan.last_panels_on(pages), plan.book_panels)
+    or not overlap_none_of(plan.last_panels_on(pages), plan.book_panels)
     or runs_past(plan.with_last_page(pages), classes, pages)
 }
 

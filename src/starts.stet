@@ -1,7 +1,7 @@
 // Chooses the row that a class starts on.
 import ./flow { LoneReason, ends_alone, keeps_rules, rules_leave_no_choice }
 import ./grid { Cell, Grid, Panel, Positive, Row, is_free, is_left_page, top_of }
-import ./overlaps { miss, would_clash }
+import ./overlaps { overlap_none_of, would_clash }
 import ./plan { ClassStart, Plan }
 import ./roster { Class }
 import ./section { Section, are_moved, flow_class, kept_page_of, lay_out_class, moved_to }
@@ -25,7 +25,7 @@ pub spec fn is_layout(
 
 // The class may start where `section` does.
 pub spec fn starts_well(plan: Plan, needs: Needs, section: Section) -> Bool {
-  if not miss(section.panels, plan.book_panels) { return false }
+  if not overlap_none_of(section.panels, plan.book_panels) { return false }
   if needs.one_spread and not on_one_spread(section.panels, section.cells()) { return false }
   if section.first_row.number == 1 {
     return any cell: Cell {
@@ -123,7 +123,7 @@ pub fn starting_row(plan: Plan, needs: Needs, previous: Row?) -> Row {
   claim is_first_start(plan, needs, previous, result)
 
   var row = next_to_try(plan, needs, previous)
-  while not works(plan, needs, row) {
+  while not can_start_on(plan, needs, row) {
     // No start has been passed over.
     invariant has_no_start_between(plan, needs, previous, row)
 
@@ -184,7 +184,7 @@ pub fn usual_page(plan: Plan, start: ClassStart, previous: Row?) -> Positive {
 }
 
 // Says whether the class can start on a row that `next_to_try` gave.
-fn works(plan: Plan, needs: Needs, row: Row) -> Bool {
+fn can_start_on(plan: Plan, needs: Needs, row: Row) -> Bool {
   proved require is_worth_trying(plan, needs, row)
   claim is_verdict(plan, needs, row, result)
 
@@ -199,6 +199,8 @@ fn works(plan: Plan, needs: Needs, row: Row) -> Bool {
   if needs.one_spread and not is_on_one_spread(panels, flowed.cells) { return false }
   if row.number == 1 { return true }
 
+  // A class that starts partway down a page has to have two portraits there, or its only one, and
+  // mustn't end with a lone portrait unless it has one student. That's the rule in `shares_well`.
   if needs.size == 1 { return flowed.cells[0].page == row.page }
   flowed.cells.get(1)?.page == row.page and flowed.lone is none
 }
