@@ -2,10 +2,20 @@ import ./grid { Cell }
 import ./problems { Mistake }
 import ./roster { Student }
 
-// Lays out classes of these sizes on pages of six cells.
-fn book_of(plan_lines: Str, sizes: [(Str, Size)], signature: Positive = 4) -> Book {
-  classes = sizes.map(((name, size)) => Class { name, students: List.filled(size, Student("Wu")) })
-  lay_out(plan.parse("rows 2\ncolumns 3\n{plan_lines}"), classes, signature)
+// Lays out classes of these sizes, which the roster has in the order A, B, C and D. The plan is the
+// grid's rows and columns, and then just these lines.
+fn book_of(
+  plan_lines: Str,
+  sizes: [Size],
+  signature: Positive = 4,
+  grid: (Int, Int) = (2, 3),
+) -> Book {
+  classes = List.filled_by(sizes.size, at => Class {
+    name: ["A", "B", "C", "D"][at],
+    students: List.filled(sizes[at], Student("Wu")),
+  })
+
+  lay_out(plan.parse("rows {grid.0}\ncolumns {grid.1}\n{plan_lines}"), classes, signature)
 }
 
 fn Book.summary(self) -> Text {
@@ -13,15 +23,15 @@ fn Book.summary(self) -> Text {
 }
 
 test "each class starts on a new page" {
-  expect book_of("", [("A", 6), ("B", 8), ("C", 2)]).summary() == "A 1-1, B 2-3, C 4-4"
+  expect book_of("", [6, 8, 2]).summary() == "A 1-1, B 2-3, C 4-4"
 }
 
 test "or on the left page of a new spread" {
-  expect book_of("start spread", [("A", 6), ("B", 8), ("C", 2)]).summary() == "A 2-2, B 4-5, C 6-6"
+  expect book_of("start spread", [6, 8, 2]).summary() == "A 2-2, B 4-5, C 6-6"
 }
 
 test "a class's own start overrides the plan's, for that class alone" {
-  sizes: List<(Str, Size)> = [("A", 2), ("B", 2), ("C", 2), ("D", 2)]
+  sizes: List<Size> = [2, 2, 2, 2]
   expect book_of("class A\nclass B\nclass C\nstart spread", sizes).summary()
     == "A 1-1, B 2-2, C 4-4, D 5-5"
   expect book_of("start spread\nclass A\nclass b\nstart page", sizes).summary()
@@ -29,13 +39,13 @@ test "a class's own start overrides the plan's, for that class alone" {
 }
 
 test "the plan's classes come first, and the rest in the roster's order" {
-  book = book_of("class c\nclass A", [("Z", 2), ("A", 2), ("B", 2), ("C", 2)])
-  expect book.summary() == "C 1-1, A 2-2, Z 3-3, B 4-4"
+  book = book_of("class d\nclass B", [2, 2, 2, 2])
+  expect book.summary() == "D 1-1, B 2-2, A 3-3, C 4-4"
 }
 
 fn warnings_on_naming(named: Str) -> List<Text> {
   lines = named.words().map(name => "class {name}\n").join("")
-  book_of(lines, [("A", 2), ("B", 2), ("C", 2), ("D", 2)]).warnings.map(warning => warning.message)
+  book_of(lines, [2, 2, 2, 2]).warnings.map(warning => warning.message)
 }
 
 test "one warning names the book's first class that overtakes, and its first unnamed class" {
@@ -51,7 +61,7 @@ test "there's none if the plan names just the roster's first classes, in any ord
 test "a class's panels follow it, and the book's stay where they are" {
   lines =
     "book\npanel page 3 row 2\nevery class\npanel row 1\nclass A\nclass B\npanel page 2 column 1"
-  book = book_of(lines, [("A", 5), ("B", 2)])
+  book = book_of(lines, [5, 2])
   expect book.summary() == "A 1-2, B 3-4"
   expect book.sections.map(s => s.panels.map(panel => (panel.line, panel.page)))
     == [[(6, 1)], [(6, 3), (9, 4)]]
@@ -61,12 +71,12 @@ test "a class's panels follow it, and the book's stay where they are" {
 
 test "a class doesn't start on a page that the book fills, but may run past one" {
   lines = "book\npanel page 1\npanel page 2\npanel page 4\nevery class\npanel row 1\n"
-  expect book_of(lines, [("A", 5)]).summary() == "A 3-5"
-  expect book_of("start spread\n{lines}", [("A", 5)]).summary() == "A 6-7"
+  expect book_of(lines, [5]).summary() == "A 3-5"
+  expect book_of("start spread\n{lines}", [5]).summary() == "A 6-7"
 }
 
 test "a class that the roster lacks is refused" {
-  expect book_of("class 3B", [("3A", 2)]) fails Mistake {
+  expect book_of("class 3B", [2]) fails Mistake {
     line: some(3),
     message: "the roster has nobody in class 3B",
   }
@@ -74,7 +84,7 @@ test "a class that the roster lacks is refused" {
 
 test "a class starts on the first page from which its panels miss the book's" {
   adverts = "book\npanel page 2 row 1\npanel page 4 row 2\npanel page 5 row 2\n"
-  sizes: List<(Str, Size)> = [("A", 2), ("B", 2)]
+  sizes: List<Size> = [2, 2]
   expect book_of("{adverts}every class\npanel row 1", sizes).summary() == "A 1-1, B 3-3"
   expect book_of("{adverts}class A\nclass B\npanel row 2", sizes).summary() == "A 1-1, B 2-3"
   expect book_of("{adverts}class A\npanel page 2 column 1", sizes).summary() == "A 2-3, B 4-4"
@@ -86,7 +96,7 @@ test "a class starts on the first page from which its panels miss the book's" {
 
 test "a warning gives both pages, but not for a page that the class would pass over anyway" {
   lines = "start spread\nbook\npanel page 2\npanel page 4 row 1\nevery class\npanel column 3"
-  book = book_of(lines, [("A", 2), ("B", 2)])
+  book = book_of(lines, [2, 2])
   expect book.summary() == "A 6-6, B 8-8"
   expect book.warnings.map(warning => warning.message) == [
     "class A would have started on page 4, but starts on page 6, to keep its panels clear of the book's",
@@ -96,25 +106,25 @@ test "a warning gives both pages, but not for a page that the class would pass o
 test "two panels of the book, or of one class, that land on the same cell are refused" {
   lines = each(
     "book\npanel page 2 row 1\nbook\npanel page 2 column 3",
-    "class B\npanel row 1\nclass B\npanel column 3",
-    "every class\npanel row 1\nclass B\npanel column 3",
+    "class A\npanel row 1\nclass A\npanel column 3",
+    "every class\npanel row 1\nclass A\npanel column 3",
   )
-  expect book_of("start spread\n{lines}", [("B", 2)]) fails Mistake {
+  expect book_of("start spread\n{lines}", [2]) fails Mistake {
     line: some(7),
     message: "on page 2, this panel overlaps the one from line 5",
   }
 }
 
 test "the fewest pages that complete a signature are added" {
-  expect book_of("", [("A", 6)]).page_count == 4
-  expect book_of("", [("A", 24)]).page_count == 4
-  expect book_of("", [("A", 25)]).page_count == 8
-  expect book_of("", [("A", 25)], signature: 16).page_count == 16
-  expect book_of("", [("A", 25)], signature: 1).page_count == 5
+  expect book_of("", [6]).page_count == 4
+  expect book_of("", [24]).page_count == 4
+  expect book_of("", [25]).page_count == 8
+  expect book_of("", [25], signature: 16).page_count == 16
+  expect book_of("", [25], signature: 1).page_count == 5
 }
 
 test "a panel beyond the last class is still in the book" {
-  book = book_of("book\npanel page 9\npanel page 1", [("A", 2)])
+  book = book_of("book\npanel page 9\npanel page 1", [2])
   expect (book.body_pages, book.page_count) == (9, 12)
 }
 
@@ -125,23 +135,23 @@ fn Book.ending(self) -> (List<Int>, Int, Int, Int) {
 
 test "a page last panel follows the roster and the signature" {
   lines = "book\npanel page last"
-  expect book_of(lines, [("A", 6)]).ending() == ([4], 1, 2, 4)
-  expect book_of(lines, [("A", 18)]).ending() == ([4], 3, 0, 4)
-  expect book_of(lines, [("A", 25)]).ending() == ([8], 5, 2, 8)
-  expect book_of(lines, [("A", 25)], signature: 3).ending() == ([6], 5, 0, 6)
-  expect book_of(lines, [("A", 25)], signature: 1).ending() == ([6], 5, 0, 6)
+  expect book_of(lines, [6]).ending() == ([4], 1, 2, 4)
+  expect book_of(lines, [18]).ending() == ([4], 3, 0, 4)
+  expect book_of(lines, [25]).ending() == ([8], 5, 2, 8)
+  expect book_of(lines, [25], signature: 3).ending() == ([6], 5, 0, 6)
+  expect book_of(lines, [25], signature: 1).ending() == ([6], 5, 0, 6)
   expect book_of(lines, []).ending() == ([4], 0, 3, 4)
 }
 
 test "it shares the last page with a class that fits around it" {
-  book = book_of("book\npanel page last row {each(1, 2)}", [("A", 21)])
+  book = book_of("book\npanel page last row {each(1, 2)}", [21])
   expect book.ending() == ([4], 4, 0, 4)
   expect book.sections
-    == book_of("book\npanel page 4 row {book.panels[0].rows.first}", [("A", 21)]).sections
+    == book_of("book\npanel page 4 row {book.panels[0].rows.first}", [21]).sections
 }
 
 test "as with any panel, that can leave a lone portrait" {
-  book = book_of("book\npanel page last row 2 columns 2-3", [("A", 22)])
+  book = book_of("book\npanel page last row 2 columns 2-3", [22])
   expect book.ending() == ([4], 4, 0, 4) and book.sections[0].lone == :no_room_for_two
 }
 
@@ -153,7 +163,7 @@ test "the book gains a signature if the panel would push anything off the end, a
     ("class B\nstart spread", 4),
     ("book\npanel page 4 row 1 column 3", 2),
   )
-  sizes: List<(Str, Size)> = [("A", 18), ("B", size)]
+  sizes: List<Size> = [18, size]
   without = book_of("class A\n{lines}", sizes)
   book = book_of("class A\n{lines}\nbook\npanel page last row 1", sizes)
   expect (without.page_count, book.page_count, book.padding_pages) == (4, 8, 3)
@@ -162,33 +172,23 @@ test "the book gains a signature if the panel would push anything off the end, a
 }
 
 test "it shares a page with a numbered panel that it misses, in the plan's order" {
-  book = book_of("book\npanel page last row 2\npanel page 4 row 1", [("A", 2)])
+  book = book_of("book\npanel page last row 2\npanel page 4 row 1", [2])
   expect book.ending() == ([4, 4], 4, 0, 4)
   expect book.panels.map(panel => panel.line) == [4, 5]
 }
 
 test "two page last panels that overlap are refused" {
-  expect book_of("book\npanel page last row 1\npanel page last column 3", [
-    ("A", 2),
-  ]) fails Mistake { line: some(5), message: "on page 4, this panel overlaps the one from line 4" }
+  expect book_of("book\npanel page last row 1\npanel page last column 3", [2]) fails Mistake {
+    line: some(5),
+    message: "on page 4, this panel overlaps the one from line 4",
+  }
 }
 
 // Gives the first and last row of each class, as page.row, when pages have this grid.
 fn rows_of(grid: (Int, Int), plan_lines: Str, sizes: [Size]) -> Text {
-  book_on(grid, plan_lines, sizes).sections
+  book_of(plan_lines, sizes, grid: grid).sections
     .map(s => "{s.first_row.page}.{s.first_row.number}-{s.last_row.page}.{s.last_row.number}")
     .join(" ")
-}
-
-// The classes are A, B, C and D, in that order.
-fn book_on(grid: (Int, Int), plan_lines: Str, sizes: [Size]) -> Book {
-  classes = List.filled_by(sizes.size, at => Class {
-    name: ["A", "B", "C", "D"][at],
-    students: List.filled(sizes[at], Student("Wu")),
-  })
-
-  order = classes.map(class => "class {class.name}\n").join("")
-  lay_out(plan.parse("rows {grid.0}\ncolumns {grid.1}\n{order}book\n{plan_lines}"), classes, 1)
 }
 
 test "with start row, a class follows the last portrait or panel of the one before" {
@@ -197,54 +197,57 @@ test "with start row, a class follows the last portrait or panel of the one befo
   expect rows_of((4, 3), "start row\nclass A\npanel page 2 row 2", [2, 2]) == "1.1-2.2 2.3-2.3"
 
   // A's last two portraits have moved down to row 3.
-  expect rows_of((4, 3), "start row\npanel page 1 row 2 columns 1-2", [4, 2]) == "1.1-1.3 1.4-1.4"
+  expect rows_of((4, 3), "start row\nbook\npanel page 1 row 2 columns 1-2", [4, 2])
+    == "1.1-1.3 1.4-1.4"
 }
 
 test "a class that has to start a page or a spread doesn't join one that starts on a row" {
-  lines = "start row\nclass B\nstart page\nclass D\nstart spread"
+  lines = "start row\nclass A\nclass B\nstart page\nclass C\nclass D\nstart spread"
   expect rows_of((4, 3), lines, [2, 2, 2, 2]) == "1.1-1.1 2.1-2.1 2.2-2.2 4.1-4.1"
 }
 
 test "from a lower row, a class's panels have to stay on the grid and miss the book's" {
-  expect rows_of((4, 3), "start row\nclass B\npanel rows 1-3 column 1", [2, 2]) == "1.1-1.1 1.2-1.4"
-  expect rows_of((4, 3), "start row\nclass B\npanel column 1", [2, 2]) == "1.1-1.1 2.1-2.4"
+  expect rows_of((4, 3), "start row\nclass A\nclass B\npanel rows 1-3 column 1", [2, 2])
+    == "1.1-1.1 1.2-1.4"
+  expect rows_of((4, 3), "start row\nclass A\nclass B\npanel column 1", [2, 2]) == "1.1-1.1 2.1-2.4"
 
-  advert = "start row\npanel page 1 row 2 column 1\n"
-  expect rows_of((4, 3), "{advert}class B\npanel row 1", [2, 2]) == "1.1-1.1 1.3-1.4"
-  later = "start row\npanel page 2 row 4\nclass B\npanel page 2 row 4"
+  advert = "start row\nbook\npanel page 1 row 2 column 1\n"
+  expect rows_of((4, 3), "{advert}class A\nclass B\npanel row 1", [2, 2]) == "1.1-1.1 1.3-1.4"
+  later = "start row\nbook\npanel page 2 row 4\nclass A\nclass B\npanel page 2 row 4"
   expect rows_of((4, 3), later, [2, 2]) == "1.1-1.1 2.1-3.4"
 }
 
 test "two of its portraits, or its only one, have to end up on that page" {
-  one_cell = "start row\nclass B\npanel row 1 columns 1-2"
+  one_cell = "start row\nclass A\nclass B\npanel row 1 columns 1-2"
   expect rows_of((2, 3), one_cell, [2, 4]) == "1.1-1.1 2.1-2.2"
   expect rows_of((2, 3), one_cell, [2, 1]) == "1.1-1.1 1.2-1.2"
-  expect rows_of((2, 3), "start row\nclass B\npanel row 1", [2, 1]) == "1.1-1.1 2.1-2.2"
+  expect rows_of((2, 3), "start row\nclass A\nclass B\npanel row 1", [2, 1]) == "1.1-1.1 2.1-2.2"
 
   // Row 2 has room for two, but would give one up to join the third.
   expect rows_of((2, 2), "start row", [2, 3]) == "1.1-1.1 2.1-2.2"
 }
 
 test "it can't end with a lone portrait from a lower row, though it can from the top" {
-  expect rows_of((3, 3), "start row\npanel page 1 row 3 columns 1-2", [2, 4]) == "1.1-1.1 2.1-2.2"
+  expect rows_of((3, 3), "start row\nbook\npanel page 1 row 3 columns 1-2", [2, 4])
+    == "1.1-1.1 2.1-2.2"
   expect rows_of((4, 1), "start row", [1, 1, 2]) == "1.1-1.1 1.2-1.2 2.1-2.2"
 }
 
 test "rows that can't work aren't tried, however many there are" {
   expect rows_of((4_000_000_000, 1), "start row", [2, 2]) == "1.1-1.2 2.1-2.2"
-  expect rows_of((4_000_000_000, 3), "start row\nclass B\npanel column 1", [2, 2])
+  expect rows_of((4_000_000_000, 3), "start row\nclass A\nclass B\npanel column 1", [2, 2])
     == "1.1-1.1 2.1-2.4000000000"
 }
 
 test "a class that starts on a row is warned of only if it starts after its usual page" {
   // The class's title would land on the advert from the top of page 2.
-  lines = "start row\npanel page 2 row 1\nevery class\npanel row 1\n"
+  lines = "start row\nbook\npanel page 2 row 1\nevery class\npanel row 1\n"
   expect rows_of((4, 3), lines, [2, 2]) == "1.1-1.2 1.3-1.4"
   expect rows_of((4, 3), lines, [9, 2]) == "1.1-1.4 2.2-2.3"
-  expect book_on((4, 3), lines, [each(2, 9), 2]).warnings == []
+  expect book_of(lines, [each(2, 9), 2], grid: (4, 3)).warnings == []
 
   expect rows_of((2, 3), lines, [2, 2]) == "1.1-1.2 3.1-3.2"
-  expect book_on((2, 3), lines, [2, 2]).warnings.map(warning => warning.message) == [
+  expect book_of(lines, [2, 2]).warnings.map(warning => warning.message) == [
     "class B would have started on page 2, but starts on page 3, to keep its panels clear of the book's",
   ]
 }
@@ -253,8 +256,11 @@ test "a class that starts on a row is warned of only if it starts after its usua
 test "a class that starts higher can end lower, if its lone portrait has to move" {
   lines = """
     start row
+    book
     panel page 2 row 2 column 1
     panel page 2 row 4 column 1
+    class A
+    class B
     class C
     panel row 3 column 2
     class B
@@ -268,27 +274,27 @@ test "a class that's kept together takes the first start from which it's on one 
   expect rows_of((2, 3), "keep together\nstart row", [2, 5, 5, 5])
     == "1.1-1.1 2.1-2.2 3.1-3.2 4.1-4.2"
   expect rows_of((3, 3), "keep together\nstart row", [9, 2, 15]) == "1.1-1.3 2.1-2.1 2.2-3.3"
-  expect rows_of((2, 3), "class B\nkeep together", [8, 8, 2, 8])
+  expect rows_of((2, 3), "class A\nclass B\nkeep together", [8, 8, 2, 8])
     == "1.1-2.1 4.1-5.1 6.1-6.1 7.1-8.1"
 }
 
 test "its panels count, and so does the room that the book's take" {
   expect rows_of((2, 3), "keep together\nclass A\npanel page 2 row 1", [2]) == "2.1-3.1"
-  expect rows_of((2, 3), "keep together\nstart spread\npanel page 3 row 1", [12]) == "4.1-5.2"
-  expect book_on((2, 3), "keep together\npanel page 3 row 1", [12]).warnings == []
+  expect rows_of((2, 3), "keep together\nstart spread\nbook\npanel page 3 row 1", [12]) == "4.1-5.2"
+  expect book_of("keep together\nbook\npanel page 3 row 1", [12]).warnings == []
 }
 
 test "it may start on a page where it's left with nothing, if it's on one spread from there" {
-  lines = "keep together\npanel page 1 columns 1-2\nclass A\npanel page 2 column 1"
-  expect book_on((1, 3), lines, [2]).sections[0].portraits.map(portrait => portrait.cell.page)
+  lines = "keep together\nbook\npanel page 1 columns 1-2\nclass A\npanel page 2 column 1"
+  expect book_of(lines, [2], grid: (1, 3)).sections[0].portraits.map(portrait => portrait.cell.page)
     == [2, 2]
 }
 
 test "a class that fits on no spread is placed as if it weren't kept together, with a warning" {
   (panels, size) = each(("", 13), ("panel row 1", 10), ("panel page 3 row 1", 2))
-  lines = "{each("start row", "start page", "start spread")}\nclass B\n{panels}\n"
-  book = book_on((2, 3), "{lines}keep together", [2, size, 2])
-  expect book.sections == book_on((2, 3), lines, [2, size, 2]).sections
+  lines = "{each("start row", "start page", "start spread")}\nclass A\nclass B\n{panels}\n"
+  book = book_of("{lines}keep together", [2, size, 2])
+  expect book.sections == book_of(lines, [2, size, 2]).sections
   expect book.warnings.map(warning => warning.message)
     == ["class B can't be kept together, since it doesn't fit even on an empty spread"]
 }

@@ -1,4 +1,5 @@
-import ./grid { Span, top_of }
+import ./grid { top_of }
+import ./panels { panel_at }
 
 // Lays out the class in a picture of a page, and draws what it gets. Rows are separated by spaces,
 // # is a reserved cell and o is a portrait.
@@ -8,13 +9,7 @@ fn draw(page: Str, count: Size, first_row: Int = 1) -> (Text, LoneReason?) {
   for row, marks in rows {
     for column, mark in marks.bytes {
       if mark != '#' { continue }
-      panels.push(Panel {
-        page: 1,
-        rows: Span { first: row + 1, last: row + 1 },
-        columns: Span { first: column + 1, last: column + 1 },
-        label: "",
-        line: 1,
-      })
+      panels.push(panel_at(1, (row + 1, row + 1), (column + 1, column + 1)))
     }
   }
 

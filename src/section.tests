@@ -1,12 +1,10 @@
 import ./grid { Positive, top_of }
+import ./panels { panel_at }
 
 const two_by_three = Grid { rows: 2, columns: 3 }
 const four_by_three = Grid { rows: 4, columns: 3 }
 
-fn top_left(page: Positive) -> Panel {
-  corner = Span { first: 1, last: 1 }
-  Panel { page, rows: corner, columns: corner, label: "", line: 1 }
-}
+fn top_left(page: Positive) -> Panel { panel_at(page, (1, 1), (1, 1)) }
 
 fn class_of(surnames: Str) -> Class {
   Class { name: "3A", students: surnames.words().map(surname => Student(surname)) }
@@ -45,17 +43,9 @@ test "a class keeps the page of a panel that its portraits don't reach" {
   ).last_row.page == 6
 }
 
-fn rectangle(page: Positive, rows: (Positive, Positive), columns: (Positive, Positive)) -> Panel {
-  Panel {
-    ..top_left(page),
-    rows: Span { first: rows.0, last: rows.1 },
-    columns: Span { first: columns.0, last: columns.1 },
-  }
-}
-
 test "a lone portrait moves to the first row with room, on the pages that its class keeps" {
-  panels = [rectangle(1, (2, 2), (2, 3)), rectangle(2, (1, 2), (1, 2)), top_left(4)]
-  advert = rectangle(7, (1, 1), (1, 2))
+  panels = [panel_at(1, (2, 2), (2, 3)), panel_at(2, (1, 2), (1, 2)), top_left(4)]
+  advert = panel_at(7, (1, 1), (1, 2))
   section = lay_out_class(class_of("Abe Bell Cho Diaz"), top_of(5), two_by_three, [advert], panels)
   expect section.summary() == "Abe 5.1.1, Bell 5.1.2, Cho 7.2.1, Diaz 7.2.2"
   expect (section.last_row.page, section.lone) == (8, none)
@@ -63,8 +53,8 @@ test "a lone portrait moves to the first row with room, on the pages that its cl
 
 test "but the class gains no page for it, even one that has a panel of the book" {
   last_kept = each(1, 2)
-  var panels: List<Panel> = [rectangle(1, (2, 2), (2, 3))]
-  if last_kept == 2 { panels.push(rectangle(2, (1, 2), (1, 2))) }
+  var panels: List<Panel> = [panel_at(1, (2, 2), (2, 3))]
+  if last_kept == 2 { panels.push(panel_at(2, (1, 2), (1, 2))) }
   section =
     lay_out_class(class_of("Abe Bell Cho Diaz"), top_of(1), two_by_three, [top_left(3)], panels)
   expect section.summary() == "Abe 1.1.1, Bell 1.1.2, Cho 1.1.3, Diaz 1.2.1"
@@ -78,16 +68,16 @@ test "a grid of one column isn't searched for a pair, however many pages the cla
 }
 
 test "from a lower row, the first page's panels move down, and later ones keep their rows" {
-  panels = [rectangle(1, (1, 2), (1, 2)), rectangle(2, (2, 3), (3, 3))]
+  panels = [panel_at(1, (1, 2), (1, 2)), panel_at(2, (2, 3), (3, 3))]
   first_row = Row { page: 5, number: 3 }
   section = lay_out_class(class_of("Abe Bell Cho Diaz"), first_row, four_by_three, [], panels)
-  expect section.panels == [rectangle(5, (3, 4), (1, 2)), rectangle(6, (2, 3), (3, 3))]
+  expect section.panels == [panel_at(5, (3, 4), (1, 2)), panel_at(6, (2, 3), (3, 3))]
   expect section.summary() == "Abe 5.3.3, Bell 5.4.3, Cho 6.1.1, Diaz 6.1.2"
 }
 
 test "a class's last row is that of its last portrait or its lowest panel" {
   (bottom, last) = each((1, 2), (3, 3))
-  panels = [rectangle(1, (1, bottom), (3, 3))]
+  panels = [panel_at(1, (1, bottom), (3, 3))]
   section = lay_out_class(class_of("Abe Bell Cho Diaz"), top_of(1), four_by_three, [], panels)
   expect section.last_row == Row { page: 1, number: last }
 }
