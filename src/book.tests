@@ -26,7 +26,7 @@ test "each class starts on a new page" {
   expect book_of("", [6, 8, 2]).summary() == "A 1-1, B 2-3, C 4-4"
 }
 
-test "or on the left page of a new spread" {
+test "with start spread, each class starts on the left page of a new spread" {
   expect book_of("start spread", [6, 8, 2]).summary() == "A 2-2, B 4-5, C 6-6"
 }
 
@@ -54,7 +54,7 @@ test "one warning names the book's first class that overtakes, and its first unn
   expect warnings_on_naming(named) == ["{change}. Naming every class in the plan sets their order"]
 }
 
-test "there's none if the plan names just the roster's first classes, in any order" {
+test "no class overtakes if the plan names just the roster's first classes, in any order" {
   expect warnings_on_naming(each("", "A", "B A", "D B C A")) == []
 }
 
@@ -94,7 +94,7 @@ test "a class starts on the first page from which its panels miss the book's" {
   expect book_of("{both}start spread", sizes).summary() == "A 1-1, B 6-7"
 }
 
-test "a warning gives both pages, but not for a page that the class would pass over anyway" {
+test "a late start's warning gives both pages, but not one that would be passed over anyway" {
   lines = "start spread\nbook\npanel page 2\npanel page 4 row 1\nevery class\npanel column 3"
   book = book_of(lines, [2, 2])
   expect book.summary() == "A 6-6, B 8-8"
@@ -143,19 +143,19 @@ test "a page last panel follows the roster and the signature" {
   expect book_of(lines, []).ending() == ([4], 0, 3, 4)
 }
 
-test "it shares the last page with a class that fits around it" {
+test "a page last panel shares the last page with a class that fits around it" {
   book = book_of("book\npanel page last row {each(1, 2)}", [21])
   expect book.ending() == ([4], 4, 0, 4)
   expect book.sections
     == book_of("book\npanel page 4 row {book.panels[0].rows.first}", [21]).sections
 }
 
-test "as with any panel, that can leave a lone portrait" {
+test "a page last panel that shares its page can leave a lone portrait" {
   book = book_of("book\npanel page last row 2 columns 2-3", [22])
   expect book.ending() == ([4], 4, 0, 4) and book.sections[0].lone == :no_room_for_two
 }
 
-test "the book gains a signature if the panel would push anything off the end, and nothing moves" {
+test "a page last panel that would push anything off the end adds a signature, and nothing moves" {
   (lines, size) = each(
     ("", 4),
     ("class B\npanel row 1 column 1", 2),
@@ -171,7 +171,7 @@ test "the book gains a signature if the panel would push anything off the end, a
   expect book.sections == without.sections and book.warnings == []
 }
 
-test "it shares a page with a numbered panel that it misses, in the plan's order" {
+test "a page last panel shares a page with a numbered one that it misses, in the plan's order" {
   book = book_of("book\npanel page last row 2\npanel page 4 row 1", [2])
   expect book.ending() == ([4, 4], 4, 0, 4)
   expect book.panels.map(panel => panel.line) == [4, 5]
@@ -217,7 +217,7 @@ test "from a lower row, a class's panels have to stay on the grid and miss the b
   expect rows_of((4, 3), later, [2, 2]) == "1.1-1.1 2.1-3.4"
 }
 
-test "two of its portraits, or its only one, have to end up on that page" {
+test "from a lower row, two of a class's portraits, or its only one, have to be on that page" {
   one_cell = "start row\nclass A\nclass B\npanel row 1 columns 1-2"
   expect rows_of((2, 3), one_cell, [2, 4]) == "1.1-1.1 2.1-2.2"
   expect rows_of((2, 3), one_cell, [2, 1]) == "1.1-1.1 1.2-1.2"
@@ -227,13 +227,13 @@ test "two of its portraits, or its only one, have to end up on that page" {
   expect rows_of((2, 2), "start row", [2, 3]) == "1.1-1.1 2.1-2.2"
 }
 
-test "it can't end with a lone portrait from a lower row, though it can from the top" {
+test "a class can't end with a lone portrait from a lower row, though it can from the top" {
   expect rows_of((3, 3), "start row\nbook\npanel page 1 row 3 columns 1-2", [2, 4])
     == "1.1-1.1 2.1-2.2"
   expect rows_of((4, 1), "start row", [1, 1, 2]) == "1.1-1.1 1.2-1.2 2.1-2.2"
 }
 
-test "rows that can't work aren't tried, however many there are" {
+test "rows that a class can't start on aren't tried, however many there are" {
   expect rows_of((4_000_000_000, 1), "start row", [2, 2]) == "1.1-1.2 2.1-2.2"
   expect rows_of((4_000_000_000, 3), "start row\nclass A\nclass B\npanel column 1", [2, 2])
     == "1.1-1.1 2.1-2.4000000000"
@@ -278,13 +278,13 @@ test "a class that's kept together takes the first start from which it's on one 
     == "1.1-2.1 4.1-5.1 6.1-6.1 7.1-8.1"
 }
 
-test "its panels count, and so does the room that the book's take" {
+test "keeping a class together counts its panels, and the room that the book's take" {
   expect rows_of((2, 3), "keep together\nclass A\npanel page 2 row 1", [2]) == "2.1-3.1"
   expect rows_of((2, 3), "keep together\nstart spread\nbook\npanel page 3 row 1", [12]) == "4.1-5.2"
   expect book_of("keep together\nbook\npanel page 3 row 1", [12]).warnings == []
 }
 
-test "it may start on a page where it's left with nothing, if it's on one spread from there" {
+test "a class that's kept together may start on a page where it's left with nothing" {
   lines = "keep together\nbook\npanel page 1 columns 1-2\nclass A\npanel page 2 column 1"
   expect book_of(lines, [2], grid: (1, 3)).sections[0].portraits.map(portrait => portrait.cell.page)
     == [2, 2]

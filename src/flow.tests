@@ -43,7 +43,7 @@ test "the row above gives up a portrait to join a lone one" {
   expect draw(".... .... ....", 9) == ("oooo ooo. oo..", none)
 }
 
-test "a row further up gives, if that leaves nobody else alone" {
+test "a row further up gives up a portrait, if that leaves nobody else alone" {
   expect draw(".... ##.. ##.. ....", 9) == ("ooo. ##oo ##oo oo..", none)
 }
 
@@ -67,7 +67,7 @@ test "a row on the page before gives up a portrait" {
   expect flowed.cells.map(cell => (cell.page, cell.column)) == [(4, 1), (4, 2), (5, 1), (5, 2)]
 }
 
-test "when it's impossible, everyone is still placed and the reason is given" {
+test "when a lone portrait can't be helped, everyone is still placed and the reason is given" {
   expect draw("... ...", 1) == ("o.. ...", some(:only_student))
   expect draw(". . .", 2) == ("o o .", some(:no_room_for_two))
   expect draw("... ##. ##.", 4) == ("ooo ##o ##.", some(:no_room_for_two))

@@ -19,7 +19,7 @@ test "a lone portrait moves to a later page that its class keeps" with scenarios
   expect (ran.exit_code, ran.stdout) == (0, "{header}{rows}\n")
 }
 
-test "but not to a page that would be padding" with scenarios {
+test "a lone portrait doesn't move to a page that would be padding" with scenarios {
   rows = """
     1,right,panel,2,2,3A,,,,2,3,Ms Okafor
     1,right,portrait,1,1,3A,Abbott,,,,,

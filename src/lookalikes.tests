@@ -14,7 +14,7 @@ test "ids that differ only in case and leading zeros don't tell namesakes apart"
     == [repeat_of("Li Wu", 3, 2)]
 }
 
-test "any other difference does" {
+test "ids that differ by more than case and leading zeros tell namesakes apart" {
   (one, other) = each(("70", "7"), ("A07", "A7"), ("0", "7"))
   expect warnings_for("3A,Wu,Li,{one}\n{each("3A", "3B")},Wu,Li,{other}") == []
 }

@@ -24,7 +24,7 @@ test "prints the layout and a summary" with scenarios {
   }
 }
 
-test "--preview draws the same layout" with scenarios {
+test "--preview draws the same layout as the CSV lists" with scenarios {
   drawn = run_on(one_class, title_plan, "--signature 2 --preview")
   expect drawn.exit_code == 0
     and drawn.stderr == run_on(one_class, title_plan, "--signature 2").stderr

@@ -68,7 +68,7 @@ test "a panel of the book may give last for its page" {
     == Plan { grid: plan.grid, book_panels: [autographs, plan.book_panels[0]] }
 }
 
-test "a class's panel may not, and no panel may give two pages" {
+test "a class's panel may not give page last, and no panel may give two pages" {
   expect mistake_in("{each("class A", "every class")}\npanel page last row 2")
     == "a panel with \"page last\" has to be below \"book\""
   expect mistake_in("book\npanel page last page {each("last", "2")}") == "\"page\" is given twice"

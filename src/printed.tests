@@ -166,16 +166,16 @@ test "the CSV, the preview and the messages are the model's" (generated: Sample)
   expect_as_in_model(accepted_part(generated))
 }
 
-test "so are they when classes share pages" (crowd: Crowd) with scenarios {
+test "the output is the model's when classes share pages" (crowd: Crowd) with scenarios {
   expect_as_in_model(accepted_part(crowd.to_sample()))
 }
 
-test "so are they when a page last panel may be in the way" (ending: Ending) with scenarios {
+test "the output is the model's when page last may be in the way" (ending: Ending) with scenarios {
   expect_as_in_model(accepted_part(ending.to_sample()))
 }
 
 // Few generated samples have a lone portrait that only a later page can help.
-test "so are they when a lone portrait has no room on its page" with scenarios {
+test "the output is the model's when a lone portrait has no room on its page" with scenarios {
   pupil = Pupil { class: :a, surname: :smith, given_name: :eva }
   teacher = Rectangle {
     owner: :class(:a),

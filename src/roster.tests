@@ -74,7 +74,7 @@ test "rows that a pair of quotes swallows are refused" {
   expect joined_line_in(text) == 3
 }
 
-test "so are they when the quotes start in the headings, and widen every row" {
+test "quotes that start in the headings, and widen every row, are refused" {
   lines = [
     `first name,class,surname, " `,
     `,",Wu 0,`,
@@ -104,7 +104,7 @@ test "a note or a heading of several lines is read, with no warning about its li
   }
 }
 
-test "but not a note of several lines that has as many commas as a row" {
+test "a note of several lines that has as many commas as a row is refused" {
   text = "class,surname,notes\n3A,Ng,\n3A,Wu,\"Absent, ill, so\nretake\"\n"
   expect joined_line_in(text) == 3
   expect parse(text.replace("so\n", "so ")).classes[0].students.size == 2
@@ -115,7 +115,7 @@ test "the headings of a second roster aren't taken for a student" {
   expect parse(joined) fails Mistake { line: some(3), .. }
 }
 
-test "but Class is a surname like any other" {
+test "a student whose surname is Class isn't taken for headings" {
   expect parse("class,surname\n3A,Class\n").classes[0].students == [Student("Class")]
 }
 
@@ -142,7 +142,7 @@ test "one warning names the ignored headings in order, and just those that are l
     == [Warning { line: 2, message }]
 }
 
-test "there's none if no column is lacking, or none with a heading is ignored" {
+test "headings get no warning if no column is lacking, or none with a heading is ignored" {
   expect warnings_under("class,surname,given name,id,notes") == []
   expect warnings_under("class,surname{each("", ",id", ",", ", ,", ",\u{a0}\u{fe0f}")}") == []
 }

@@ -125,11 +125,11 @@ test "the printed layout keeps every rule" (generated: Sample) with scenarios {
   check_rules(accepted_part(generated))
 }
 
-test "and so does one whose classes share pages" (crowd: Crowd) with scenarios {
+test "a layout whose classes share pages keeps every rule" (crowd: Crowd) with scenarios {
   check_rules(accepted_part(crowd.to_sample()))
 }
 
-test "and one whose page last panel may be in the way" (ending: Ending) with scenarios {
+test "a layout where page last may be in the way keeps every rule" (ending: Ending) with scenarios {
   check_rules(accepted_part(ending.to_sample()))
 }
 

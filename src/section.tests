@@ -51,7 +51,7 @@ test "a lone portrait moves to the first row with room, on the pages that its cl
   expect (section.last_row.page, section.lone) == (8, none)
 }
 
-test "but the class gains no page for it, even one that has a panel of the book" {
+test "a class gains no page for a lone portrait, even one that has a panel of the book" {
   last_kept = each(1, 2)
   var panels: List<Panel> = [panel_at(1, (2, 2), (2, 3))]
   if last_kept == 2 { panels.push(panel_at(2, (1, 2), (1, 2))) }

@@ -61,7 +61,7 @@ test "a surname sorts without its variation selector, and is printed with it" wi
   expect (ran.exit_code, ran.stdout) == (0, "{header}{rows}\n")
 }
 
-test "so does a Japanese surname, and a given name with a Hangul filler" with scenarios {
+test "names sort without a Japanese variation selector or a Hangul filler" with scenarios {
   roster = """
     class,surname,given name,id
     3A,辻本,Ren,1

@@ -29,7 +29,7 @@ test "warns of a student whose id has lost its zeros" with scenarios {
   expect_warning(roster, rows, "roster.csv:3: Sam Abbott is also on line 2, and both get a cell")
 }
 
-test "warns of one whose id is in capitals, past a namesake with another id" with scenarios {
+test "warns of a student whose id is in capitals, past a namesake with another id" with scenarios {
   roster = "class,surname,given name,id\n3A,Abbott,Sam,ab1\n3A,Abbott,Sam,cd2\n3A,Abbott,Sam,AB1\n"
   rows = """
     1,right,portrait,1,1,3A,Abbott,Sam,ab1,,,
