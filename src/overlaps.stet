@@ -2,6 +2,7 @@
 import ./grid { Panel }
 import ./problems { Mistake }
 
+// None of `panels` overlaps any of `others`.
 pub spec fn overlap_none_of(panels: [Panel], others: [Panel]) -> Bool {
   every panel in panels {
     every other in others { not other.overlaps(panel) }

@@ -40,6 +40,7 @@ pub data Plan {
 
 // Returns what the plan says of this class alone, even if it spells the name in another case.
 pub fn Plan.class_named(self, name: Str) -> read ClassPlan? {
+  // The code and the claims about a class all rely on this, so it has a claim of its own.
   claim result == @classes.get(names.match_key(name))
 
   @classes.get(names.match_key(name))
