@@ -353,7 +353,7 @@ proof fn one_way_to_pack(grid: Grid, panels: [Panel], first_row: Row, a: [Cell],
   claim a == b
 
   prove every at in 0..a.size { a[at] == b[at] } by {
-    packed_is_never_behind(grid, panels, first_row, a, b, at)
+    packed_is_never_behind(grid, panels, first_row, a, b, at)  // Neither is behind the other.
     packed_is_never_behind(grid, panels, first_row, b, a, at)  // So neither is ahead.
   }
 }
